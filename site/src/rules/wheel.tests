@@ -1,0 +1,24 @@
+import ./samples { ellipse, polygon, wheel_of }
+
+test "a regular polygon has a repeat for each side" {
+  sides = each(3..=8)
+  expect polygon(sides).repeats == sides
+}
+
+expect polygon(12).repeats == 6
+expect ellipse().repeats == 1
+expect ellipse().reach() == 150.0
+
+test "one dent is enough to spoil a symmetry" {
+  expect wheel_of(angle => 100.0 + 9.0 * (4.0 * angle).cos()).repeats == 4
+  dented =
+    wheel_of(angle => 100.0 + 9.0 * (4.0 * angle).cos() - if angle > 6.27 { 1.0 } else { 0.0 })
+  expect dented.repeats == 1
+}
+
+test "the rim starts below the axle and goes round by the right" {
+  rim = ellipse().rim()
+  expect rim[0].distance_to(Point { y: 50.0 }) < 0.01
+  expect rim[210].distance_to(Point { x: 75.0 }) < 0.01
+  expect rim[420].distance_to(Point { y: -150.0 }) < 0.01
+}
