@@ -1,4 +1,5 @@
 import math { tau }
+import ./path
 import ./samples { ellipse, lumpy, polygon }
 
 test "a square rolls on upside-down catenaries" {
@@ -18,16 +19,10 @@ test "an ellipse on its focus rolls on a cosine wave" {
   }
 }
 
-fn length_of(points: [Point]) -> F64 {
-  var length = 0.0
-  for i in 1..points.size { length += points[i - 1].distance_to(points[i]) }
-  length
-}
-
 test "a turn's worth of track is as long as the rim" (lumps: List<u8>) {
   wheel = lumpy(lumps)
-  rim = length_of(wheel.rim() + [wheel.tip(0)])
-  expect length_of(Track.under(wheel).surface(0, spoke_count)).is_near(rim, 0.05)
+  rim = path.length(path.closed(wheel.rim()))
+  expect path.length(Track.under(wheel).surface(0, spoke_count)).is_near(rim, 0.05)
 }
 
 test "the turn can be found again from the axle's place" (lumps: List<u8>, tenths: i16) {

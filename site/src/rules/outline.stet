@@ -1,0 +1,78 @@
+// Carves a wheel from a drawn outline. The stone keeps just what its axle can see, since a part
+// that's behind an overhang could never be set down straight below the axle.
+import ./path { Edge }
+import ./point { Point }
+import ./runs { Run, runs_around }
+import ./wheel { Radius, Wheel, grains_per_pixel, least_radius, spoke_angle, spoke_count }
+
+// The least distance from an axle to the outline, in pixels.
+pub const hub_radius: F64 = F64(least_radius) / grains_per_pixel
+
+// A part counts as hidden, or an edge as cut, when it's off by more than this many pixels.
+const hairline = 0.5
+
+pub type Outline { loop_points: List<Point>, walls: List<Edge> }
+
+pub fn Outline.new(corners: [Point]) -> Outline {
+  loop_points = path.closed(corners)
+  Outline { walls: path.edges(loop_points), loop_points }
+}
+
+// How much stone there is around a point. There's none around one that's outside.
+fn Outline.room_at(self, point: Point) -> F64 {
+  if path.surrounds(@walls, point) { path.clearance(@walls, point) } else { 0.0 }
+}
+
+pub fn Outline.holds_axle(self, axle: Point) -> Bool { @room_at(axle) >= hub_radius }
+
+// Each spoke runs from the axle to the first edge that it meets.
+pub fn Outline.carve(self, axle: Point) -> Wheel? {
+  if not @holds_axle(axle) { return none }
+  var spokes = List<Radius>()
+  for spoke in 0..spoke_count {
+    distance = try path.first_hit(@walls, axle, Point.toward(F64(spoke) * spoke_angle))
+    spokes.push(try Radius.of(try (distance * grains_per_pixel).round().to_int()))
+  }
+
+  Wheel.with_spokes(spokes)
+}
+
+// The stretches of the outline that an overhang hides from the axle.
+pub fn Outline.hidden_from(self, axle: Point) -> List<List<Point>> {
+  spacing = max(2.0, path.length(@loop_points) / 1500.0)
+  var points = path.subdivided(@loop_points, spacing)
+  _ = points.pop()
+  runs_around(points.map(point => @hides(point, axle))).map(run => run.items_of(points))
+}
+
+fn Outline.hides(self, point: Point, axle: Point) -> Bool {
+  distance = axle.distance_to(point)
+  seen = path.first_hit(@walls, axle, (point - axle) / distance) else return false
+  seen < distance - hairline
+}
+
+// The spokes after which the wheel's rim leaves the outline, to cut across an overhang.
+pub fn Outline.cuts(self, axle: Point, carved: Wheel) -> List<Run> {
+  runs_around(List.filled_by(spoke_count, spoke => {
+    (from, to) = (axle + carved.tip(spoke), axle + carved.tip(spoke + 1))
+    from.distance_to(to) > 4.0 * hairline
+      and path.clearance(@walls, from.part_way_to(to, 0.5)) > hairline
+  }))
+}
+
+// A first place for the axle: the middle, unless the stone has far more room somewhere else.
+pub fn Outline.suggest_axle(self) -> Point? {
+  steps = 24
+  box = path.bounds(@loop_points)
+  middle = box.at(0.5, 0.5)
+  var best = middle, best_score = if @holds_axle(middle) { @room_at(middle) * 1.5 } else { 0.0 }
+  for row in 1..steps {
+    for column in 1..steps {
+      place = box.at(F64(column) / F64(steps), F64(row) / F64(steps))
+      room = @room_at(place)
+      if room > best_score { (best, best_score) = (place, room) }
+    }
+  }
+
+  if @holds_axle(best) { best } else { none }
+}

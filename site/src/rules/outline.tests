@@ -1,0 +1,75 @@
+import math { tau }
+
+fn outline_of(corners: [(Int, Int)]) -> Outline {
+  Outline(corners.map(((x, y)) => Point { x: F64(x), y: F64(y) }))
+}
+
+fn square() -> Outline {
+  outline_of([(-100, -100), (100, -100), (100, 100), (-100, 100)])
+}
+
+// A square with a slot that goes down from the top, between x = 40 and 60, as far as y = 0.
+fn slotted() -> Outline {
+  outline_of([
+    (-100, -100), (40, -100), (40, 0), (60, 0), (60, -100), (100, -100), (100, 100), (-100, 100),
+  ])
+}
+
+test "a square is carved whole" {
+  carved = square().carve(Point {}) else panic("no wheel")
+  expect carved.repeats == 4
+  expect (carved.radius(0), carved.radius(105)) == (10_000, 14_142)
+  expect square().hidden_from(Point {}).is_empty()
+  expect square().cuts(Point {}, carved).is_empty()
+}
+
+test "moving the axle changes the spokes and the repeats" {
+  carved = square().carve(Point { x: 30.0, y: -10.0 }) else panic("no wheel")
+  expect carved.repeats == 1
+  expect [0, 210, 420, 630].map(spoke => Int(carved.radius(spoke)))
+    == [11_000, 7_000, 9_000, 13_000]
+}
+
+test "an axle needs stone around it" {
+  expect square().carve(Point { x: 90.0 }) is not none
+  expect square().carve(Point { x: 91.0 }) is none
+  expect square().carve(Point { x: 150.0 }) is none
+  expect outline_of([]).carve(Point {}) is none
+}
+
+test "what lies behind a slot is hidden, and the rim cuts across it" {
+  carved = slotted().carve(Point {}) else panic("no wheel")
+  expect carved.radius(315) == 5_657
+  [hidden] = slotted().hidden_from(Point {}) else panic("not one part")
+  box = path.bounds(hidden)
+  expect box.left == 60.0 and box.right == 100.0 and box.top == -100.0
+  expect box.bottom.is_near(0.0, 2.1)
+  [cut] = slotted().cuts(Point {}, carved) else panic("not one cut")
+  expect cut.end == cut.start + 1 and cut.start is 209 | 210
+}
+
+test "a horseshoe's axle goes in its metal, and not in its gap" {
+  horseshoe = outline_of([
+    (-90, -90), (-50, -90), (-50, 50), (50, 50), (50, -90), (90, -90), (90, 90), (-90, 90),
+  ])
+  expect not horseshoe.holds_axle(Point {})
+  expect horseshoe.holds_axle(horseshoe.suggest_axle() else panic("no axle"))
+}
+
+expect square().suggest_axle() == Point {}
+expect outline_of([(0, 0), (200, 0), (200, 15), (0, 15)]).suggest_axle() is none
+
+// This checks a spoke by walking along it, and casts no ray.
+test "no spoke leaves the outline, and each one ends on it" (corners: List<(i8, i8)>) {
+  outline = outline_of(corners.map(((x, y)) => (Int(x), Int(y))))
+  axle = outline.suggest_axle() else return
+  carved = outline.carve(axle) else panic("the suggested axle was refused")
+  for spoke in 0..spoke_count by 7 {
+    expect path.clearance(outline.walls, axle + carved.tip(spoke)) < 0.21
+    length = carved.tip(spoke).length() - 0.25
+    for tenth in 1..=10 {
+      along = Point.toward(tau * F64(spoke) / 840.0) * (length * F64(tenth) / 10.0)
+      expect path.surrounds(outline.walls, axle + along)
+    }
+  }
+}

@@ -1,0 +1,113 @@
+// Lines made of straight edges. A loop is a path whose last point is its first.
+import ./point { Point }
+
+pub data Edge { from: Point, to: Point }
+
+pub fn closed(points: [Point]) -> List<Point> { points + points[..min(points.size, 1)] }
+
+pub fn edges(path: [Point]) -> List<Edge> {
+  List.filled_by(max(path.size - 1, 0), i => Edge { from: path[i], to: path[i + 1] })
+}
+
+pub fn length(path: [Point]) -> F64 {
+  var total = 0.0
+  for i in 1..path.size { total += path[i - 1].distance_to(path[i]) }
+  total
+}
+
+// Keeps every corner, and adds points so that none is further than `spacing` from the next.
+pub fn subdivided(path: [Point], spacing: F64) -> List<Point> {
+  var points = List<Point>()
+  for edge in edges(path) {
+    pieces = (edge.from.distance_to(edge.to) / spacing).ceil().to_int_clamped(1)
+    for i in 0..pieces {
+      points.push(edge.from.part_way_to(edge.to, F64(i) / F64(pieces)))
+    }
+  }
+
+  if path.last() is some(last) { points.push(last) }
+  points
+}
+
+// The smallest upright box around some points.
+pub data Bounds { left: F64, right: F64, top: F64, bottom: F64 }
+
+pub fn bounds(points: [Point]) -> Bounds {
+  first = points.first() else Point {}
+  var box = Bounds { left: first.x, right: first.x, top: first.y, bottom: first.y }
+  for point in points {
+    box = Bounds {
+      left: min(box.left, point.x),
+      right: max(box.right, point.x),
+      top: min(box.top, point.y),
+      bottom: max(box.bottom, point.y),
+    }
+  }
+
+  box
+}
+
+pub fn Bounds.width(self) -> F64 { @right - @left }
+pub fn Bounds.height(self) -> F64 { @bottom - @top }
+
+// Takes the part of the way across, and the part of the way down.
+pub fn Bounds.at(self, across: F64, down: F64) -> Point {
+  Point { x: @left + @width() * across, y: @top + @height() * down }
+}
+
+// How far a ray goes before it crosses this edge, if it does. `direction` has a length of 1.
+pub fn Edge.hit(self, origin: Point, direction: Point) -> F64? {
+  (from, to) = (@from - origin, @to - origin)
+  (from_side, to_side) = (direction.cross(from), direction.cross(to))
+
+  // A corner that's right on the ray counts as being on one side, so no ray slips between edges.
+  if (from_side > 0.0) == (to_side > 0.0) { return none }
+  distance = from.part_way_to(to, from_side / (from_side - to_side)).dot(direction)
+  if distance >= 0.0 { distance } else { none }
+}
+
+// How far a ray goes before it crosses any of the edges.
+pub fn first_hit(walls: [Edge], origin: Point, direction: Point) -> F64? {
+  claim (result is none) == every wall in walls { wall.hit(origin, direction) is none }
+  claim if result is some(nearest) {
+    every wall in walls {
+      if wall.hit(origin, direction) is some(distance) { nearest <= distance }
+    }
+  }
+
+  claim result is none or any wall in walls { wall.hit(origin, direction) == result }
+
+  var nearest: F64? = none
+  for wall in walls {
+    distance = wall.hit(origin, direction) else continue
+    if nearest is some(so_far) and so_far <= distance { continue }
+    nearest = distance
+  }
+
+  nearest
+}
+
+fn Edge.distance_to(self, point: Point) -> F64 {
+  span = @to - @from
+  if span.dot(span) == 0.0 { return @from.distance_to(point) }
+  part = ((point - @from).dot(span) / span.dot(span)).clamp(0.0, 1.0)
+  @from.part_way_to(@to, part).distance_to(point)
+}
+
+// How far a point is from the nearest of the edges.
+pub fn clearance(walls: [Edge], point: Point) -> F64 {
+  var nearest = F64.infinity()
+  for wall in walls { nearest = min(nearest, wall.distance_to(point)) }
+  nearest
+}
+
+// Whether the edges of a loop wind around a point.
+pub fn surrounds(walls: [Edge], point: Point) -> Bool {
+  var winding = 0
+  for wall in walls {
+    if wall.hit(point, Point { x: 1.0 }) is none { continue }
+    winding += if wall.to.y > wall.from.y { 1 } else { -1 }
+  }
+
+  winding != 0
+}
