@@ -1,0 +1,77 @@
+import ./samples { ellipse, lumpy, polygon }
+
+fn ground_of(points: [(Int, Int)]) -> Ground {
+  line = points.map(((x, y)) => Point { x: F64(x), y: F64(y) })
+  Ground.from_line(line) else panic("no ground")
+}
+
+fn one_repeat_under(wheel: Wheel) -> Ground {
+  Ground.from_line(Track.under(wheel).surface(0, wheel.lobe.size)) else panic("no ground")
+}
+
+fn expect_same_shape(found: Wheel, expected: Wheel) {
+  for spoke in 0..840 {
+    at = F64(spoke)
+    expect found.radius_at(at).is_near(expected.radius_at(at) * 170.0 / expected.reach(), 0.1)
+  }
+}
+
+test "flat ground gives a round wheel" (repeats: Repeats) {
+  fit = ground_of([(0, 7), (300, 7)]).fit(repeats)
+  expect fit.wheel.lobe.all(radius => radius == 17_000)
+  expect fit.wheel.repeats == repeats and fit.flattened_to == 1.0
+}
+
+test "the textbook tracks give their wheels back" {
+  expect_same_shape(one_repeat_under(polygon(4)).fit(4).wheel, polygon(4))
+  expect_same_shape(one_repeat_under(ellipse()).fit(1).wheel, ellipse())
+}
+
+test "any stone's track gives that stone back" (lumps: List<u8>) {
+  stone = lumpy(lumps)
+  expect_same_shape(one_repeat_under(stone).fit(stone.repeats).wheel, stone)
+}
+
+// On a slope of 1, the radius grows by a factor of e for each radian.
+test "a zigzag is sunk to the depth that the formula gives" {
+  repeats = each(2..=8)
+  fit = ground_of([(0, 0), (100, 100), (200, 0)]).fit(repeats)
+  expect fit.wheel.radius_at(0.0).is_near(170.0 / (tau / F64(2 * repeats)).exp(), 0.05)
+  expect fit.flattened_to == 1.0
+}
+
+test "bumps that would strike the axle are flattened" {
+  fit = ground_of([(0, 0), (100, 100), (200, 0)]).fit(1)
+  expect fit.wheel.radius(0) == 1_200
+  expect fit.flattened_to.is_near(F64(170.0 / 12.0).ln() / (tau / 2.0), 0.001)
+}
+
+test "the track has the shape that was drawn" (heights: List<u8>, repeats: Repeats) {
+  corners = [u8(0)] + heights[..min(heights.size, 6)] + [u8(0)]
+  ground = ground_of(List.filled_by(corners.size, i => (i * 200, Int(corners[i]) / 2)))
+  fit = ground.fit(repeats)
+  track = Track.under(fit.wheel)
+  scale = track.repeat_length() / ground.box.width()
+  for point in track.surface(0, fit.wheel.lobe.size - 1) {
+    drawn = surface_at(ground.walls, ground.box, point.x / scale + 1e-9) else panic("a gap")
+    expect (point.y - track.contact(0.0).y).is_near(drawn * scale * fit.flattened_to, 0.3)
+  }
+}
+
+test "any scribble gives a wheel, if it has some width" (line: List<(i16, i16)>, repeats: Repeats) {
+  points = line.map(((x, y)) => Point { x: F64(x) / 50.0, y: F64(y) / 50.0 })
+  ground = Ground.from_line(points)
+  expect (ground is none) == (path.bounds(points).width() < 1.0)
+  if ground is some(drawn) { expect drawn.fit(repeats).wheel.repeats == repeats }
+}
+
+test "ground under a ledge is hidden, but a cliff isn't" {
+  expect ground_of([(0, 0), (100, 0), (100, 40), (200, 40), (200, 0)]).fit(4).hidden.is_empty()
+
+  fit = ground_of([(0, 0), (120, 0), (80, 40), (200, 40)]).fit(4)
+  [hidden] = fit.hidden else panic("not one part")
+  length = Track.under(fit.wheel).repeat_length()
+  box = path.bounds(hidden)
+  expect box.left.is_near(0.4 * length, 0.1) and box.right.is_near(0.6 * length, 3.0)
+  expect box.bottom.is_near(170.0, 0.1)
+}
