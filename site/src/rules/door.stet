@@ -1,0 +1,52 @@
+// Everything that follows from a drawn shape: the wheel, its track, and what had to be corrected.
+import ./digs { Dig, find_digs }
+import ./ground { Ground }
+import ./outline { Outline }
+import ./point { Point }
+import ./runs { Run }
+import ./shape { Shape, to_points }
+import ./track { Track }
+import ./wheel { Repeats, Wheel }
+
+pub data Door {
+  wheel: Wheel,
+  track: Track,
+  digs: List<Dig>,
+  // The axle and the outline are placed on the drawing board. The outline still has its overhangs.
+  axle: Point,
+  outline: List<Point>,
+  hidden_outline: List<List<Point>> = [],
+  cuts: List<Run> = [],
+  hidden_ground: List<List<Point>> = [],
+  flattened_to: F64 = 1.0,
+}
+
+// This is none if a stone has no room for its axle, or if the ground has no width.
+pub fn Door.from_shape(shape: Shape) -> Door? {
+  match shape {
+    :stone(corners, axle) => from_stone(to_points(corners), axle.point())
+    :ground(line, repeats) => from_ground(to_points(line), repeats)
+  }
+}
+
+fn from_stone(corners: [Point], axle: Point) -> Door? {
+  outline = Outline(corners)
+  door = on_its_track(try outline.carve(axle), axle, corners)
+  hidden_outline = outline.hidden_from(axle)
+  cuts: List<Run> = if hidden_outline.is_empty() { [] } else { outline.cuts(axle, door.wheel) }
+  Door { ..door, hidden_outline, cuts }
+}
+
+fn from_ground(line: [Point], repeats: Repeats) -> Door? {
+  fit = (try Ground.from_line(line)).fit(repeats)
+  door = on_its_track(fit.wheel, Point {}, fit.wheel.rim())
+  Door { ..door, hidden_ground: fit.hidden, flattened_to: fit.flattened_to }
+}
+
+fn on_its_track(wheel: Wheel, axle: Point, outline: [Point]) -> Door {
+  track = Track.under(wheel)
+  Door { wheel, track, digs: find_digs(wheel, track), axle, outline }
+}
+
+// How far the axle goes in one turn.
+pub fn Door.turn_length(self) -> F64 { @track.repeat_length() * F64(@wheel.repeats) }

@@ -1,0 +1,27 @@
+// What a person has drawn: either a stone with its axle, or a stretch of ground.
+import ./point { Point }
+import ./wheel { Repeats }
+
+const dots_per_pixel = 50.0
+
+// A point that's been rounded for keeping, so that it reads back exactly.
+pub data Dot { x: i16, y: i16 }
+
+pub fn Dot.near(point: Point) -> Dot { Dot { x: to_dots(point.x), y: to_dots(point.y) } }
+pub fn Dot.point(self) -> Point { Point { x: F64(@x), y: F64(@y) } / dots_per_pixel }
+
+fn to_dots(pixels: F64) -> i16 {
+  i16((pixels * dots_per_pixel).round().to_int_clamped(-32_768, 32_767))
+}
+
+pub fn to_points(dots: [Dot]) -> List<Point> { dots.map(dot => dot.point()) }
+
+pub type Shape = stone(corners: List<Dot>, axle: Dot) | ground(line: List<Dot>, repeats: Repeats)
+
+pub fn stone_shape(corners: [Point], axle: Point) -> Shape {
+  :stone(corners.map(Dot.near), Dot.near(axle))
+}
+
+pub fn ground_shape(line: [Point], repeats: Repeats) -> Shape {
+  :ground(line.map(Dot.near), repeats)
+}
