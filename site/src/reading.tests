@@ -1,0 +1,28 @@
+// Reads drawings back from the page, for the page tests.
+import test_tabs { BrowserTab, css }
+import ./rules/point { Point }
+
+fn numbers_in(text: Str) -> List<F64> {
+  var spaced = ""
+  for c in text.chars {
+    spaced.push_char(if c.is_digit() or c is '.' | '-' { c } else { ' ' })
+  }
+
+  spaced.words().list().map(word => word.to_float() else panic("not a number"))
+}
+
+pub fn numbers(tab: BrowserTab, selector: Str, attribute: Str) -> List<F64> {
+  numbers_in(tab.attribute(css(selector), attribute) else panic("no such attribute"))
+}
+
+// The corners of a path that's made of straight lines.
+pub fn corners(tab: BrowserTab, selector: Str) -> List<Point> {
+  all = numbers(tab, selector, "d")
+  List.filled_by(all.size / 2, i => Point { x: all[2 * i], y: all[2 * i + 1] })
+}
+
+// The rim of the door in the scene, after its transform.
+pub fn posed_rim(tab: BrowserTab) -> List<Point> {
+  [x, y, degrees] = numbers(tab, "#scene .door", "transform") else panic("an odd transform")
+  corners(tab, "#scene .stone").map(corner => corner.turned(degrees.to_radians()) + Point { x, y })
+}

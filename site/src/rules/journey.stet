@@ -1,0 +1,27 @@
+// The door's way from the cave mouth to where it comes to rest.
+import ./door { Door }
+import ./point { Point }
+import ./wheel { spoke_angle }
+
+// The door rolls this many times its longest radius. That's more than 2π, so it always turns once.
+pub const reaches_rolled = 6.6
+
+pub fn length(door: Door) -> F64 { door.wheel.reach() * reaches_rolled }
+
+// Where the door is. It has no height of its own, since the axle always has a y of 0.
+pub data Pose { turn: F64, contact: Point }
+
+// `openness` runs from 0, when the door is shut, to 1.
+pub fn pose_at(door: Door, openness: F64) -> Pose {
+  pose_after(door, door.track.turn_at(openness * length(door)))
+}
+
+pub fn pose_after(door: Door, turn: F64) -> Pose {
+  Pose { turn, contact: door.track.contact(turn) }
+}
+
+pub fn Pose.axle(self) -> Point { Point { x: @contact.x } }
+pub fn Pose.angle(self) -> F64 { @turn * spoke_angle }
+
+// Where a point of the stone has got to. `offset` is its place from the axle when the door is shut.
+pub fn Pose.place(self, offset: Point) -> Point { @axle() + offset.turned(@angle()) }
