@@ -23,3 +23,28 @@
 body { background: var(--night) }
 
 svg { stroke-linejoin: round; stroke-linecap: round }
+
+.page { min-height: 100dvh; background: var(--night) }
+
+.masthead, .benches { max-width: 96rem; margin-inline: auto; padding-inline: 1.25rem }
+
+.masthead {
+  display: flex;
+  flex-wrap: wrap;
+  align-items: center;
+  justify-content: space-between;
+  gap: 0.5rem 1rem;
+  padding-block: 0.7rem;
+
+  hgroup { display: flex; flex-wrap: wrap; align-items: baseline; gap: 0 1rem }
+  h1 { color: var(--stone); font-size: 1.7rem; font-weight: 600 }
+  p { margin: 0; color: var(--muted-foreground) }
+}
+
+.panel {
+  min-width: 0;
+  overflow: hidden;
+  border: 1px solid var(--rule);
+  border-radius: 0.75rem;
+  background: var(--slate);
+}

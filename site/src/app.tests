@@ -1,4 +1,4 @@
-import test_tabs { BrowserTab, open_tab }
+import test_tabs { BrowserTab, css, open_blank_tab, open_tab, wait }
 import ./reading { corners, numbers, posed_rim }
 import ./rules/path
 import ./rules/point { Point }
@@ -16,4 +16,71 @@ fn expect_resting_on_track(tab: BrowserTab) {
   expect stone.is_near(ground, 0.1)
 }
 
-test "the door rests on its track" { expect_resting_on_track(open_tab("/")) }
+const slider = "How far the door has rolled"
+
+// The whole way is 6.6 times a radius of 108.
+const whole_way = 712.8
+
+fn axle_x(tab: BrowserTab) -> F64 { numbers(tab, "#scene .door", "transform")[0] }
+
+test "the door rolls open by itself, on its track and with its axle level" {
+  tab = open_tab("/")
+  tab.set_frame_rate(10)
+  for second in 1..=7 {
+    wait(1s)
+    expect axle_x(tab).is_near(whole_way * F64(second) / 8.0, 12.0)
+    expect_resting_on_track(tab)
+  }
+
+  wait(2s)
+  expect axle_x(tab) == whole_way
+}
+
+test "the door can be paused, rolled on and rolled shut" {
+  tab = open_tab("/")
+  tab.set_frame_rate(10)
+  wait(2s)
+  tab.click("Pause")
+  paused_at = axle_x(tab)
+  wait(2s)
+  expect axle_x(tab) == paused_at
+  tab.click("Roll it open")
+  wait(7s)
+  tab.click("Roll it shut")
+  wait(9s)
+  expect axle_x(tab) == 0.0 and tab.texts(css(".turns")) == ["0.00 turns"]
+}
+
+test "the slider stops the door where it says" {
+  tab = open_tab("/")
+  tab.type(slider, "250")
+  wait(1s)
+  expect axle_x(tab) == 178.2
+  expect_resting_on_track(tab)
+}
+
+test "the shut door covers the cave mouth" {
+  tab = open_tab("/")
+  tab.type(slider, "500")
+  tab.type(slider, "0")
+  stone = path.edges(path.closed(posed_rim(tab)))
+  expect corners(tab, "#scene .mouth").all(corner => path.surrounds(stone, corner))
+}
+
+test "the door can be pushed, but only while the pointer is down" {
+  tab = open_tab("/")
+  tab.type(slider, "500")
+  tab.point_at(css("#scene"), 300.0, 100.0)
+  tab.pointer_down()
+  tab.point_at(css("#scene"), 400.0, 100.0)
+  tab.pointer_up()
+  tab.point_at(css("#scene"), 700.0, 100.0)
+  expect axle_x(tab).is_near(whole_way / 2.0 + 100.0, 2.0)
+}
+
+test "for someone who wants less motion, the door starts open and still" {
+  tab = open_blank_tab()
+  tab.set_reduced_motion(true)
+  tab.visit("/")
+  expect axle_x(tab) == whole_way and tab.is_visible("Roll it shut")
+}

@@ -1,7 +1,7 @@
 // The door's way from the cave mouth to where it comes to rest.
 import ./door { Door }
 import ./point { Point }
-import ./wheel { spoke_angle }
+import ./wheel { spoke_angle, spoke_count }
 
 // The door rolls this many times its longest radius. That's more than 2π, so it always turns once.
 pub const reaches_rolled = 6.6
@@ -21,6 +21,7 @@ pub fn pose_after(door: Door, turn: F64) -> Pose {
 }
 
 pub fn Pose.axle(self) -> Point { Point { x: @contact.x } }
+pub fn Pose.turns(self) -> F64 { @turn / F64(spoke_count) }
 pub fn Pose.angle(self) -> F64 { @turn * spoke_angle }
 
 // Where a point of the stone has got to. `offset` is its place from the axle when the door is shut.

@@ -42,11 +42,12 @@ pub fn Preset.shape(self) -> Shape {
 }
 
 fn boulder_radius(angle: F64) -> F64 {
-  128.0
-    + 20.0 * (angle + 0.9).cos()
-    + 17.0 * (2.0 * angle + 2.6).cos()
-    + 15.0 * (3.0 * angle + 0.4).cos()
-    + 6.0 * (5.0 * angle + 1.0).cos()
+  136.0
+    + 12.0 * (angle + 2.4).cos()
+    + 12.0 * (2.0 * angle + 2.0).cos()
+    + 12.0 * (3.0 * angle + 2.6).cos()
+    + 7.0 * (5.0 * angle + 1.0).cos()
+    + 3.0 * (8.0 * angle).sin()
 }
 
 fn heart_point(t: F64) -> Point {

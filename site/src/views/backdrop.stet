@@ -3,8 +3,8 @@ pub view Backdrop() {
   <defs>
     <linearGradient id="sky" x1="0" y1="0" x2="0" y2="1">
       <stop offset="0" stop-color="#12163a"/>
-      <stop offset="0.45" stop-color="#2b2a5c"/>
-      <stop offset="0.8" stop-color="#7b4566"/>
+      <stop offset="0.3" stop-color="#2f2a60"/>
+      <stop offset="0.56" stop-color="#834a6b"/>
     </linearGradient>
     <radialGradient id="torchlight">
       <stop offset="0" stop-color="#ffb347" stop-opacity="0.4"/>

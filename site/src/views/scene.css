@@ -1,4 +1,4 @@
-#scene { display: block; width: 100% }
+#scene { display: block; width: 100%; cursor: ew-resize; touch-action: pan-y pinch-zoom; user-select: none }
 .level { stroke: var(--brass); stroke-dasharray: 2 7; opacity: 0.6 }
 .level-so-far { stroke: var(--brass); stroke-width: 1.5 }
 .plumb { stroke: #5c3d12; stroke-width: 1.2; stroke-dasharray: 3 3 }

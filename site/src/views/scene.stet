@@ -1,5 +1,6 @@
 // The door, rolling away from its cave. The origin is the axle's place while the door is shut.
-import ../rules/journey
+import ../rolling
+import ../rules/journey { Pose }
 import ../workshop
 import ./backdrop { Backdrop }
 import ./cave { Cave }
@@ -8,44 +9,72 @@ import ./stone { Axle, Stone }
 import ./svg
 
 const left = -170.0
+const right = 830.0
 const top = -215.0
-const width = 1000.0
-const height = 400.0
+const bottom = 185.0
 
 // Every door is drawn with this longest radius.
 const drawn_reach = 108.0
 
+// A phone shows part of the scene, and follows the door.
+var is_narrow = false
+live shown_width = if @is_narrow { 520.0 } else { right - left }
+
+task watch_window {
+  loop {
+    @is_narrow = Window.size().0 < 640
+    await Window.wait_for(["resize"])
+  }
+}
+
+live scale = drawn_reach / workshop.door.wheel.reach()
+live pose = journey.pose_at(workshop.door, rolling.openness)
+
 pub view Scene() {
-  live door = workshop.door
-  live scale = drawn_reach / @door.wheel.reach()
-  live pose = journey.pose_at(@door, 0.6)
-  live axle = @pose.axle() * @scale
+  var pushing_pointer: Int? = none
+  live shown_left = (@pose.axle().x * @scale - @shown_width * 0.6).clamp(left, right - @shown_width)
+
+  fn push(event: PointerEvent) {
+    if @pushing_pointer != event.id { return }
+    distance = event.dx * @shown_width / event.width
+    rolling.stop_at(rolling.openness + distance / (drawn_reach * journey.reaches_rolled))
+  }
 
   <svg
     id="scene"
-    viewBox="{left} {top} {width} {height}"
+    viewBox="{@shown_left.round_to(2)} {top} {@shown_width} {bottom - top}"
     role="img"
-    aria-label="The door on its track"
+    aria-label="The door, on its track outside a cave"
+    on.pointerdown={if event.button == 0 { @pushing_pointer = event.id }}
+    on.pointermove={push(event)}
+    on.pointerup={@pushing_pointer = none}
+    on.pointercancel={@pushing_pointer = none}
   >
     <Backdrop/>
-    <Cave wheel={@door.wheel} scale={@scale}/>
+    <Cave wheel={workshop.door.wheel} scale={@scale}/>
     <Road
-      door={@door}
+      door={workshop.door}
       from={left / @scale}
-      to={(left + width) / @scale}
-      floor={top + height}
+      to={right / @scale}
+      floor={bottom}
       scale={@scale}
     />
-    <path class="level" d="M 0 0 H {left + width}"/>
-    <g
-      class="door"
-      transform="{svg.move_to(@axle)} rotate({@pose.angle().to_degrees().round_to(2)})"
-    >
-      <Stone door={@door} scale={@scale}/>
+    <g class="door" transform={placement(@pose, @scale)}>
+      <Stone door={workshop.door} scale={@scale}/>
     </g>
-    <path class="level-so-far" d="M 0 0 H {@axle.x}"/>
-    <path class="plumb" d={svg.line([@pose.axle(), @pose.contact], @scale)}/>
-    <circle class="contact" r="3" transform={svg.move_to(@pose.contact * @scale)}/>
-    <g transform={svg.move_to(@axle)}><Axle/></g>
+    <Level/>
   </svg>
+}
+
+fn placement(pose: Pose, scale: F64) -> Text {
+  "{svg.move_to(pose.axle() * scale)} rotate({pose.angle().to_degrees().round_to(2)})"
+}
+
+// The axle's level path, and a plumb line to where the stone touches the ground.
+view Level() {
+  <path class="level" d="M 0 0 H {right}"/>
+  <path class="level-so-far" d="M 0 0 H {(@pose.axle().x * @scale).round_to(2)}"/>
+  <path class="plumb" d={svg.line([@pose.axle(), @pose.contact], @scale)}/>
+  <circle class="contact" r="3" transform={svg.move_to(@pose.contact * @scale)}/>
+  <g transform={placement(@pose, @scale)}><Axle/></g>
 }

@@ -1,0 +1,4 @@
+.roll-controls { display: flex; align-items: center; gap: 1rem; padding: 0.6rem 1rem }
+button { min-width: 8.5rem }
+input { flex: 1; min-width: 0 }
+.turns { white-space: nowrap }
