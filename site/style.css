@@ -48,3 +48,46 @@ svg { stroke-linejoin: round; stroke-linecap: round }
   border-radius: 0.75rem;
   background: var(--slate);
 }
+
+.benches {
+  display: grid;
+  grid-template: "stone scene" auto "stone track" 1fr / minmax(18rem, 4fr) 9fr;
+  gap: 0.8rem;
+  padding-block: 0.8rem;
+}
+
+.scene-panel { grid-area: scene }
+.stone-panel { grid-area: stone }
+
+.panel > header, .panel > footer {
+  display: flex;
+  flex-wrap: wrap;
+  align-items: center;
+  gap: 0.2rem 0.8rem;
+  padding: 0.45rem 0.9rem;
+
+  h2 { color: var(--stone); font-size: 1.15rem }
+  p { margin: 0; color: var(--muted-foreground); font-size: 0.85rem }
+}
+
+.panel > footer > * { flex: 1 1 100% }
+
+/* What the two drawing boards share. */
+.board {
+  display: block;
+  width: 100%;
+  background: radial-gradient(#39416a 1px, transparent 1.3px) center / 20px 20px, #161a2f;
+  cursor: crosshair;
+  touch-action: none;
+  user-select: none;
+
+  .work { transition: opacity 150ms }
+  .faded { opacity: 0.18 }
+  .pencil { fill: none; stroke: #fff; stroke-width: 3 }
+  .closing { fill: #ffffff14; stroke: #fff8; stroke-width: 1.5; stroke-dasharray: 3 6 }
+}
+
+@media (width < 56rem) {
+  .masthead, .benches { padding-inline: 0.7rem }
+  .benches { grid-template: "scene" "stone" "track" / minmax(0, 1fr) }
+}

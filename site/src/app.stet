@@ -1,19 +1,64 @@
+import widgets/shortcuts
+import widgets/toasts
+import widgets/tooltips
+import ./hand
+import ./rules/presets
 import ./views/roll_controls { RollControls }
 import ./views/scene { Scene }
+import ./views/shelf { Shelf }
+import ./views/stone_board { StoneBoard }
+import ./views/toolbar { Toolbar }
+import ./workshop
+
+type Command = undo | redo | let_go
+
+const commands: List<shortcuts.Command<Command>> = [
+  shortcuts.Command { id: Command.undo, label: "Undo", keys: "mod+z" },
+  shortcuts.Command { id: Command.redo, label: "Redo", keys: "mod+shift+z" },
+  shortcuts.Command { id: Command.let_go, label: "Abandon a stroke or a drag", keys: "escape" },
+]
+
+fn run(command: Command) {
+  hand.drop_all()
+  match command {
+    :undo => workshop.step_back()
+    :redo => workshop.step_forward()
+    :let_go => {}
+  }
+}
 
 view Page() {
-  <div class="page dark">
+  var listener = shortcuts.Listener()
+
+  <div class="page dark" on.keydown={if @listener.press(event, commands) is some(id) { run(id) }}>
     <header class="masthead">
       <hgroup>
         <h1>"A Road for Any Wheel"</h1>
         <p>"Draw a stone door, and get the track on which it rolls level. Or draw the track."</p>
       </hgroup>
+      <Toolbar/>
     </header>
     <main class="benches">
       <section class="panel scene-panel" aria-label="The cave">
         <Scene/>
         <RollControls/>
       </section>
+      <StonePanel/>
     </main>
+    <toasts.ToastList/>
+    <tooltips.Tooltips/>
   </div>
+}
+
+view StonePanel() {
+  <section class="panel stone-panel" aria-label="The stone">
+    <header>
+      <h2>"The stone"</h2>
+      <p>"Draw a loop to cut a new one."</p>
+    </header>
+    <StoneBoard/>
+    <footer>
+      <Shelf label="Stones to start from" presets={presets.stones}/>
+    </footer>
+  </section>
 }

@@ -1,5 +1,6 @@
-// Reads drawings back from the page, for the page tests.
+// Draws on the page and reads its drawings back, for the page tests.
 import test_tabs { BrowserTab, css }
+import ./rules/path
 import ./rules/point { Point }
 
 fn numbers_in(text: Str) -> List<F64> {
@@ -25,4 +26,23 @@ pub fn corners(tab: BrowserTab, selector: Str) -> List<Point> {
 pub fn posed_rim(tab: BrowserTab) -> List<Point> {
   [x, y, degrees] = numbers(tab, "#scene .door", "transform") else panic("an odd transform")
   corners(tab, "#scene .stone").map(corner => corner.turned(degrees.to_radians()) + Point { x, y })
+}
+
+// Presses at the first point and moves through the rest, without letting go.
+pub fn trace_path(tab: BrowserTab, board: Str, points: [(Int, Int)]) {
+  for i, (x, y) in points {
+    tab.point_at(css(board), F64(x), F64(y))
+    if i == 0 { tab.pointer_down() }
+  }
+}
+
+pub fn draw(tab: BrowserTab, board: Str, points: [(Int, Int)]) {
+  trace_path(tab, board, points)
+  tab.pointer_up()
+}
+
+// The box around the stone on its board, in whole pixels from its axle: left, right, top, bottom.
+pub fn stone_extent(tab: BrowserTab) -> List<Int> {
+  box = path.bounds(corners(tab, "#stone-board .stone"))
+  [box.left, box.right, box.top, box.bottom].map(side => side.round().to_int_clamped())
 }

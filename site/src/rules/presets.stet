@@ -20,6 +20,8 @@ pub table Preset | label: Str {
   breakers       | "Breakers"
 }
 
+pub const stones: List<Preset> = Preset.all.filter(preset => preset.shape() is :stone(_, _))
+
 pub fn Preset.shape(self) -> Shape {
   match self {
     :boulder => stone_shape(polar(boulder_radius), Point {})

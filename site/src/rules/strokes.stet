@@ -1,0 +1,64 @@
+// Turns what a hand drew into a shape.
+import ./outline { Outline }
+import ./path
+import ./point { Point }
+import ./shape { Dot, Shape, to_points }
+
+// A stroke that ends this near to an earlier part of itself was meant to join it there.
+const joining_distance = 14.0
+
+// Closes a stroke and gives it an axle. This is none if there's nowhere with room for one.
+pub fn stone_from(stroke: [Point]) -> Shape? {
+  loop_points = path.closed(without_tails(evened(stroke)))
+  var corners = smoothed(evened(loop_points)).map(Dot.near)
+  _ = corners.pop()
+  outline = Outline(to_points(corners))
+  axle = Dot.near(try outline.suggest_axle())
+  if outline.holds_axle(axle.point()) { :stone(corners, axle) } else { none }
+}
+
+// Spaces the points evenly, a few pixels apart, however fast the hand moved.
+fn evened(stroke: [Point]) -> List<Point> {
+  length = path.length(stroke)
+  if length == 0.0 { return [] }
+  pieces = (length / 4.0).ceil().to_int_clamped(1, 600)
+  var points = List<Point>(), start = 0.0
+  for edge in path.edges(stroke) {
+    end = start + edge.from.distance_to(edge.to)
+    while points.size < pieces {
+      along = length * F64(points.size) / F64(pieces)
+      if along >= end { break }
+      points.push(edge.from.part_way_to(edge.to, (along - start) / (end - start)))
+    }
+
+    start = end
+  }
+
+  points + [stroke[stroke.size - 1]]
+}
+
+// Takes out the tremor of a hand and the steps between pixels. The ends stay where they are.
+fn smoothed(take points: List<Point>) -> List<Point> {
+  for _ in 0..3 {
+    rough = copy points
+    for i in 1..rough.size - 1 {
+      points[i] = (rough[i - 1] + rough[i] * 2.0 + rough[i + 1]) / 4.0
+    }
+  }
+
+  points
+}
+
+// A hand often overshoots the start. This cuts the loop where its two ends come closest.
+fn without_tails(points: [Point]) -> List<Point> {
+  tail = points.size / 4
+  var first = 0, last = points.size - 1, gap = joining_distance
+  for i in 0..tail {
+    for j in points.size - tail..points.size {
+      distance = points[i].distance_to(points[j])
+      if distance < gap { (first, last, gap) = (i, j, distance) }
+    }
+  }
+
+  points[first..last + 1]
+}

@@ -1,0 +1,35 @@
+import math { tau }
+import ./door { Door }
+import ./presets { points }
+
+fn door_from(shape: Shape?) -> Door {
+  Door.from_shape(shape else panic("refused")) else panic("no door")
+}
+
+// A circle that's drawn on whole pixels, and drifts outward by `drift` in each turn.
+fn hand_circle(turns: F64, drift: F64) -> List<Point> {
+  List.filled_by(400, i => {
+    turn = turns * F64(i) / 399.0
+    point = Point.toward(tau * turn) * (120.0 + drift * turn)
+    Point { x: point.x.round(), y: point.y.round() }
+  })
+}
+
+test "a circle that stops short or overshoots is closed, with nothing to correct" {
+  door = door_from(stone_from(hand_circle(each(0.9, 1.0, 1.15), each(0.0, 6.0))))
+  expect door.hidden_outline.is_empty() and door.digs.is_empty()
+  expect door.axle.length() < 5.0
+  expect door.wheel.rim().all(tip => tip.length().is_near(121.0, 9.0))
+}
+
+test "a dot or a line makes no stone" {
+  expect stone_from([]) is none
+  expect stone_from(points([(5, 5), (5, 5)])) is none
+  expect stone_from(points([(-100, 0), (100, 9)])) is none
+}
+
+test "any stroke that's accepted as a stone makes a door" (stroke: List<(i8, i8)>) {
+  set_time_limit(120s)
+  drawn = stone_from(points(stroke.map(((x, y)) => (Int(x), Int(y))))) else return
+  expect Door.from_shape(drawn) is not none
+}

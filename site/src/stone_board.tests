@@ -1,0 +1,69 @@
+import test_tabs { css, open_blank_tab, open_tab }
+import ./reading { draw, stone_extent, trace_path }
+
+with test_tabs
+
+const board = "#stone-board"
+const oblong: List<(Int, Int)> = [(-150, -90), (110, -90), (110, 70), (-150, 70), (-150, -80)]
+const square_extent: List<Int> = [-124, 124, -124, 124]
+
+test "a drawn loop becomes the stone, and the new door rolls" {
+  tab = open_tab("/")
+  tab.click("Pause")
+  draw(tab, board, oblong)
+  expect stone_extent(tab) == [-130, 130, -80, 80]
+  expect tab.is_visible("Pause") and tab.count(css(".pencil")) == 0
+}
+
+test "a line is refused, and the stone stays" {
+  tab = open_tab("/")
+  tab.click("Square")
+  draw(tab, board, [(-150, -150), (150, -140)])
+  expect tab.is_visible("That has no room for an axle. Draw a wider loop.")
+  expect stone_extent(tab) == square_extent
+}
+
+test "Undo and Redo go through the stones, and choosing one twice is one step" {
+  tab = open_tab("/")
+  expect tab.is_disabled("Undo") and tab.is_disabled("Redo")
+  tab.click("Square")
+  tab.click("Square")
+  draw(tab, board, oblong)
+  expect tab.attribute(css("[aria-label=Square]"), "aria-pressed") == "false"
+  tab.click("Undo")
+  expect stone_extent(tab) == square_extent
+  expect tab.attribute(css("[aria-label=Square]"), "aria-pressed") == "true"
+  tab.press("ctrl+z")
+  expect tab.is_disabled("Undo")
+  tab.press("ctrl+shift+z")
+  tab.click("Redo")
+  expect stone_extent(tab) == [-130, 130, -80, 80] and tab.is_disabled("Redo")
+}
+
+test "Escape abandons a stroke" {
+  tab = open_tab("/")
+  trace_path(tab, board, oblong)
+  expect tab.count(css(".pencil")) == 1
+  tab.press("escape")
+  tab.pointer_up()
+  expect tab.count(css(".pencil")) == 0 and tab.is_disabled("Undo")
+}
+
+test "a second finger doesn't disturb a stroke, and an interrupted one is dropped" {
+  tab = open_blank_tab()
+  tab.add_touch_screen()
+  tab.visit("/")
+  tab.finger_down(css(board), -150.0, -90.0)
+  tab.finger_down(css(board), 180.0, 180.0, finger: 2)
+  tab.finger_move(css(board), 170.0, -180.0, finger: 2)
+  tab.finger_up(finger: 2)
+  for (x, y) in oblong { tab.finger_move(css(board), F64(x), F64(y)) }
+  tab.finger_up()
+  expect stone_extent(tab) == [-130, 130, -80, 80]
+
+  tab.click("Square")
+  tab.finger_down(css(board), -150.0, -90.0)
+  for (x, y) in oblong { tab.finger_move(css(board), F64(x), F64(y)) }
+  tab.cancel_touch()
+  expect stone_extent(tab) == square_extent and tab.count(css(".pencil")) == 0
+}
