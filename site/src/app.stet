@@ -54,7 +54,7 @@ view StonePanel() {
   <section class="panel stone-panel" aria-label="The stone">
     <header>
       <h2>"The stone"</h2>
-      <p>"Draw a loop to cut a new one."</p>
+      <p>"Draw a loop, or drag the axle."</p>
     </header>
     <StoneBoard/>
     <footer>

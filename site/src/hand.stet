@@ -4,26 +4,37 @@ import ./rules/point { Point }
 import ./rules/strokes
 import ./workshop
 
-pub type Gesture = outline(List<Point>)
+// A press that strays no further than this is a tap.
+const tap_distance = 4.0
+
+// A drag keeps where its piece started, so that the piece doesn't jump to the pointer.
+pub type Gesture = outline | axle(from: Point)
 
 // Only the pointer that began a gesture can go on with it, so a second finger does nothing.
-data Hold { pointer: Int, gesture: Gesture }
+data Hold { pointer: Int, gesture: Gesture, trail: List<Point>, is_tap: Bool = true }
 
 var hold: Hold? = none
 
-pub live gesture = @hold?.gesture
+// What has been drawn so far, if this is the gesture that's under way.
+pub fn stroke_of(gesture: Gesture) -> List<Point> {
+  if @hold is some(held) and held.gesture == gesture and not held.is_tap { held.trail } else { [] }
+}
 
-pub fn begin(event: PointerEvent, gesture: Gesture) {
+pub fn begin(event: PointerEvent, gesture: Gesture, at: Point) {
   if event.button != 0 { return }
   if @hold is some(held) and held.pointer != event.id { return }
-  @hold = Hold { pointer: event.id, gesture }
+  @hold = Hold { pointer: event.id, gesture, trail: [at] }
 }
 
 pub fn move(event: PointerEvent, to: Point) {
-  if edit @hold is some(held) and held.pointer == event.id {
-    match edit held.gesture {
-      :outline(stroke) => stroke.push(to)
-    }
+  held = @hold else return
+  if held.pointer != event.id { return }
+  shift = to - held.trail[0]
+  if held.is_tap and shift.length() <= tap_distance { return }
+  @hold = Hold { ..held, trail: held.trail + [to], is_tap: false }
+  match held.gesture {
+    :outline => {}
+    :axle(from) => if workshop.with_axle_at(from + shift) is some(next) { workshop.try_out(next) }
   }
 }
 
@@ -31,7 +42,8 @@ pub fn release(event: PointerEvent) {
   held = @hold else return
   if held.pointer != event.id { return }
   match held.gesture {
-    :outline(stroke) => finish_outline(stroke)
+    :outline => finish_outline(held.trail)
+    :axle(_) => workshop.keep_draft()
   }
 
   drop_all()
@@ -41,7 +53,10 @@ pub fn cancel(event: PointerEvent) {
   if @hold?.pointer == event.id { drop_all() }
 }
 
-pub fn drop_all() { @hold = none }
+pub fn drop_all() {
+  @hold = none
+  workshop.drop_draft()
+}
 
 // A button that's let go in another window is never reported.
 task drop_on_blur {

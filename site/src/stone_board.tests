@@ -1,5 +1,6 @@
 import test_tabs { css, open_blank_tab, open_tab }
-import ./reading { draw, stone_extent, trace_path }
+import ./reading { corners, draw, stone_extent, trace_path }
+import ./rules/path
 
 with test_tabs
 
@@ -66,4 +67,45 @@ test "a second finger doesn't disturb a stroke, and an interrupted one is droppe
   for (x, y) in oblong { tab.finger_move(css(board), F64(x), F64(y)) }
   tab.cancel_touch()
   expect stone_extent(tab) == square_extent and tab.count(css(".pencil")) == 0
+}
+
+test "dragging the axle changes the track at once, and is one step to undo" {
+  tab = open_tab("/")
+  tab.click("Square")
+  trace_path(tab, board, [(5, 5), (20, 5), (45, -15)])
+  expect stone_extent(tab) == [-164, 84, -104, 144]
+
+  // The track's peaks are as far below the axle as the nearest side, and its pits as the far
+  // corner.
+  box = path.bounds(corners(tab, "#scene .surface"))
+  expect (box.top / box.bottom).is_near(83.74 / F64(163.74).hypot(143.74), 0.003)
+  tab.pointer_up()
+  expect stone_extent(tab) == [-164, 84, -104, 144]
+  tab.click("Undo")
+  expect stone_extent(tab) == square_extent
+}
+
+test "an axle that's dragged off the stone stays where it last fitted" {
+  tab = open_tab("/")
+  tab.click("Square")
+  draw(tab, board, [(0, 0), (100, 0), (120, 0), (190, 0)])
+  expect stone_extent(tab) == [-224, 24, -124, 124]
+}
+
+test "Escape puts the axle back, and a tap on it changes nothing" {
+  tab = open_tab("/")
+  before = stone_extent(tab)
+  trace_path(tab, board, [(0, 0), (40, 0)])
+  tab.press("escape")
+  tab.point_at(css(board), 60.0, 0.0)
+  tab.pointer_up()
+  draw(tab, board, [(0, 0), (2, 1)])
+  expect stone_extent(tab) == before and tab.is_disabled("Undo")
+}
+
+test "the arrow keys move the axle" {
+  tab = open_tab("/")
+  tab.click("Square")
+  for key in ["right", "right", "up"] { tab.press_in(css(".axle-handle"), key) }
+  expect stone_extent(tab) == [-134, 114, -119, 129]
 }

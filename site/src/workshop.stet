@@ -3,18 +3,33 @@ import extra/undo
 import ./rolling
 import ./rules/design { Design }
 import ./rules/door { Door }
-import ./rules/shape { Shape }
+import ./rules/point { Point }
+import ./rules/shape { Shape, mounted_stone }
 
-pub var design = Design.first()
+var kept = Design.first()
+
+// While something is dragged, this is shown in its place. Only the end of a drag is a step to undo.
+var draft: Design? = none
 var history = undo.History<Design>.new(200)
 
+pub live design = @draft else @kept
 pub live shape = @design.shape
 pub live door = Door.from_shape(@shape) else panic("only shapes that make a door are kept")
 pub live can_undo = @history.can_undo()
 pub live can_redo = @history.can_redo()
 
 pub fn change(take next: Design) {
-  if next != @design { @history.record(replace(edit @design, next)) }
+  @draft = none
+  if next != @kept { @history.record(replace(edit @kept, next)) }
+}
+
+pub fn try_out(take next: Design) { @draft = next }
+pub fn keep_draft() { change(@design) }
+pub fn drop_draft() { @draft = none }
+
+// The design with its axle moved, if the stone has room for it there.
+pub fn with_axle_at(axle: Point) -> Design? {
+  Design { ..@design, shape: try mounted_stone(@door.outline, axle) }
 }
 
 // Puts a new door in the cave mouth, and rolls it open.
@@ -23,5 +38,12 @@ pub fn start_with(shape: Shape) {
   rolling.replay()
 }
 
-pub fn step_back() { @history.undo(edit @design) }
-pub fn step_forward() { @history.redo(edit @design) }
+pub fn step_back() {
+  drop_draft()
+  @history.undo(edit @kept)
+}
+
+pub fn step_forward() {
+  drop_draft()
+  @history.redo(edit @kept)
+}

@@ -1,4 +1,5 @@
 // What a person has drawn: either a stone with its axle, or a stretch of ground.
+import ./outline { Outline }
 import ./point { Point }
 import ./wheel { Repeats }
 
@@ -20,6 +21,12 @@ pub type Shape = stone(corners: List<Dot>, axle: Dot) | ground(line: List<Dot>, 
 
 pub fn stone_shape(corners: [Point], axle: Point) -> Shape {
   :stone(corners.map(Dot.near), Dot.near(axle))
+}
+
+// The same, but none unless the stone has room for its axle once both have been rounded.
+pub fn mounted_stone(corners: [Point], axle: Point) -> Shape? {
+  outline = Outline(to_points(corners.map(Dot.near)))
+  if outline.holds_axle(Dot.near(axle).point()) { stone_shape(corners, axle) } else { none }
 }
 
 pub fn ground_shape(line: [Point], repeats: Repeats) -> Shape {

@@ -2,7 +2,7 @@
 import ./outline { Outline }
 import ./path
 import ./point { Point }
-import ./shape { Dot, Shape, to_points }
+import ./shape { Shape, mounted_stone }
 
 // A stroke that ends this near to an earlier part of itself was meant to join it there.
 const joining_distance = 14.0
@@ -10,11 +10,9 @@ const joining_distance = 14.0
 // Closes a stroke and gives it an axle. This is none if there's nowhere with room for one.
 pub fn stone_from(stroke: [Point]) -> Shape? {
   loop_points = path.closed(without_tails(evened(stroke)))
-  var corners = smoothed(evened(loop_points)).map(Dot.near)
+  var corners = smoothed(evened(loop_points))
   _ = corners.pop()
-  outline = Outline(to_points(corners))
-  axle = Dot.near(try outline.suggest_axle())
-  if outline.holds_axle(axle.point()) { :stone(corners, axle) } else { none }
+  mounted_stone(corners, try Outline(corners).suggest_axle())
 }
 
 // Spaces the points evenly, a few pixels apart, however fast the hand moved.

@@ -6,6 +6,7 @@ import ./stone { Axle, Stone }
 import ./svg
 
 const half_width = 200.0
+const grip_radius = 16.0
 
 fn place_of(event: PointerEvent) -> Point {
   margin = half_width - 6.0
@@ -15,8 +16,27 @@ fn place_of(event: PointerEvent) -> Point {
   }
 }
 
+fn press(event: PointerEvent) {
+  (at, axle) = (place_of(event), workshop.door.axle)
+  hand.begin(event, if at.distance_to(axle) <= grip_radius { :axle(axle) } else { :outline }, at)
+}
+
+// How far an arrow key moves a piece. It's none for any other key.
+fn nudge_of(event: KeyEvent) -> Point? {
+  step = match event.key {
+    "ArrowLeft" => Point { x: -5.0 }
+    "ArrowRight" => Point { x: 5.0 }
+    "ArrowUp" => Point { y: -5.0 }
+    "ArrowDown" => Point { y: 5.0 }
+    else => return none
+  }
+
+  event.prevent_default()
+  step
+}
+
 pub view StoneBoard() {
-  live stroke = if hand.gesture is some(:outline(points)) { svg.line(points) } else { "" }
+  live stroke = hand.stroke_of(:outline)
 
   <svg
     id="stone-board"
@@ -24,20 +44,39 @@ pub view StoneBoard() {
     viewBox="{-half_width} {-half_width} {2.0 * half_width} {2.0 * half_width}"
     role="group"
     aria-label="Drawing board for the stone"
-    on.pointerdown={hand.begin(event, :outline([place_of(event)]))}
+    on.pointerdown={press(event)}
     on.pointermove={hand.move(event, place_of(event))}
     on.pointerup={hand.release(event)}
     on.pointercancel={hand.cancel(event)}
   >
-    <g class="work" class.faded={@stroke.has('L')}>
+    <g class="work" class.faded={not @stroke.is_empty()}>
       <g transform={svg.move_to(workshop.door.axle)}>
         <Stone door={workshop.door}/>
-        <Axle/>
       </g>
+      <AxleHandle/>
     </g>
-    if @stroke != "" {
-      <path class="closing" d="{@stroke}Z"/>
-      <path class="pencil" d={@stroke}/>
+    if not @stroke.is_empty() {
+      <path class="closing" d={svg.polygon(@stroke)}/>
+      <path class="pencil" d={svg.line(@stroke)}/>
     }
   </svg>
+}
+
+view AxleHandle() {
+  fn nudge(event: KeyEvent) {
+    step = nudge_of(event) else return
+    workshop.change(workshop.with_axle_at(workshop.door.axle + step) else return)
+  }
+
+  <g
+    class="handle axle-handle"
+    transform={svg.move_to(workshop.door.axle)}
+    tabindex="0"
+    role="application"
+    aria-label="Axle. Drag it, or use the arrow keys."
+    on.keydown={nudge(event)}
+  >
+    <circle class="grip" r={grip_radius}/>
+    <Axle/>
+  </g>
 }
