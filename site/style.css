@@ -58,6 +58,7 @@ svg { stroke-linejoin: round; stroke-linecap: round }
 
 .scene-panel { grid-area: scene }
 .stone-panel { grid-area: stone }
+.track-panel { grid-area: track }
 
 .panel > header, .panel > footer {
   display: flex;
@@ -66,7 +67,7 @@ svg { stroke-linejoin: round; stroke-linecap: round }
   gap: 0.2rem 0.8rem;
   padding: 0.45rem 0.9rem;
 
-  h2 { color: var(--stone); font-size: 1.15rem }
+  h2 { margin: 0; color: var(--stone); font: 600 1.2rem var(--font-heading) }
   p { margin: 0; color: var(--muted-foreground); font-size: 0.85rem }
 }
 

@@ -8,6 +8,7 @@ import ./views/scene { Scene }
 import ./views/shelf { Shelf }
 import ./views/stone_board { StoneBoard }
 import ./views/toolbar { Toolbar }
+import ./views/track_board { RepeatsStepper, TrackBoard }
 import ./workshop
 
 type Command = undo | redo | let_go
@@ -44,6 +45,7 @@ view Page() {
         <RollControls/>
       </section>
       <StonePanel/>
+      <TrackPanel/>
     </main>
     <toasts.ToastList/>
     <tooltips.Tooltips/>
@@ -59,6 +61,20 @@ view StonePanel() {
     <StoneBoard/>
     <footer>
       <Shelf label="Stones to start from" presets={presets.stones}/>
+    </footer>
+  </section>
+}
+
+view TrackPanel() {
+  <section class="panel track-panel" aria-label="The track">
+    <header>
+      <h2>"The track"</h2>
+      <p>"Draw a stretch of ground, long or short."</p>
+      <RepeatsStepper/>
+    </header>
+    <TrackBoard/>
+    <footer>
+      <Shelf label="Tracks to start from" presets={presets.grounds}/>
     </footer>
   </section>
 }

@@ -7,8 +7,11 @@ import ./workshop
 // A press that strays no further than this is a tap.
 const tap_distance = 4.0
 
+// The track's board gives this much of its width to one turn of the wheel, at most.
+pub const turn_width = 880.0
+
 // A drag keeps where its piece started, so that the piece doesn't jump to the pointer.
-pub type Gesture = outline | axle(from: Point)
+pub type Gesture = outline | ground | axle(from: Point)
 
 // Only the pointer that began a gesture can go on with it, so a second finger does nothing.
 data Hold { pointer: Int, gesture: Gesture, trail: List<Point>, is_tap: Bool = true }
@@ -33,7 +36,7 @@ pub fn move(event: PointerEvent, to: Point) {
   if held.is_tap and shift.length() <= tap_distance { return }
   @hold = Hold { ..held, trail: held.trail + [to], is_tap: false }
   match held.gesture {
-    :outline => {}
+    :outline | :ground => {}
     :axle(from) => if workshop.with_axle_at(from + shift) is some(next) { workshop.try_out(next) }
   }
 }
@@ -43,6 +46,7 @@ pub fn release(event: PointerEvent) {
   if held.pointer != event.id { return }
   match held.gesture {
     :outline => finish_outline(held.trail)
+    :ground => finish_ground(held.trail)
     :axle(_) => workshop.keep_draft()
   }
 
@@ -70,5 +74,12 @@ fn finish_outline(stroke: [Point]) {
   match strokes.stone_from(stroke) {
     some(shape) => workshop.start_with(shape)
     none => toasts.show("That has no room for an axle. Draw a wider loop.", kind: :warning)
+  }
+}
+
+fn finish_ground(stroke: [Point]) {
+  match strokes.ground_from(stroke, turn_width) {
+    some(shape) => workshop.start_with(shape)
+    none => toasts.show("That's too short to roll on. Draw further sideways.", kind: :warning)
   }
 }

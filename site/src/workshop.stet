@@ -5,6 +5,7 @@ import ./rules/design { Design }
 import ./rules/door { Door }
 import ./rules/point { Point }
 import ./rules/shape { Shape, mounted_stone }
+import ./rules/wheel { Repeats }
 
 var kept = Design.first()
 
@@ -36,6 +37,11 @@ pub fn with_axle_at(axle: Point) -> Design? {
 pub fn start_with(shape: Shape) {
   change(Design { shape })
   rolling.replay()
+}
+
+pub fn change_repeats(by: Int) {
+  repeats = Repeats.of(@door.wheel.repeats + by) else return
+  start_with(@door.with_repeats(@shape, repeats))
 }
 
 pub fn step_back() {

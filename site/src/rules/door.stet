@@ -4,7 +4,7 @@ import ./ground { Ground }
 import ./outline { Outline }
 import ./point { Point }
 import ./runs { Run }
-import ./shape { Shape, to_points }
+import ./shape { Shape, ground_shape, to_points }
 import ./track { Track }
 import ./wheel { Repeats, Wheel }
 
@@ -50,3 +50,11 @@ fn on_its_track(wheel: Wheel, axle: Point, outline: [Point]) -> Door {
 
 // How far the axle goes in one turn.
 pub fn Door.turn_length(self) -> F64 { @track.repeat_length() * F64(@wheel.repeats) }
+
+// The shape that keeps this door's bumps, and has its wheel cover another number of them.
+pub fn Door.with_repeats(self, drawn: Shape, repeats: Repeats) -> Shape {
+  match drawn {
+    :ground(line, _) => :ground(line, repeats)
+    :stone(_, _) => ground_shape(@track.surface(0, @track.spokes_per_repeat()), repeats)
+  }
+}

@@ -57,3 +57,16 @@ test "a preset is flagged if a plain search finds it buried, and not if it's cle
     expect deepest_burial(door) > 0.2
   }
 }
+
+test "changing the repeats and changing them back gives the same stone" {
+  stone = each(Preset.boulder, Preset.square, Preset.egg).shape()
+  door = Door.from_shape(stone) else panic("no door")
+  more = door.with_repeats(stone, door.wheel.repeats + 1)
+  larger = Door.from_shape(more) else panic("no door")
+  again = Door.from_shape(larger.with_repeats(more, door.wheel.repeats)) else panic("no door")
+  expect larger.wheel.repeats == door.wheel.repeats + 1
+  for spoke in 0..840 {
+    expected = door.wheel.radius_at(F64(spoke)) * 170.0 / door.wheel.reach()
+    expect again.wheel.radius_at(F64(spoke)).is_near(expected, 0.1)
+  }
+}

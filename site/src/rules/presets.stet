@@ -21,6 +21,7 @@ pub table Preset | label: Str {
 }
 
 pub const stones: List<Preset> = Preset.all.filter(preset => preset.shape() is :stone(_, _))
+pub const grounds: List<Preset> = Preset.all.filter(preset => not stones.has(preset))
 
 pub fn Preset.shape(self) -> Shape {
   match self {

@@ -1,9 +1,11 @@
 // What a person has drawn: either a stone with its axle, or a stretch of ground.
 import ./outline { Outline }
+import ./path
 import ./point { Point }
 import ./wheel { Repeats }
 
 const dots_per_pixel = 50.0
+const ground_size = 1000.0
 
 // A point that's been rounded for keeping, so that it reads back exactly.
 pub data Dot { x: i16, y: i16 }
@@ -29,6 +31,9 @@ pub fn mounted_stone(corners: [Point], axle: Point) -> Shape? {
   if outline.holds_axle(Dot.near(axle).point()) { stone_shape(corners, axle) } else { none }
 }
 
+// Only the ground's proportions matter, so it's centered and scaled to use the range of a Dot.
 pub fn ground_shape(line: [Point], repeats: Repeats) -> Shape {
-  :ground(line.map(Dot.near), repeats)
+  box = path.bounds(line)
+  scale = ground_size / max(max(box.width(), box.height()), 1.0)
+  :ground(line.map(point => Dot.near((point - box.at(0.5, 0.5)) * scale)), repeats)
 }

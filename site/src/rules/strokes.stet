@@ -2,10 +2,16 @@
 import ./outline { Outline }
 import ./path
 import ./point { Point }
-import ./shape { Shape, mounted_stone }
+import ./shape { Shape, ground_shape, mounted_stone }
+import ./wheel { Repeats, most_repeats }
 
 // A stroke that ends this near to an earlier part of itself was meant to join it there.
 const joining_distance = 14.0
+
+const shortest_stretch = 40.0
+
+// Ends whose heights differ by less than this part of the stretch's length were meant to be level.
+const accidental_slope = 0.15
 
 // Closes a stroke and gives it an axle. This is none if there's nowhere with room for one.
 pub fn stone_from(stroke: [Point]) -> Shape? {
@@ -13,6 +19,22 @@ pub fn stone_from(stroke: [Point]) -> Shape? {
   var corners = smoothed(evened(loop_points))
   _ = corners.pop()
   mounted_stone(corners, try Outline(corners).suggest_axle())
+}
+
+// Takes a stroke as one repeat of the ground, and has it repeat about as often as it fits into
+// `turn_width`. This is none if it's too short.
+pub fn ground_from(stroke: [Point], turn_width: F64) -> Shape? {
+  width = path.bounds(stroke).width()
+  if width < shortest_stretch { return none }
+  repeats = Repeats((turn_width / width).round().to_int_clamped(1, most_repeats))
+  ground_shape(leveled(smoothed(evened(stroke))), repeats)
+}
+
+// Tilts a line so that its ends meet when it repeats. A larger difference is left as a cliff.
+fn leveled(line: [Point]) -> List<Point> {
+  (first, span) = (line[0], line[line.size - 1] - line[0])
+  if span.y.abs() >= span.x.abs() * accidental_slope { return line }
+  line.map(point => Point { x: point.x, y: point.y - (point.x - first.x) * span.y / span.x })
 }
 
 // Spaces the points evenly, a few pixels apart, however fast the hand moved.

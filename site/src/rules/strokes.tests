@@ -33,3 +33,26 @@ test "any stroke that's accepted as a stone makes a door" (stroke: List<(i8, i8)
   drawn = stone_from(points(stroke.map(((x, y)) => (Int(x), Int(y))))) else return
   expect Door.from_shape(drawn) is not none
 }
+
+test "a stretch repeats about as often as it fits, whichever way it's drawn" {
+  stroke = points([(100, 50), (200, 20), (300, 50)])
+  door = door_from(ground_from(stroke, 840.0))
+  expect door.wheel.repeats == 4
+  backward = door_from(ground_from(stroke.reversed(), 840.0))
+  expect backward.wheel.radius_at(50.0).is_near(door.wheel.radius_at(50.0), 0.05)
+  expect door_from(ground_from(points([(0, 0), (45, 0)]), 840.0)).wheel.repeats == 8
+  expect ground_from(points([(0, 0), (39, 90)]), 840.0) is none
+}
+
+test "a slight slope is leveled, and a steep one ends in a cliff" {
+  level = door_from(ground_from(points([(0, 0), (200, 20)]), 840.0))
+  expect level.wheel.lobe.all(radius => radius > 16_990)
+  ramp = door_from(ground_from(points([(0, 0), (200, 60)]), 840.0))
+  expect ramp.wheel.radius_at(-1.0) - ramp.wheel.radius_at(0.0) > 50.0
+}
+
+test "any stroke that's accepted as ground makes a door" (stroke: List<(i8, i8)>) {
+  set_time_limit(120s)
+  drawn = ground_from(points(stroke.map(((x, y)) => (Int(x) * 4, Int(y)))), 840.0) else return
+  expect Door.from_shape(drawn) is not none
+}

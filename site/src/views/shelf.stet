@@ -26,8 +26,8 @@ view PresetButton(preset: Preset) {
       :stone(corners, _) => <svg viewBox="-180 -180 360 360" aria-hidden="true">
         <path class="small-stone" d={svg.polygon(to_points(corners))}/>
       </svg>
-      :ground(line, _) => <svg viewBox="0 -130 600 260" aria-hidden="true">
-        <path class="small-ground" d={svg.area_below(twice(to_points(line)), 130.0)}/>
+      :ground(line, _) => <svg viewBox="0 -170 600 230" aria-hidden="true">
+        <path class="small-ground" d={svg.area_below(twice(to_points(line)), 60.0)}/>
       </svg>
     }
   </button>
@@ -36,6 +36,9 @@ view PresetButton(preset: Preset) {
 // Two repeats of a line, with their bumps made taller so that they show at this size.
 fn twice(line: [Point]) -> List<Point> {
   box = path.bounds(line)
-  once = line.map(point => Point { x: point.x, y: (point.y - box.bottom) * 2.0 + 60.0 })
-  once + once.map(point => point + Point { x: box.width() })
+  once = line.map(point => {
+    Point { x: point.x - box.left, y: (point.y - box.bottom) * 2.0 } * (300.0 / box.width())
+  })
+
+  once + once.map(point => point + Point { x: 300.0 })
 }

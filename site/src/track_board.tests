@@ -1,0 +1,73 @@
+import test_tabs { BrowserTab, css, open_tab }
+import ./reading { corners, draw, numbers, stone_extent, trace_path }
+import ./rules/path
+
+with test_tabs
+
+const board = "#track-board"
+
+// It's 220 long and 55 high, so its slopes are a half.
+const tent: List<(Int, Int)> = [(100, 150), (210, 95), (320, 150)]
+
+// Two spokes of the stone, each as a part of the first one. They should lie on the tent's flanks,
+// since its tip is rounded when the stroke is smoothed.
+fn expect_spokes(tab: BrowserTab, spokes: [Int], part: F64) {
+  rim = corners(tab, "#stone-board .stone")
+  for spoke in spokes {
+    expect (rim[spoke].length() / rim[0].length()).is_near(part, 0.004)
+  }
+}
+
+// On a slope of a half, the radius shrinks by a factor of e^0.5 for each radian.
+test "drawn ground is sunk until its wheel closes, for each number of repeats" {
+  tab = open_tab("/")
+  draw(tab, board, tent)
+  expect tab.texts(css("output")) == ["4 repeats to a turn"]
+  expect_spokes(tab, [84, 126, 840 - 84], 0.7304)
+  tab.click("Fewer repeats")
+  tab.click("Fewer repeats")
+  expect tab.texts(css("output")) == ["2 repeats to a turn"]
+  expect_spokes(tab, [168, 252, 840 - 168], 0.5335)
+
+  // The bumps are still a quarter as high as they are long.
+  repeat_length = numbers(tab, "#track-board .axle-line", "d")[2] / 2.0
+  bump_height = path.bounds(corners(tab, "#track-board .surface")).height()
+  expect (bump_height / repeat_length).is_near(0.25, 0.01)
+}
+
+test "the board numbers each repeat of a turn" {
+  tab = open_tab("/")
+  expect tab.texts(css(".repeat")) == ["repeat 1"]
+  tab.click("Clover")
+  expect tab.texts(css(".repeat")) == ["repeat 1", "repeat 2", "repeat 3"]
+}
+
+test "the repeats stay from 1 to 8, and Undo brings back the drawn stone" {
+  tab = open_tab("/")
+  boulder = stone_extent(tab)
+  expect tab.is_disabled("Fewer repeats")
+  for _ in 0..7 { tab.click("More repeats") }
+  expect tab.texts(css("output")) == ["8 repeats to a turn"] and tab.is_disabled("More repeats")
+  for _ in 0..7 { tab.click("Undo") }
+  expect stone_extent(tab) == boulder
+}
+
+test "the axle of a stone that came from the ground can be moved too" {
+  tab = open_tab("/")
+  draw(tab, board, [(100, 100), (320, 100)])
+  expect stone_extent(tab) == [-170, 170, -170, 170]
+  draw(tab, "#stone-board", [(0, 0), (0, 50)])
+  expect stone_extent(tab) == [-170, 170, -220, 120]
+  expect tab.texts(css("output")) == ["1 repeat to a turn"]
+}
+
+test "a short stroke is refused, and an abandoned one is dropped" {
+  tab = open_tab("/")
+  draw(tab, board, [(100, 40), (110, 200)])
+  expect tab.is_visible("That's too short to roll on. Draw further sideways.")
+  trace_path(tab, board, tent)
+  expect tab.count(css("#track-board .pencil")) == 1 and tab.count(css(".pencil")) == 1
+  tab.press("escape")
+  tab.pointer_up()
+  expect tab.is_disabled("Undo")
+}
