@@ -57,7 +57,7 @@ svg { stroke-linejoin: round; stroke-linecap: round }
 }
 
 .scene-panel { grid-area: scene }
-.stone-panel { grid-area: stone }
+.stone-panel { grid-area: stone; display: flex; flex-direction: column }
 .track-panel { grid-area: track }
 
 .panel > header, .panel > footer {
@@ -72,6 +72,8 @@ svg { stroke-linejoin: round; stroke-linecap: round }
 }
 
 .panel > footer > * { flex: 1 1 100% }
+
+.panel button.small { background: var(--rule); &:hover:enabled { background: #454e78 } }
 
 /* What the two drawing boards share. */
 .board {

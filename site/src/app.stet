@@ -3,6 +3,7 @@ import widgets/toasts
 import widgets/tooltips
 import ./hand
 import ./rules/presets
+import ./views/findings { Findings }
 import ./views/roll_controls { RollControls }
 import ./views/scene { Scene }
 import ./views/shelf { Shelf }
@@ -62,6 +63,7 @@ view StonePanel() {
     <footer>
       <Shelf label="Stones to start from" presets={presets.stones}/>
     </footer>
+    <Findings/>
   </section>
 }
 

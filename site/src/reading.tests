@@ -46,3 +46,12 @@ pub fn stone_extent(tab: BrowserTab) -> List<Int> {
   box = path.bounds(corners(tab, "#stone-board .stone"))
   [box.left, box.right, box.top, box.bottom].map(side => side.round().to_int_clamped())
 }
+
+// Where each separate line of a path begins.
+pub fn starts(tab: BrowserTab, selector: Str) -> List<Point> {
+  data = tab.attribute(css(selector), "d") else panic("no path")
+  data.split('M').list()[1..].map(part => {
+    [x, y, ..] = numbers_in(part) else panic("an empty line")
+    Point { x, y }
+  })
+}

@@ -28,9 +28,15 @@ pub fn find_digs(wheel: Wheel, track: Track) -> List<Dig> {
       bite.axle_x += track.repeat_length()
     }
 
-    deepest = stretch.max_by(bite => bite.depth) else panic("a run isn't empty")
-    Dig { surface: stretch.map(bite => bite.point), deepest }
+    Dig { surface: stretch.map(bite => bite.point), deepest: deepest_of(stretch) }
   })
+}
+
+// Depths are only found to within 1%, so several bites may tie. This takes the middle one.
+fn deepest_of(bites: [Bite]) -> Bite {
+  deepest = bites.max_by(bite => bite.depth) else panic("a dig has a bite")
+  tied = bites.filter(bite => bite.depth == deepest.depth)
+  tied[tied.size / 2]
 }
 
 // Every footprint of one repeat, and more points on the steep parts between them.
@@ -53,26 +59,26 @@ fn deepest_bite(wheel: Wheel, track: Track, reach: F64, point: Point) -> Bite? {
   half_span = max(reach * reach - point.y * point.y, 0.0).sqrt()
   first = track.turn_at(point.x - half_span).floor().to_int_clamped()
   last = track.turn_at(point.x + half_span).ceil().to_int_clamped()
-  var deepest: Bite? = none
+  var deepest: Bite? = none, depth = reach * graze
   for turn in first..=last {
     axle_x = track.contact(F64(turn)).x
     offset = Point { x: point.x - axle_x, y: point.y }
-    depth = depth_inside(wheel, F64(turn), offset, reach * graze) else continue
-    if deepest is some(bite) and bite.depth >= depth { continue }
-    deepest = Bite { point, axle_x, depth }
+    while is_buried(wheel, F64(turn), offset, depth) {
+      deepest = Bite { point, axle_x, depth }
+      depth *= 1.01
+    }
   }
 
   deepest
 }
 
-// How far short of the rim a point lies, if it has more than `margin` of stone beyond it and on
-// either side. `offset` is measured from the axle.
-fn depth_inside(wheel: Wheel, turn: F64, offset: Point, margin: F64) -> F64? {
+// Whether a point has more than `depth` of stone beyond it, and as much on either side. `offset` is
+// measured from the axle.
+fn is_buried(wheel: Wheel, turn: F64, offset: Point, depth: F64) -> Bool {
   distance = offset.length()
   spoke = turn + offset.angle() / spoke_angle
-  depth = wheel.radius_at(spoke) - distance
-  if depth <= margin { return none }
-  aside = margin / distance / spoke_angle
-  if min(wheel.radius_at(spoke - aside), wheel.radius_at(spoke + aside)) <= distance { return none }
-  depth
+  aside = depth / distance / spoke_angle
+  wheel.radius_at(spoke) > distance + depth
+    and wheel.radius_at(spoke - aside) > distance
+    and wheel.radius_at(spoke + aside) > distance
 }

@@ -58,3 +58,14 @@ pub fn Door.with_repeats(self, drawn: Shape, repeats: Repeats) -> Shape {
     :stone(_, _) => ground_shape(@track.surface(0, @track.spokes_per_repeat()), repeats)
   }
 }
+
+// The edges that were cut where an overhang came off, measured from the axle.
+pub fn Door.cut_edges(self) -> List<List<Point>> {
+  @cuts.map(cut => List.filled_by(cut.end - cut.start + 1, i => @wheel.tip(cut.start + i)))
+}
+
+// The parts of the first repeat that are there because of a correction.
+pub fn Door.corrected_track(self) -> List<List<Point>> {
+  in_first_repeat = @cuts.filter(cut => cut.start < @track.spokes_per_repeat())
+  in_first_repeat.map(cut => @track.surface(cut.start, cut.end)) + @hidden_ground
+}

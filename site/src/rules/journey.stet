@@ -26,3 +26,14 @@ pub fn Pose.angle(self) -> F64 { @turn * spoke_angle }
 
 // Where a point of the stone has got to. `offset` is its place from the axle when the door is shut.
 pub fn Pose.place(self, offset: Point) -> Point { @axle() + offset.turned(@angle()) }
+
+// The openness at which the stone is furthest into the track, if it ever digs in.
+pub fn worst_dig(door: Door) -> F64? {
+  worst = try door.digs.max_by(dig => dig.deepest.depth)
+  (repeat, whole_way) = (door.track.repeat_length(), length(door))
+  first_time = worst.deepest.axle_x.floor_mod(repeat)
+
+  // It happens once in each repeat, and is easiest to see well clear of the cave.
+  skipped = max(((whole_way * 0.7 - first_time) / repeat).floor(), 0.0)
+  (first_time + skipped * repeat) / whole_way
+}

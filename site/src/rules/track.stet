@@ -91,3 +91,22 @@ pub fn Track.turn_at(self, x: F64) -> F64 {
 pub fn Track.surface(self, first: Int, last: Int) -> List<Point> {
   List.filled_by(last - first + 1, i => @contact(F64(first + i)))
 }
+
+// Enough of the surface to reach from one x to another.
+pub fn Track.surface_between(self, left: F64, right: F64) -> List<Point> {
+  @surface(@turn_at(left).floor().to_int_clamped(), @turn_at(right).ceil().to_int_clamped())
+}
+
+// Copies lines that belong to the first repeat onto every repeat that could show between two xs.
+pub fn Track.repeated(self, lines: [List<Point>], left: F64, right: F64) -> List<List<Point>> {
+  // A line may run on into the next repeat, so this starts one early.
+  first = (left / @repeat_length()).floor().to_int_clamped() - 1
+  last = (right / @repeat_length()).floor().to_int_clamped()
+  var copies = List<List<Point>>()
+  for repeat in first..=last {
+    shift = Point { x: F64(repeat) * @repeat_length() }
+    for line in lines { copies.push(line.map(point => point + shift)) }
+  }
+
+  copies
+}

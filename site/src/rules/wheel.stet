@@ -73,6 +73,10 @@ pub fn Wheel.reach(self) -> F64 {
   F64(@lobe.max() else panic("a lobe has spokes")) / grains_per_pixel
 }
 
+pub fn Wheel.shortest_radius(self) -> F64 {
+  F64(@lobe.min() else panic("a lobe has spokes")) / grains_per_pixel
+}
+
 // The end of a spoke, measured from the axle.
 pub fn Wheel.tip(self, spoke: Int) -> Point {
   Point.toward(F64(spoke) * spoke_angle) * (F64(@radius(spoke)) / grains_per_pixel)

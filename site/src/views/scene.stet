@@ -4,7 +4,7 @@ import ../rules/journey { Pose }
 import ../workshop
 import ./backdrop { Backdrop }
 import ./cave { Cave }
-import ./road { Road }
+import ./road { Road, RoadMarks }
 import ./stone { Axle, Stone }
 import ./svg
 
@@ -28,6 +28,8 @@ task watch_window {
 }
 
 live scale = drawn_reach / workshop.door.wheel.reach()
+live from = left / @scale
+live to = right / @scale
 live pose = journey.pose_at(workshop.door, rolling.openness)
 
 pub view Scene() {
@@ -52,22 +54,29 @@ pub view Scene() {
   >
     <Backdrop/>
     <Cave wheel={workshop.door.wheel} scale={@scale}/>
-    <Road
-      door={workshop.door}
-      from={left / @scale}
-      to={right / @scale}
-      floor={bottom}
-      scale={@scale}
-    />
+    <Road door={workshop.door} from={@from} to={@to} floor={bottom} scale={@scale}/>
     <g class="door" transform={placement(@pose, @scale)}>
       <Stone door={workshop.door} scale={@scale}/>
     </g>
+    if not workshop.door.digs.is_empty() { <Overlap/> }
+    <RoadMarks door={workshop.door} from={@from} to={@to} scale={@scale}/>
     <Level/>
   </svg>
 }
 
 fn placement(pose: Pose, scale: F64) -> Text {
   "{svg.move_to(pose.axle() * scale)} rotate({pose.angle().to_degrees().round_to(2)})"
+}
+
+// Lights up whatever part of the stone is underground just now.
+view Overlap() {
+  live ground = svg.area_below(workshop.door.track.surface_between(@from, @to), bottom, @scale)
+  live rim = svg.polygon(workshop.door.wheel.rim(), @scale)
+
+  <clipPath id="underground"><path d={@ground}/></clipPath>
+  <g clip-path="url(#underground)">
+    <path class="overlap" d={@rim} transform={placement(@pose, @scale)}/>
+  </g>
 }
 
 // The axle's level path, and a plumb line to where the stone touches the ground.

@@ -5,3 +5,4 @@
 .rays { stroke: var(--stone-line); stroke-width: 2.2; opacity: 0.75 }
 .axle { fill: var(--brass); stroke: #5c3d12; stroke-width: 2 }
 .axle-pin { fill: #5c3d12 }
+.cut { fill: none; stroke: var(--corrected); stroke-width: 3.5 }

@@ -12,6 +12,7 @@ pub view Stone(door: Door, scale: F64 = 1.0) {
   <path class="groove" d={svg.polygon(@rim, scale * 0.84)}/>
   <path class="boss" d={svg.polygon(@rim, scale * 0.42)}/>
   <path class="rays" d={svg.lines(rays(door.wheel), scale)}/>
+  if not door.cuts.is_empty() { <path class="cut" d={svg.lines(door.cut_edges(), scale)}/> }
 }
 
 pub view Axle() {

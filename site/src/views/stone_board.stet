@@ -50,16 +50,36 @@ pub view StoneBoard() {
     on.pointercancel={hand.cancel(event)}
   >
     <g class="work" class.faded={not @stroke.is_empty()}>
+      if not workshop.door.hidden_outline.is_empty() { <Offcuts/> }
       <g transform={svg.move_to(workshop.door.axle)}>
         <Stone door={workshop.door}/>
       </g>
       <AxleHandle/>
     </g>
+    <path class="ruler" d="M -186 182 v 5 h 100 v -5"/>
+    <text class="ruler-label" x="-136" y="180">"1 m"</text>
     if not @stroke.is_empty() {
       <path class="closing" d={svg.polygon(@stroke)}/>
       <path class="pencil" d={svg.line(@stroke)}/>
     }
   </svg>
+}
+
+// The whole outline as it was drawn. The stone covers all of it but the parts that were cut away.
+view Offcuts() {
+  <defs>
+    <pattern
+      id="hatching"
+      width="7"
+      height="7"
+      patternUnits="userSpaceOnUse"
+      patternTransform="rotate(45)"
+    >
+      <rect class="hatching" width="2.5" height="7"/>
+    </pattern>
+  </defs>
+  <path fill="url(#hatching)" d={svg.polygon(workshop.door.outline)}/>
+  <path class="hidden-outline" d={svg.lines(workshop.door.hidden_outline)}/>
 }
 
 view AxleHandle() {

@@ -6,7 +6,7 @@ import ../rules/journey
 import ../rules/point { Point }
 import ../rules/wheel { most_repeats, spoke_count }
 import ../workshop
-import ./road { Road }
+import ./road { Road, RoadMarks }
 import ./stone { Axle }
 import ./svg
 
@@ -29,6 +29,8 @@ fn place_of(event: PointerEvent) -> Point {
 
 pub view TrackBoard() {
   live stroke = hand.stroke_of(:ground)
+  live from = -@margin / @scale
+  live to = (width - @margin) / @scale
 
   <svg
     id="track-board"
@@ -46,13 +48,8 @@ pub view TrackBoard() {
       class.faded={not @stroke.is_empty()}
       transform={svg.move_to(Point { x: @margin, y: axle_level })}
     >
-      <Road
-        door={workshop.door}
-        from={-@margin / @scale}
-        to={(width - @margin) / @scale}
-        floor={height}
-        scale={@scale}
-      />
+      <Road door={workshop.door} from={@from} to={@to} floor={height} scale={@scale}/>
+      <RoadMarks door={workshop.door} from={@from} to={@to} scale={@scale}/>
       <Repeats/>
       <Marker/>
     </g>

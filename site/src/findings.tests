@@ -1,0 +1,86 @@
+import test_tabs { BrowserTab, css, open_tab }
+import ./reading { corners, draw, numbers, posed_rim, starts }
+import ./rules/path
+
+with test_tabs
+
+fn notes(tab: BrowserTab) -> List<Text> { tab.texts(css(".note")) }
+
+// Its sides are 1.2374 m from the axle, and each repeat is 2 × 1.2374 × asinh(1) long.
+test "a square rolls clear, and its measurements are the textbook's" {
+  tab = open_tab("/")
+  tab.click("Square")
+  expect notes(tab) == ["Rolls clear, with its axle level."]
+  expect tab.texts(css("dd")) == ["8.72 m", "2.18 m", "1.24–1.75 m"]
+  expect tab.count(css(".flags, .overlap, .corrected, .cut, .hidden-outline")) == 0
+}
+
+test "a triangle's digs are flagged on both walls of every valley" {
+  tab = open_tab("/")
+  tab.click("Triangle")
+  expect notes(tab) == ["Digs into the track at 2 places in each repeat."]
+
+  // In the scene its sides are 54 from the axle, so a repeat is 2 × 54 × asinh(√3) long.
+  flags = starts(tab, "#scene .flags").filter(flag => -142.2 < flag.x < 711.1)
+  expect flags.size == 12
+  surface = path.edges(corners(tab, "#scene .surface"))
+  for i, flag in flags {
+    valley = 142.23 * (F64(i / 2) - 0.5)
+    expect (flag.x - valley).abs() < 30.0 and path.clearance(surface, flag) < 0.1
+  }
+
+  expect tab.count(css("#track-board .flags")) == 1
+}
+
+test "Show me stops the door with a corner in the ground" {
+  tab = open_tab("/")
+  tab.click("Triangle")
+  tab.click("Show me")
+  expect tab.is_visible("Roll it open")
+  stone = path.edges(path.closed(posed_rim(tab)))
+  buried = corners(tab, "#scene .surface").filter(point => path.surrounds(stone, point))
+  expect buried.any(point => path.clearance(stone, point) > 1.5)
+  expect numbers(tab, ".overlap", "transform") == numbers(tab, "#scene .door", "transform")
+}
+
+test "the moon's horns are cut away, and shown in their own color" {
+  tab = open_tab("/")
+  tab.click("Moon")
+  expect notes(tab).has("Cut away 2 parts that the axle can't see.")
+  horns = path.bounds(corners(tab, ".hidden-outline"))
+  expect horns.right.is_near(113.1, 0.1) and horns.top.is_near(-horns.bottom, 1.0)
+  expect starts(tab, "#stone-board .cut").size == 2 and starts(tab, "#scene .cut").size == 2
+  expect tab.count(css("#scene .corrected")) == 1
+
+  // The stone's axle is at an x of -75, and what's left of it stops well short of the horns' tips.
+  expect path.bounds(corners(tab, "#stone-board .stone")).right - 75.0 < 60.0
+}
+
+test "moving the axle brings a hidden part into view" {
+  tab = open_tab("/")
+  elbow: List<(Int, Int)> = [
+    (-150, -150), (-30, -150), (-30, 30), (150, 30), (150, 150), (-150, 150), (-150, -140),
+  ]
+  draw(tab, "#stone-board", elbow)
+  [x, y] = numbers(tab, ".axle-handle", "transform") else panic("no axle")
+  draw(tab, "#stone-board", [(x.round().to_int_clamped(), y.round().to_int_clamped()), (-90, -90)])
+  expect notes(tab).has("Cut away 1 part that the axle can't see.")
+  draw(tab, "#stone-board", [(-90, -90), (-90, 90)])
+  expect tab.count(css(".correction, .hidden-outline")) == 0
+}
+
+test "ground that overhangs is filled in, and bumps that are too tall are flattened" {
+  tab = open_tab("/")
+  tab.click("Breakers")
+  expect tab.texts(css(".correction")) == ["Filled in 1 hollow that the axle can't see."]
+  expect tab.count(css("#track-board .corrected")) == 1
+
+  // Slopes of 2 would close a wheel of 2 repeats only if its radii were in a ratio of e^π, or 23.
+  // They can be 170 to 12 at most, and ln(170 / 12) / π is 0.844.
+  draw(tab, "#track-board", [(100, 10), (200, 210), (300, 10)])
+  tab.click("Fewer repeats")
+  expect tab.count(css(".correction")) == 0
+  tab.click("Fewer repeats")
+  expect tab.texts(css(".correction"))
+    == ["Flattened the bumps to 84% of their height, to clear the axle."]
+}
