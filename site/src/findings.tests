@@ -84,3 +84,13 @@ test "ground that overhangs is filled in, and bumps that are too tall are flatte
   expect tab.texts(css(".correction"))
     == ["Flattened the bumps to 84% of their height, to clear the axle."]
 }
+
+test "Chisel it clear takes the flags away, and can be undone" {
+  tab = open_tab("/")
+  tab.click("Triangle")
+  tab.click("Chisel it clear")
+  expect notes(tab) == ["Rolls clear, with its axle level."] and tab.count(css(".flags")) == 0
+  expect tab.texts(css("output")) == ["3 repeats to a turn"]
+  tab.click("Undo")
+  expect tab.count(css(".flags")) == 2
+}

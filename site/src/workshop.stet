@@ -1,6 +1,7 @@
 // The design that's being worked on, and the door that follows from it.
 import extra/undo
 import ./rolling
+import ./rules/chisel { chiseled_clear }
 import ./rules/design { Design }
 import ./rules/door { Door }
 import ./rules/point { Point }
@@ -42,6 +43,11 @@ pub fn start_with(shape: Shape) {
 pub fn change_repeats(by: Int) {
   repeats = Repeats.of(@door.wheel.repeats + by) else return
   start_with(@door.with_repeats(@shape, repeats))
+}
+
+pub fn chisel() {
+  change(Design { ..@design, shape: chiseled_clear(@door) else panic("a circle never digs") })
+  rolling.replay()
 }
 
 pub fn step_back() {

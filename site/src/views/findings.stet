@@ -28,6 +28,7 @@ view Digs() {
     </p>
     <div class="row remedies">
       <button class="small" on.click={rolling.stop_at(openness)}>"Show me"</button>
+      <button class="small" on.click={workshop.chisel()}>"Chisel it clear"</button>
     </div>
   } else {
     <p class="note clear">

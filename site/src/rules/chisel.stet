@@ -1,0 +1,50 @@
+// Cures a stone of digging by chiseling its steepest parts.
+import ./door { Door }
+import ./outline { hub_radius }
+import ./point { Point }
+import ./shape { Shape, mounted_stone }
+import ./wheel { Radius, Wheel }
+
+// How much longer than its neighbor a spoke may be, in hundred-thousandths.
+type Steepness = Int where 0 <= it <= 100_000
+
+// 750 makes slopes of 45 degrees, which hardly ever dig, and 0 makes a circle, which never does.
+const steepness_to_try: List<Steepness> = [6000, 3000, 2000, 1500, 1200, 1000, 850, 700, 400, 0]
+
+// The stone that's left by the first of those that makes it roll clear.
+pub fn chiseled_clear(door: Door) -> Shape? {
+  for steepness in steepness_to_try {
+    shape =
+      mounted_stone(corners_of(chiseled(door.wheel, steepness), door.axle), door.axle) else continue
+    if Door.from_shape(shape) is some(cured) and cured.digs.is_empty() { return shape }
+  }
+
+  none
+}
+
+// The rim is kept a hair clear of the hub, so that rounding its corners can't crowd the axle.
+fn corners_of(wheel: Wheel, axle: Point) -> List<Point> {
+  wheel.rim().map(tip => axle + tip * max(1.0, (hub_radius + 0.1) / tip.length()))
+}
+
+fn chiseled(wheel: Wheel, steepness: Steepness) -> Wheel {
+  // A chisel never adds stone, and it treats every lobe alike.
+  claim result.repeats == wheel.repeats and result.lobe.size == wheel.lobe.size
+  claim every i in 0..wheel.lobe.size { result.lobe[i] <= wheel.lobe[i] }
+
+  var lobe = wheel.lobe
+  size = lobe.size
+
+  // A low spot's effect can spread past the lobe's end, so this goes round twice in each direction.
+  for step in 0..2 * size {
+    (forward, backward) = (step % size, size - 1 - step % size)
+    lobe[forward] = limited(lobe[forward], lobe[(forward + size - 1) % size], steepness)
+    lobe[backward] = limited(lobe[backward], lobe[(backward + 1) % size], steepness)
+  }
+
+  Wheel(lobe, wheel.repeats)
+}
+
+fn limited(spoke: Radius, neighbor: Radius, steepness: Steepness) -> Radius {
+  min(spoke, neighbor + neighbor * steepness / 100_000)
+}
