@@ -3,6 +3,7 @@ import widgets/toasts
 import widgets/tooltips
 import ./hand
 import ./rules/presets
+import ./views/chalk_marks { ChalkTray }
 import ./views/findings { Findings }
 import ./views/roll_controls { RollControls }
 import ./views/scene { Scene }
@@ -62,6 +63,7 @@ view StonePanel() {
     <StoneBoard/>
     <footer>
       <Shelf label="Stones to start from" presets={presets.stones}/>
+      <ChalkTray/>
     </footer>
     <Findings/>
   </section>

@@ -1,5 +1,6 @@
 // What the pointer is doing on a drawing board. Nothing is kept until it's let go.
 import widgets/toasts
+import ./rules/chalk { Color }
 import ./rules/point { Point }
 import ./rules/strokes
 import ./workshop
@@ -11,7 +12,7 @@ const tap_distance = 4.0
 pub const turn_width = 880.0
 
 // A drag keeps where its piece started, so that the piece doesn't jump to the pointer.
-pub type Gesture = outline | ground | axle(from: Point)
+pub type Gesture = outline | ground | axle(from: Point) | chalk(color: Color, from: Point)
 
 // Only the pointer that began a gesture can go on with it, so a second finger does nothing.
 data Hold { pointer: Int, gesture: Gesture, trail: List<Point>, is_tap: Bool = true }
@@ -38,6 +39,7 @@ pub fn move(event: PointerEvent, to: Point) {
   match held.gesture {
     :outline | :ground => {}
     :axle(from) => if workshop.with_axle_at(from + shift) is some(next) { workshop.try_out(next) }
+    :chalk(color, from) => workshop.try_out(workshop.with_chalk_at(color, from + shift))
   }
 }
 
@@ -45,9 +47,11 @@ pub fn release(event: PointerEvent) {
   held = @hold else return
   if held.pointer != event.id { return }
   match held.gesture {
+    :outline if held.is_tap => stick_chalk(held.trail[0])
     :outline => finish_outline(held.trail)
     :ground => finish_ground(held.trail)
-    :axle(_) => workshop.keep_draft()
+    :chalk(color, _) if held.is_tap => workshop.toggle_chalk(color)
+    :axle(_) | :chalk(_, _) => workshop.keep_draft()
   }
 
   drop_all()
@@ -67,6 +71,13 @@ task drop_on_blur {
   loop {
     await Window.wait_for(["blur"])
     drop_all()
+  }
+}
+
+fn stick_chalk(place: Point) {
+  match workshop.design.spare_color() {
+    some(color) => workshop.change(workshop.with_chalk_at(color, place))
+    none => toasts.show("All the chalk is in use. Tap a point to rub it off.")
   }
 }
 

@@ -1,11 +1,11 @@
 // The design that's being worked on, and the door that follows from it.
 import extra/undo
 import ./rolling
+import ./rules/chalk { Color }
 import ./rules/chisel { chiseled_clear }
-import ./rules/design { Design }
-import ./rules/door { Door }
+import ./rules/design { Design, door_of }
 import ./rules/point { Point }
-import ./rules/shape { Shape, mounted_stone }
+import ./rules/shape { Dot, Shape, mounted_stone, on_board }
 import ./rules/wheel { Repeats }
 
 var kept = Design.first()
@@ -16,7 +16,12 @@ var history = undo.History<Design>.new(200)
 
 pub live design = @draft else @kept
 pub live shape = @design.shape
-pub live door = Door.from_shape(@shape) else panic("only shapes that make a door are kept")
+pub live door = door_of(@shape)
+
+// Each chalk that's in use, and its place from the axle.
+pub live chalk_held =
+  Color.all.filter_map(color => { (color, chalk.offset(@door, try @design.chalk.get(color))) })
+
 pub live can_undo = @history.can_undo()
 pub live can_redo = @history.can_redo()
 
@@ -34,9 +39,18 @@ pub fn with_axle_at(axle: Point) -> Design? {
   Design { ..@design, shape: try mounted_stone(@door.outline, axle) }
 }
 
+pub fn with_chalk_at(color: Color, place: Point) -> Design {
+  @design.with_chalk(color, Dot.near(on_board(place)))
+}
+
+pub fn toggle_chalk(color: Color) {
+  if @kept.chalk.has(color) { return change(@kept.without_chalk(color)) }
+  change(@kept.with_chalk(color, chalk.usual_spot(@door, color)))
+}
+
 // Puts a new door in the cave mouth, and rolls it open.
 pub fn start_with(shape: Shape) {
-  change(Design { shape })
+  change(@kept.with_shape(shape))
   rolling.replay()
 }
 

@@ -1,7 +1,44 @@
 // All that a person has made, which is what Undo goes back through.
+import ./chalk { Color, carried, usual_spot }
+import ./door { Door }
 import ./presets { Preset }
-import ./shape { Shape }
+import ./shape { Dot, Shape }
 
-pub data Design { shape: Shape }
+// The chalk is placed on the board, so it stays where it's stuck when the axle is moved.
+pub data Design { shape: Shape, chalk: Map<Color, Dot> }
 
-pub fn Design.first() -> Design { Design { shape: Preset.boulder.shape() } }
+pub fn Design.first() -> Design {
+  shape = Preset.boulder.shape()
+  door = door_of(shape)
+  Design {
+    shape,
+    chalk: Map.of([Color.pink, Color.blue, Color.white], color => (color, usual_spot(door, color))),
+  }
+}
+
+pub fn door_of(shape: Shape) -> Door {
+  Door.from_shape(shape) else panic("a shape is only kept if it makes a door")
+}
+
+// Changes to another shape, and takes the chalk along.
+pub fn Design.with_shape(self, shape: Shape) -> Design {
+  if shape == @shape { return self }
+  (from, to) = (door_of(@shape), door_of(shape))
+  var chalk = @chalk
+  for color, place in @chalk { chalk[color] = carried(place, from, to) }
+  Design { shape, chalk }
+}
+
+pub fn Design.with_chalk(self, color: Color, place: Dot) -> Design {
+  var next = self
+  next.chalk[color] = place
+  next
+}
+
+pub fn Design.without_chalk(self, color: Color) -> Design {
+  var next = self
+  _ = next.chalk.swap_remove(color)
+  next
+}
+
+pub fn Design.spare_color(self) -> Color? { Color.all.first_where(color => not @chalk.has(color)) }

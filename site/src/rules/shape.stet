@@ -7,6 +7,15 @@ import ./wheel { Repeats }
 const dots_per_pixel = 50.0
 const ground_size = 1000.0
 
+// The stone's board reaches this far from its middle, each way.
+pub const board_reach = 200.0
+
+// The nearest point that's a little way inside the board's edges.
+pub fn on_board(point: Point) -> Point {
+  limit = board_reach - 8.0
+  Point { x: point.x.clamp(-limit, limit), y: point.y.clamp(-limit, limit) }
+}
+
 // A point that's been rounded for keeping, so that it reads back exactly.
 pub data Dot { x: i16, y: i16 }
 

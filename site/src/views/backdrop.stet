@@ -11,11 +11,11 @@ pub view Backdrop() {
       <stop offset="1" stop-color="#ffb347" stop-opacity="0"/>
     </radialGradient>
   </defs>
-  <rect x="-170" y="-215" width="1000" height="400" fill="url(#sky)"/>
+  <rect x="-170" y="-215" width="1030" height="400" fill="url(#sky)"/>
   for i in 0..46 {
     <circle
       class="star"
-      cx={180 + i * i * 37 % 643}
+      cx={180 + i * i * 37 % 673}
       cy={-208 + i * 71 % 150}
       r={0.6 + F64(i % 3) * 0.35}
     />
@@ -23,9 +23,12 @@ pub view Backdrop() {
   <path class="moon" d="M 716 -186 a 22 22 0 1 0 21 31 a 19 19 0 0 1 -21 -31 Z"/>
   <path
     class="far-hills"
-    d="M 200 -10 l 130 -44 46 22 74 -58 58 50 40 -16 72 46 66 -52 52 30 50 -22 42 26 V 185 H 200 Z"
+    d="M 200 -10 l 130 -44 46 22 74 -58 58 50 40 -16 72 46 66 -52 52 30 50 -22 42 26 30 -12 V 185 H 200 Z"
   />
-  <path class="near-hills" d="M 200 30 l 170 -34 80 24 90 -30 110 42 86 -26 94 22 V 185 H 200 Z"/>
+  <path
+    class="near-hills"
+    d="M 200 30 l 170 -34 80 24 90 -30 110 42 86 -26 94 22 30 -6 V 185 H 200 Z"
+  />
   <path
     class="cliff"
     d="M -170 -215 H 168 l 22 30 40 10 14 44 34 16 6 52 30 26 -4 48 36 38 12 50 44 86 H -170 Z"

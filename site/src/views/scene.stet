@@ -4,12 +4,13 @@ import ../rules/journey { Pose }
 import ../workshop
 import ./backdrop { Backdrop }
 import ./cave { Cave }
+import ./chalk_marks { ChalkCurve, ChalkPoint }
 import ./road { Road, RoadMarks }
 import ./stone { Axle, Stone }
 import ./svg
 
 const left = -170.0
-const right = 830.0
+const right = 860.0
 const top = -215.0
 const bottom = 185.0
 
@@ -55,8 +56,14 @@ pub view Scene() {
     <Backdrop/>
     <Cave wheel={workshop.door.wheel} scale={@scale}/>
     <Road door={workshop.door} from={@from} to={@to} floor={bottom} scale={@scale}/>
+    for (color, held) in workshop.chalk_held key color.name {
+      <ChalkCurve color={color} held={held} turn={@pose.turn} scale={@scale}/>
+    }
     <g class="door" transform={placement(@pose, @scale)}>
       <Stone door={workshop.door} scale={@scale}/>
+      for (color, held) in workshop.chalk_held key color.name {
+        <ChalkPoint color={color} held={held} scale={@scale}/>
+      }
     </g>
     if not workshop.door.digs.is_empty() { <Overlap/> }
     <RoadMarks door={workshop.door} from={@from} to={@to} scale={@scale}/>

@@ -1,24 +1,31 @@
 // The board on which a stone is drawn. It shows the stone as it stands when the door is shut.
 import ../hand
+import ../rules/chalk { Color }
 import ../rules/point { Point }
+import ../rules/shape { board_reach, on_board }
 import ../workshop
+import ./chalk_marks { ChalkPoint }
 import ./stone { Axle, Stone }
 import ./svg
 
-const half_width = 200.0
 const grip_radius = 16.0
 
 fn place_of(event: PointerEvent) -> Point {
-  margin = half_width - 6.0
-  Point {
-    x: ((event.x / event.width * 2.0 - 1.0) * half_width).clamp(-margin, margin),
-    y: ((event.y / event.height * 2.0 - 1.0) * half_width).clamp(-margin, margin),
-  }
+  across_and_down = Point { x: event.x / event.width, y: event.y / event.height }
+  on_board((across_and_down * 2.0 - Point { x: 1.0, y: 1.0 }) * board_reach)
 }
 
+// A press takes hold of the nearest piece, if there's one in reach, and otherwise starts a stroke.
 fn press(event: PointerEvent) {
   (at, axle) = (place_of(event), workshop.door.axle)
-  hand.begin(event, if at.distance_to(axle) <= grip_radius { :axle(axle) } else { :outline }, at)
+  var gesture = hand.Gesture.outline, nearest = grip_radius
+  if at.distance_to(axle) <= nearest { (gesture, nearest) = (:axle(axle), at.distance_to(axle)) }
+  for (color, held) in workshop.chalk_held {
+    distance = at.distance_to(axle + held)
+    if distance <= nearest { (gesture, nearest) = (:chalk(color, axle + held), distance) }
+  }
+
+  hand.begin(event, gesture, at)
 }
 
 // How far an arrow key moves a piece. It's none for any other key.
@@ -41,7 +48,7 @@ pub view StoneBoard() {
   <svg
     id="stone-board"
     class="board"
-    viewBox="{-half_width} {-half_width} {2.0 * half_width} {2.0 * half_width}"
+    viewBox="{-board_reach} {-board_reach} {2.0 * board_reach} {2.0 * board_reach}"
     role="group"
     aria-label="Drawing board for the stone"
     on.pointerdown={press(event)}
@@ -55,6 +62,9 @@ pub view StoneBoard() {
         <Stone door={workshop.door}/>
       </g>
       <AxleHandle/>
+      for (color, held) in workshop.chalk_held key color.name {
+        <ChalkHandle color={color} held={held}/>
+      }
     </g>
     <path class="ruler" d="M -186 182 v 5 h 100 v -5"/>
     <text class="ruler-label" x="-136" y="180">"1 m"</text>
@@ -98,5 +108,24 @@ view AxleHandle() {
   >
     <circle class="grip" r={grip_radius}/>
     <Axle/>
+  </g>
+}
+
+view ChalkHandle(color: Color, held: Point) {
+  fn nudge(event: KeyEvent) {
+    step = nudge_of(event) else return
+    workshop.change(workshop.with_chalk_at(color, workshop.door.axle + held + step))
+  }
+
+  <g
+    class="handle chalk-handle"
+    transform={svg.move_to(workshop.door.axle)}
+    tabindex="0"
+    role="application"
+    aria-label="{color.label} chalk point. Drag it, or use the arrow keys."
+    on.keydown={nudge(event)}
+  >
+    <ChalkPoint color={color} held={held}/>
+    <circle class="grip" r="11" transform={svg.move_to(held)}/>
   </g>
 }
