@@ -3,6 +3,7 @@ import widgets/toasts
 import widgets/tooltips
 import ./hand
 import ./rules/presets
+import ./views/border { Border }
 import ./views/chalk_marks { ChalkTray }
 import ./views/findings { Findings }
 import ./views/roll_controls { RollControls }
@@ -41,6 +42,7 @@ view Page() {
       </hgroup>
       <Toolbar/>
     </header>
+    <Border door={workshop.door}/>
     <main class="benches">
       <section class="panel scene-panel" aria-label="The cave">
         <Scene/>

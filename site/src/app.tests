@@ -84,3 +84,19 @@ test "for someone who wants less motion, the door starts open and still" {
   tab.visit("/")
   expect axle_x(tab) == whole_way and tab.is_visible("Roll it shut")
 }
+
+test "the border repeats the track's bumps, and its tiles join" {
+  tab = open_tab("/")
+  tab.click("Square")
+
+  // At a longest radius of 17, a repeat is 21.2 long and 12 to 17 deep. Three of them fill a tile.
+  expect numbers(tab, "#frieze", "width") == [64.0]
+  outline = corners(tab, "#border .lower")
+  ground = path.edges(outline[..outline.size - 1])
+  depths = List.filled_by(7, i => {
+    depth = path.first_hit(ground, Point { x: 64.0 * F64(i) / 6.0 }, Point { y: 1.0 })
+    (depth else panic("a gap")).round().to_int_clamped()
+  })
+
+  expect depths == [12, 17, 12, 17, 12, 17, 12]
+}

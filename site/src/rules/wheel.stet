@@ -68,10 +68,17 @@ pub fn Wheel.radius_at(self, spoke: F64) -> F64 {
   (first + (second - first) * (spoke - F64(before))) / grains_per_pixel
 }
 
-// The longest radius, in pixels.
-pub fn Wheel.reach(self) -> F64 {
-  F64(@lobe.max() else panic("a lobe has spokes")) / grains_per_pixel
+pub fn Wheel.longest_spoke(self) -> Int {
+  var longest = 0
+  for spoke, radius in @lobe {
+    if radius > @lobe[longest] { longest = spoke }
+  }
+
+  longest
 }
+
+// The longest radius, in pixels.
+pub fn Wheel.reach(self) -> F64 { F64(@radius(@longest_spoke())) / grains_per_pixel }
 
 pub fn Wheel.shortest_radius(self) -> F64 {
   F64(@lobe.min() else panic("a lobe has spokes")) / grains_per_pixel
