@@ -1,6 +1,7 @@
 import test_tabs { BrowserTab, css, open_tab }
 import ./reading { corners, draw, numbers, posed_rim, starts }
 import ./rules/path
+import ./rules/point { Point }
 
 with test_tabs
 
@@ -93,4 +94,17 @@ test "Chisel it clear takes the flags away, and can be undone" {
   expect tab.texts(css("output")) == ["3 repeats to a turn"]
   tab.click("Undo")
   expect tab.count(css(".flags")) == 2
+}
+
+test "a lens magnifies the dig, until the door rolls on" {
+  tab = open_tab("/")
+  tab.click("Triangle")
+  expect tab.count(css(".lens")) == 0
+  tab.click("Show me")
+  spot = corners(tab, ".leader")[1] + Point { y: 14.0 }
+  expect path.surrounds(path.edges(path.closed(posed_rim(tab))), spot)
+  expect path.clearance(path.edges(corners(tab, "#scene .surface")), spot) < 0.1
+  expect tab.count(css(".lens")) == 1
+  tab.click("Roll it open")
+  expect tab.count(css(".lens")) == 0
 }

@@ -37,3 +37,15 @@ pub fn worst_dig(door: Door) -> F64? {
   skipped = max(((whole_way * 0.7 - first_time) / repeat).floor(), 0.0)
   (first_time + skipped * repeat) / whole_way
 }
+
+// The point of the track that's being bitten, if this is about the deepest moment of some dig.
+pub fn bite_at(door: Door, pose: Pose) -> Point? {
+  repeat = door.track.repeat_length()
+  current = door.digs.map(dig => dig.deepest).filter(bite => {
+    since = (pose.axle().x - bite.axle_x).floor_mod(repeat)
+    min(since, repeat - since) < door.wheel.reach() * 0.02
+  })
+
+  bite = try current.max_by(candidate => candidate.depth)
+  bite.point + Point { x: ((pose.axle().x - bite.axle_x) / repeat).round() * repeat }
+}

@@ -3,4 +3,3 @@
 .level-so-far { stroke: var(--brass); stroke-width: 1.5 }
 .plumb { stroke: #5c3d12; stroke-width: 1.2; stroke-dasharray: 3 3 }
 .contact { fill: #fff; stroke: #5c3d12 }
-.overlap { fill: var(--dig) }

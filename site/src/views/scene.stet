@@ -1,10 +1,11 @@
 // The door, rolling away from its cave. The origin is the axle's place while the door is shut.
 import ../rolling
-import ../rules/journey { Pose }
+import ../rules/journey
 import ../workshop
 import ./backdrop { Backdrop }
 import ./cave { Cave }
 import ./chalk_marks { ChalkCurve, ChalkPoint }
+import ./dig_marks { Overlap }
 import ./road { Road, RoadMarks }
 import ./stone { Axle, Stone }
 import ./svg
@@ -31,6 +32,7 @@ task watch_window {
 live scale = drawn_reach / workshop.door.wheel.reach()
 live from = left / @scale
 live to = right / @scale
+live ground = svg.area_below(workshop.door.track.surface_between(@from, @to), bottom, @scale)
 live pose = journey.pose_at(workshop.door, rolling.openness)
 
 pub view Scene() {
@@ -59,31 +61,24 @@ pub view Scene() {
     for (color, held) in workshop.chalk_held key color.name {
       <ChalkCurve color={color} held={held} turn={@pose.turn} scale={@scale}/>
     }
-    <g class="door" transform={placement(@pose, @scale)}>
+    <g class="door" transform={svg.placement(@pose, @scale)}>
       <Stone door={workshop.door} scale={@scale}/>
       for (color, held) in workshop.chalk_held key color.name {
         <ChalkPoint color={color} held={held} scale={@scale}/>
       }
     </g>
-    if not workshop.door.digs.is_empty() { <Overlap/> }
     <RoadMarks door={workshop.door} from={@from} to={@to} scale={@scale}/>
     <Level/>
+    if not workshop.door.digs.is_empty() {
+      <Overlap
+        door={workshop.door}
+        pose={@pose}
+        ground={@ground}
+        scale={@scale}
+        is_still={not rolling.is_rolling}
+      />
+    }
   </svg>
-}
-
-fn placement(pose: Pose, scale: F64) -> Text {
-  "{svg.move_to(pose.axle() * scale)} rotate({pose.angle().to_degrees().round_to(2)})"
-}
-
-// Lights up whatever part of the stone is underground just now.
-view Overlap() {
-  live ground = svg.area_below(workshop.door.track.surface_between(@from, @to), bottom, @scale)
-  live rim = svg.polygon(workshop.door.wheel.rim(), @scale)
-
-  <clipPath id="underground"><path d={@ground}/></clipPath>
-  <g clip-path="url(#underground)">
-    <path class="overlap" d={@rim} transform={placement(@pose, @scale)}/>
-  </g>
 }
 
 // The axle's level path, and a plumb line to where the stone touches the ground.
@@ -92,5 +87,5 @@ view Level() {
   <path class="level-so-far" d="M 0 0 H {(@pose.axle().x * @scale).round_to(2)}"/>
   <path class="plumb" d={svg.line([@pose.axle(), @pose.contact], @scale)}/>
   <circle class="contact" r="3" transform={svg.move_to(@pose.contact * @scale)}/>
-  <g transform={placement(@pose, @scale)}><Axle/></g>
+  <g transform={svg.placement(@pose, @scale)}><Axle/></g>
 }

@@ -1,4 +1,5 @@
-// Writes points as SVG path data.
+// Writes points as SVG paths and transforms.
+import ../rules/journey { Pose }
 import ../rules/point { Point }
 
 fn pair(point: Point) -> Text { "{point.x.round_to(2)} {point.y.round_to(2)}" }
@@ -26,5 +27,10 @@ pub fn area_below(surface: [Point], floor: F64, scale: F64 = 1.0) -> Text {
 }
 
 pub fn move_to(point: Point) -> Text { "translate({pair(point)})" }
+
+// Moves and turns something that's drawn about the axle.
+pub fn placement(pose: Pose, scale: F64) -> Text {
+  "{move_to(pose.axle() * scale)} rotate({pose.angle().to_degrees().round_to(2)})"
+}
 
 expect polygon([Point { x: 1.0 }, Point { x: 2.004, y: -3.5 }], 2.0) == "M2 0L4.01 -7Z"
