@@ -8,7 +8,7 @@ import ./rules/point { Point }
 import ./rules/shape { Dot, Shape, mounted_stone, on_board }
 import ./rules/wheel { Repeats }
 
-var kept = Design.first()
+pub var kept = Design.first()
 
 // While something is dragged, this is shown in its place. Only the end of a drag is a step to undo.
 var draft: Design? = none

@@ -1,4 +1,5 @@
 // All that a person has made, which is what Undo goes back through.
+import bytes { Bytes }
 import ./chalk { Color, carried, usual_spot }
 import ./door { Door }
 import ./presets { Preset }
@@ -6,6 +7,7 @@ import ./shape { Dot, Shape }
 
 // The chalk is placed on the board, so it stays where it's stuck when the axle is moved.
 pub data Design { shape: Shape, chalk: Map<Color, Dot> }
+pub Design is Bytes
 
 pub fn Design.first() -> Design {
   shape = Preset.boulder.shape()

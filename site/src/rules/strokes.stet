@@ -24,10 +24,11 @@ pub fn stone_from(stroke: [Point]) -> Shape? {
 // Takes a stroke as one repeat of the ground, and has it repeat about as often as it fits into
 // `turn_width`. This is none if it's too short.
 pub fn ground_from(stroke: [Point], turn_width: F64) -> Shape? {
-  width = path.bounds(stroke).width()
+  line = smoothed(evened(stroke))
+  width = path.bounds(line).width()
   if width < shortest_stretch { return none }
   repeats = Repeats((turn_width / width).round().to_int_clamped(1, most_repeats))
-  ground_shape(leveled(smoothed(evened(stroke))), repeats)
+  ground_shape(leveled(line), repeats)
 }
 
 // Tilts a line so that its ends meet when it repeats. A larger difference is left as a cliff.

@@ -1,4 +1,5 @@
 import icons { Icon }
+import ../sharing
 import ../workshop
 
 pub view Toolbar() {
@@ -8,6 +9,9 @@ pub view Toolbar() {
     </button>
     <button class="ghost" disabled={not workshop.can_redo} on.click={workshop.step_forward()}>
       <Icon name={icons.redo_2}/>"Redo"
+    </button>
+    <button class="ghost" on.click={sharing.copy_link()}>
+      <Icon name={icons.link}/>"Copy link"
     </button>
   </div>
 }

@@ -1,0 +1,50 @@
+import test_tabs { css, open_tab, wait }
+import ./reading { numbers, stone_extent }
+
+with test_tabs
+
+const square_extent: List<Int> = [-124, 124, -124, 124]
+
+test "a design outlasts a reload, and so does an Undo" {
+  tab = open_tab("/")
+  for label in ["Square", "Green chalk", "Triangle", "Undo"] { tab.click(label) }
+  wait(1s)
+  tab.reload()
+  expect stone_extent(tab) == square_extent and tab.count(css(".curve")) == 4
+}
+
+test "a copied link shows a friend the same door, with the same chalk" {
+  tab = open_tab("/")
+  for label in ["Hills", "More repeats", "Pink chalk", "Copy link"] { tab.click(label) }
+  expect tab.is_visible("Copied a link to this door.")
+  (_, fragment) = (tab.copied() else panic("nothing was copied")).cut('#')
+  friend = open_tab("/#{fragment else panic("no design")}", browser: "friend")
+  expect friend.texts(css("output")) == ["3 repeats to a turn"]
+  expect friend.count(css(".chalk.pink")) == 0
+  for (selector, name) in [
+    ("#stone-board .stone", "d"),
+    ("#stone-board .chalk.blue", "transform"),
+  ] {
+    expect numbers(friend, selector, name) == numbers(tab, selector, name)
+  }
+}
+
+test "a damaged link says so, and the page still works" {
+  tab = open_tab("/#not-a-door")
+  expect tab.is_visible("That link is damaged, so its door can't be shown.")
+  tab.click("Square")
+  wait(1s)
+  tab.reload()
+  expect stone_extent(tab) == square_extent and tab.count(css(".toast")) == 0
+}
+
+test "a change to the address doesn't start the door rolling again" {
+  tab = open_tab("/")
+  tab.click("Square")
+  tab.click("Pause")
+  wait(1s)
+  expect tab.is_visible("Roll it open") and tab.address().size > 20
+  tab.click("Undo")
+  wait(1s)
+  expect tab.is_disabled("Undo") and tab.is_enabled("Redo")
+}
