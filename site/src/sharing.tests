@@ -48,3 +48,17 @@ test "a change to the address doesn't start the door rolling again" {
   wait(1s)
   expect tab.is_disabled("Undo") and tab.is_enabled("Redo")
 }
+
+test "the cutting plan has the stone and one turn of its track, at the same scale" {
+  tab = open_tab("/")
+  tab.click("Square")
+  tab.click("Cutting plan")
+  [file] = tab.downloads() else panic("not one download")
+  plan = file.text()
+  expect file.name == "wheel-and-road.svg"
+
+  // The track is 872.5 long and 123.74 × √2 deep at most. Its base is 40, and each margin is 20.
+  expect plan.contains(`viewBox="0 0 913 625"`) and plan.contains(`width="228.25mm"`)
+  expect plan.contains(`id="stone" d="M0 123.74L`) and plan.contains("L123.74 123.74L")
+  expect plan.contains(`id="track" d="M0 123.74L`) and plan.contains(" 123.74V214.99H0Z")
+}

@@ -1,6 +1,8 @@
+import browser
 import icons { Icon }
 import ../sharing
 import ../workshop
+import ./plan { cutting_plan }
 
 pub view Toolbar() {
   <div class="row">
@@ -12,6 +14,13 @@ pub view Toolbar() {
     </button>
     <button class="ghost" on.click={sharing.copy_link()}>
       <Icon name={icons.link}/>"Copy link"
+    </button>
+    <button
+      class="ghost"
+      data-tip="Download the stone and its track, to cut from card at 1:40"
+      on.click={Files.download(File([cutting_plan(workshop.door)], "wheel-and-road.svg"))}
+    >
+      <Icon name={icons.scissors}/>"Cutting plan"
     </button>
   </div>
 }
