@@ -7,6 +7,9 @@
   color-scheme: dark;
   --font-heading: "Iowan Old Style", "Palatino Linotype", Palatino, Georgia, serif;
 
+  /* On a short screen the page narrows, so that the cave and both boards show at once. */
+  --page-width: clamp(74rem, (100dvh - 17rem) * 2.36, 110rem);
+
   --night: #14172b;
   --slate: #1c2138;
   --rule: #343b5c;
@@ -20,13 +23,13 @@
   --dig: #ff4d5e;
 }
 
-body { background: var(--night) }
+html, body { background: var(--night) }
 
 svg { stroke-linejoin: round; stroke-linecap: round }
 
 .page { min-height: 100dvh; background: var(--night) }
 
-.masthead, .benches { max-width: 96rem; margin-inline: auto; padding-inline: 1.25rem }
+.masthead, .benches { max-width: var(--page-width); margin-inline: auto; padding-inline: 1.25rem }
 
 .masthead {
   display: flex;
@@ -39,6 +42,7 @@ svg { stroke-linejoin: round; stroke-linecap: round }
   hgroup { display: flex; flex-wrap: wrap; align-items: baseline; gap: 0 1rem }
   h1 { color: var(--stone); font-size: 1.7rem; font-weight: 600 }
   p { margin: 0; color: var(--muted-foreground) }
+  .row { --gap: 0.1rem }
 }
 
 .panel {
@@ -51,7 +55,7 @@ svg { stroke-linejoin: round; stroke-linecap: round }
 
 .benches {
   display: grid;
-  grid-template: "stone scene" auto "stone track" 1fr / minmax(18rem, 4fr) 9fr;
+  grid-template: "stone scene" auto "stone track" 1fr / minmax(18rem, 1fr) 2.15fr;
   gap: 0.8rem;
   padding-block: 0.8rem;
 }
@@ -92,5 +96,10 @@ svg { stroke-linejoin: round; stroke-linecap: round }
 
 @media (width < 56rem) {
   .masthead, .benches { padding-inline: 0.7rem }
+  .masthead button { padding-inline: 0.45rem }
   .benches { grid-template: "scene" "stone" "track" / minmax(0, 1fr) }
+}
+
+@media (40rem < width < 56rem) {
+  #stone-board { max-width: 30rem; margin-inline: auto }
 }

@@ -5,6 +5,7 @@ import ./hand
 import ./rules/presets
 import ./views/border { Border }
 import ./views/chalk_marks { ChalkTray }
+import ./views/explanation { Explanation }
 import ./views/findings { Findings }
 import ./views/roll_controls { RollControls }
 import ./views/scene { Scene }
@@ -38,7 +39,7 @@ view Page() {
     <header class="masthead">
       <hgroup>
         <h1>"A Road for Any Wheel"</h1>
-        <p>"Draw a stone door, and get the track on which it rolls level. Or draw the track."</p>
+        <p>"Draw a stone door and get its track, or draw the track and get the door."</p>
       </hgroup>
       <Toolbar/>
     </header>
@@ -51,6 +52,7 @@ view Page() {
       <StonePanel/>
       <TrackPanel/>
     </main>
+    <Explanation/>
     <toasts.ToastList/>
     <tooltips.Tooltips/>
   </div>

@@ -100,3 +100,22 @@ test "the border repeats the track's bumps, and its tiles join" {
 
   expect depths == [12, 17, 12, 17, 12, 17, 12]
 }
+
+test "the page fits a phone, where the scene follows the door" {
+  tab = open_tab("/")
+  tab.resize(360, 740)
+  tab.click("Moon")
+  expect not tab.overflows_horizontally(css("html"))
+  for step in ["1000", "500", "0"] {
+    tab.type(slider, step)
+    [left, _, width, _] = numbers(tab, "#scene", "viewBox") else panic("an odd viewBox")
+    expect width == 520.0 and left + 108.0 <= axle_x(tab) <= left + width - 108.0
+  }
+}
+
+test "nothing that's pressed at random makes the page panic" {
+  set_time_limit(120s)
+  tab = open_tab("/")
+  tab.set_frame_rate(2)
+  tab.run_random_steps(80)
+}

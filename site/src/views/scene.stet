@@ -1,6 +1,7 @@
 // The door, rolling away from its cave. The origin is the axle's place while the door is shut.
 import ../rolling
 import ../rules/journey
+import ../screen
 import ../workshop
 import ./backdrop { Backdrop }
 import ./cave { Cave }
@@ -19,15 +20,7 @@ const bottom = 185.0
 const drawn_reach = 108.0
 
 // A phone shows part of the scene, and follows the door.
-var is_narrow = false
-live shown_width = if @is_narrow { 520.0 } else { right - left }
-
-task watch_window {
-  loop {
-    @is_narrow = Window.size().0 < 640
-    await Window.wait_for(["resize"])
-  }
-}
+live shown_width = if screen.is_narrow { 520.0 } else { right - left }
 
 live scale = drawn_reach / workshop.door.wheel.reach()
 live from = left / @scale

@@ -5,3 +5,7 @@
 .spoke { stroke: var(--stone); stroke-width: 2 }
 .stepper { display: flex; align-items: center; gap: 0.4rem; margin-inline-start: auto }
 output { min-width: 8rem; text-align: center; font-variant-numeric: tabular-nums }
+
+@media (width < 640px) {
+  .repeat { font-size: 38px; translate: 0 -10px }
+}

@@ -5,15 +5,18 @@ import ../rolling
 import ../rules/journey
 import ../rules/point { Point }
 import ../rules/wheel { most_repeats, spoke_count }
+import ../screen
 import ../workshop
 import ./road { Road, RoadMarks }
 import ./stone { Axle }
 import ./svg
 
 const width = 1000.0
-const height = 220.0
-const axle_level = 34.0
 const deepest = 160.0
+
+// On a phone the board is taller, to give a finger some room.
+live height = if screen.is_narrow { 440.0 } else { 220.0 }
+live axle_level = if screen.is_narrow { 130.0 } else { 34.0 }
 
 live scale =
   min(hand.turn_width / workshop.door.turn_length(), deepest / workshop.door.wheel.reach())
@@ -23,7 +26,7 @@ live margin = (width - workshop.door.turn_length() * @scale) / 2.0
 fn place_of(event: PointerEvent) -> Point {
   Point {
     x: (event.x / event.width).clamp(0.0, 1.0) * width,
-    y: (event.y / event.height).clamp(0.0, 1.0) * height,
+    y: (event.y / event.height).clamp(0.0, 1.0) * @height,
   }
 }
 
@@ -35,7 +38,7 @@ pub view TrackBoard() {
   <svg
     id="track-board"
     class="board"
-    viewBox="0 0 {width} {height}"
+    viewBox="0 0 {width} {@height}"
     role="img"
     aria-label="Drawing board for the track"
     on.pointerdown={hand.begin(event, :ground, place_of(event))}
@@ -46,9 +49,9 @@ pub view TrackBoard() {
     <g
       class="work"
       class.faded={not @stroke.is_empty()}
-      transform={svg.move_to(Point { x: @margin, y: axle_level })}
+      transform={svg.move_to(Point { x: @margin, y: @axle_level })}
     >
-      <Road door={workshop.door} from={@from} to={@to} floor={height} scale={@scale}/>
+      <Road door={workshop.door} from={@from} to={@to} floor={@height} scale={@scale}/>
       <RoadMarks door={workshop.door} from={@from} to={@to} scale={@scale}/>
       <Repeats/>
       <Marker/>
@@ -62,15 +65,15 @@ view Repeats() {
   live count = workshop.door.wheel.repeats
   live length = workshop.door.track.repeat_length() * @scale
 
-  <rect class="shade" x={-@margin} y={-axle_level} width={@margin} height={height}/>
-  <rect class="shade" x={@length * F64(@count)} y={-axle_level} width={@margin} height={height}/>
+  <rect class="shade" x={-@margin} y={-@axle_level} width={@margin} height={@height}/>
+  <rect class="shade" x={@length * F64(@count)} y={-@axle_level} width={@margin} height={@height}/>
   <path class="axle-line" d="M 0 0 H {(@length * F64(@count)).round_to(2)}"/>
   for i in 0..=@count {
-    <path class="divider" d="M {(@length * F64(i)).round_to(2)} -14 V {height}"/>
+    <path class="divider" d="M {(@length * F64(i)).round_to(2)} -14 V {@height}"/>
   }
   for i in 0..@count {
     <text class="repeat" x={@length * (F64(i) + 0.5)} y="-12">
-      if @length > 90.0 { "repeat {i + 1}" } else { "{i + 1}" }
+      if @length > 90.0 and not screen.is_narrow { "repeat {i + 1}" } else { "{i + 1}" }
     </text>
   }
 }
