@@ -57,6 +57,8 @@ pub data Fit {
 
 // Sinks the ground until a wheel closes after this many repeats of it.
 pub fn Ground.fit(self, repeats: Repeats) -> Fit {
+  claim result.wheel.repeats == repeats
+
   tallest = @drops.max() else panic("the ground has columns")
   least = max(1, (tallest * fitted_hub).ceil_div(fitted_reach - fitted_hub))
   goal = (tau * F64(ticks_per_radian)).to_int_clamped() / repeats

@@ -32,11 +32,12 @@ pub fn Track.footprint(self, spoke: Int) -> Footprint {
   Footprint { ..first, along: first.along + spoke.floor_div(@footprints.size) * @period }
 }
 
-// The brief's rules, for any wheel, and however far it has rolled in either direction.
+// The brief's rules, for any wheel at any point of its roll, in either direction.
 pub proof fn rolls_true(wheel: Wheel, spoke: i32) {
   spec track = Track.under(wheel)
   spec here = track.footprint(spoke)
   spec next = track.footprint(Int(spoke) + 1)
+  spec a_repeat_later = track.footprint(Int(spoke) + wheel.lobe.size)
   spec a_turn_later = track.footprint(Int(spoke) + spoke_count)
 
   // The axle stays level: the ground is as far below it as the spoke is long.
@@ -46,10 +47,14 @@ pub proof fn rolls_true(wheel: Wheel, spoke: i32) {
   claim next.along - here.along == wheel.radius(spoke) + wheel.radius(Int(spoke) + 1)
   claim next.along > here.along
 
+  // The track really does repeat: one period further on, it's as deep as it is here.
+  claim a_repeat_later.along - here.along == track.period and a_repeat_later.depth == here.depth
+
   // One turn covers a whole number of repeats.
   claim a_turn_later.along - here.along == wheel.repeats * track.period
   claim a_turn_later.depth == here.depth
 
+  skip_repeats(spoke, wheel.lobe.size, 1)
   skip_repeats(spoke, wheel.lobe.size, wheel.repeats)
 }
 
