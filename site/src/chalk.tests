@@ -37,6 +37,7 @@ test "a tap sticks chalk on, and its curve runs from where it was to where it is
   curve = corners(tab, ".curve.pink")
   expect curve[0].distance_to(Point { x: 43.2 }) < 0.4
   expect curve[curve.size - 1].distance_to(Point { x: 269.4 - 43.2 }) < 0.5
+  expect numbers(tab, "#scene .chalk", "transform")[0].is_near(43.2, 0.4)
   expect path.bounds(curve).bottom.is_near(43.2, 0.4)
 }
 
@@ -79,4 +80,11 @@ test "Undo in the middle of a drag drops the drag" {
   tab.point_at(css(board), 70.0, 90.0)
   tab.pointer_up()
   expect tab.count(css(".chalk")) == 0
+}
+
+test "chalk that's halfway to the rim is halfway on the next stone too" {
+  tab = open_bare_square()
+  draw(tab, board, [(62, 0)])
+  draw(tab, "#track-board", [(100, 100), (320, 100)])
+  expect place_of(tab, "pink") == [85, 0]
 }

@@ -108,3 +108,21 @@ test "a lens magnifies the dig, until the door rolls on" {
   tab.click("Roll it open")
   expect tab.count(css(".lens")) == 0
 }
+
+test "the violet edges are the cuts, and the violet track is the cliffs that they roll down" {
+  tab = open_tab("/")
+  tab.click("Moon")
+
+  // A cut runs straight out from the axle, from the inner arc to the outer one.
+  [a, b, c, d] = corners(tab, "#stone-board .cut") else panic("not two cuts")
+  for (from, to) in [(a, b), (c, d)] {
+    expect from.angle().is_near(to.angle(), 0.01) and from.distance_to(to) > 100.0
+  }
+
+  cliffs = corners(tab, "#scene .corrected")
+  expect cliffs.size >= 8
+  for i in 0..cliffs.size by 2 {
+    span = cliffs[i + 1] - cliffs[i]
+    expect span.x < 1.0 and span.y.abs() > 55.0
+  }
+}

@@ -71,3 +71,15 @@ test "a short stroke is refused, and an abandoned one is dropped" {
   tab.pointer_up()
   expect tab.is_disabled("Undo")
 }
+
+// A square's turn is 872.5 of the 1154.9 that it rolls, and the board draws it at 160 to 175.
+test "the marker follows the door, and starts again after a turn" {
+  tab = open_tab("/")
+  tab.click("Square")
+  for (step, x) in [("500", 528.0), ("1000", 258.2)] {
+    tab.type("How far the door has rolled", step)
+    [axle, contact] = corners(tab, ".spoke") else panic("no spoke")
+    expect axle.x.is_near(x, 0.2) and axle.y == 0.0
+    expect path.clearance(path.edges(corners(tab, "#track-board .surface")), contact) < 0.05
+  }
+}

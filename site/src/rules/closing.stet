@@ -30,6 +30,7 @@ pub fn closing_depth(drops: [Drop], goal: Size, least: Depth) -> Depth {
   if total_turn(drops, least) <= goal { return least }
   var too_shallow: Depth = least, deep_enough: Depth = deepest
   while deep_enough - too_shallow > 1 {
+    // The closing depth always lies between the two. The prover needs only the first line.
     invariant least <= too_shallow < deep_enough
     invariant total_turn(drops, too_shallow) > goal and total_turn(drops, deep_enough) <= goal
 

@@ -1,3 +1,4 @@
+import math { tau }
 import ./samples { ellipse, lumpy, polygon, wheel_of }
 
 fn digs_of(wheel: Wheel) -> List<Dig> { find_digs(wheel, Track.under(wheel)) }
@@ -73,4 +74,12 @@ test "each dig's deepest point really is inside the stone" (lumps: List<u8>) {
     rim = posed_rim(wheel, dig.deepest.axle_x, Track.under(wheel).turn_at(dig.deepest.axle_x))
     expect path.surrounds(path.edges(path.closed(rim)), dig.deepest.point)
   }
+}
+
+test "it holds for shallow digs, as a square's corners are drawn out little by little" {
+  sharpness = 1.0 + F64(each(1..=10)) * 0.04
+  quarter = tau / 4.0
+  pointed =
+    wheel_of(angle => 100.0 / (sharpness * (angle.floor_mod(quarter) - quarter / 2.0)).cos())
+  expect_flagged_wherever_buried(pointed)
 }

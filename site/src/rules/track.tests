@@ -30,3 +30,9 @@ test "the turn can be found again from the axle's place" (lumps: List<u8>, tenth
   turn = F64(tenths) / 10.0
   expect track.turn_at(track.contact(turn).x).is_near(turn, 1e-6)
 }
+
+test "a line is copied onto each repeat that shows, and the one before" {
+  track = Track.under(polygon(4))
+  copies = track.repeated([[Point { x: 10.0, y: 5.0 }]], -20.0, 200.0)
+  expect copies.map(line => line[0].x.round()) == [-343.0, -166.0, 10.0, 186.0]
+}
