@@ -9,8 +9,9 @@ pub const ticks_per_radian = 1_000_000_000
 
 const deepest = 1_000_000_000_000_000
 
-// How far a column's surface is below the highest one's.
-pub type Drop = Int where 0 <= it <= 1_000_000_000
+// How far a column's surface is below the highest one's. This allows for the tallest and narrowest
+// line that a design can hold.
+pub type Drop = Int where 0 <= it <= 2_500_000_000
 
 // How far the highest column is below the axle.
 pub type Depth = Int where 1 <= it <= deepest

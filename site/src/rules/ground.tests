@@ -75,3 +75,9 @@ test "ground under a ledge is hidden, but a cliff isn't" {
   expect box.left.is_near(0.4 * length, 0.1) and box.right.is_near(0.6 * length, 3.0)
   expect box.bottom.is_near(170.0, 0.1)
 }
+
+test "the tallest and narrowest lines still give a wheel" {
+  expect ground_of([(0, 655), (1, -655)]).fit(each(1, 8)).wheel.reach() <= 170.0
+  line = [Point { x: 0.84 }, Point {}, Point { x: -0.16, y: 595.24 }]
+  expect Ground.from_line(line) is not none
+}
