@@ -126,3 +126,25 @@ test "the violet edges are the cuts, and the violet track is the cliffs that the
     expect span.x < 1.0 and span.y.abs() > 55.0
   }
 }
+
+test "a thin thorn is flagged once on each side of its slot, all the way to where it comes out" {
+  tab = open_tab("/")
+  tab.click("Pause")
+  draw(tab, "#stone-board", [
+    (1, 90), (45, 78), (78, 45), (90, 0), (78, -45), (45, -78), (0, -90), (-45, -78), (-78, -45),
+    (-90, 0), (-78, 45), (-45, 78), (-1, 90), (-1, 185), (1, 185), (1, 90),
+  ])
+  expect notes(tab) == ["Digs into the track at 2 places in each repeat."]
+
+  // The door starts on its thorn. Roll it on, and the track is red wherever the thorn is in it.
+  gouges = corners(tab, "#scene .gouge")
+  surface = path.edges(corners(tab, "#scene .surface"))
+  for step in ["30", "50", "70"] {
+    tab.type("How far the door has rolled", step)
+    axle = Point { x: numbers(tab, "#scene .door", "transform")[0] }
+    tip = posed_rim(tab).max_by(corner => corner.distance_to(axle)) else panic("no stone")
+    along = (tip - axle) / tip.distance_to(axle)
+    entry = axle + along * (path.first_hit(surface, axle, along) else panic("no ground"))
+    expect entry.distance_to(tip) > 5.0 and gouges.any(point => point.distance_to(entry) < 1.0)
+  }
+}

@@ -2,12 +2,13 @@
 //
 // The track is right at the point of contact, but a sharp lobe can strike it somewhere else, on its
 // way down or up. The axle is always above ground, so a stone that's in the ground at all has some
-// of the surface inside it. That's what this looks for.
+// of the surface inside it. That's what this looks for. A thin thorn can cut through a point
+// without ever burying it, so this also follows which spokes sweep over each point.
 import ./path
 import ./point { Point }
 import ./runs { runs_around }
 import ./track { Track }
-import ./wheel { Wheel, spoke_angle }
+import ./wheel { Wheel, grains_per_pixel, spoke_angle }
 
 // An overlap thinner than this part of the longest radius is only a graze, as at a square's corner.
 const graze = 0.0025
@@ -20,7 +21,8 @@ pub data Bite { point: Point, axle_x: F64, depth: F64 }
 
 pub fn find_digs(wheel: Wheel, track: Track) -> List<Dig> {
   reach = wheel.reach()
-  bites = sample_surface(track, reach).map(point => deepest_bite(wheel, track, reach, point))
+  roll = Roll.along(track, reach)
+  bites = sample_surface(track, reach).map(point => deepest_bite(wheel, track, roll, reach, point))
   runs_around(bites.map(bite => bite is not none)).map(run => {
     var stretch = run.items_of(bites).filter_map(bite => bite)
     for edit bite in stretch[min(bites.size, run.end) - run.start..] {
@@ -54,31 +56,95 @@ fn sample_surface(track: Track, reach: F64) -> List<Point> {
   points
 }
 
-// Rolls the wheel past a point, a spoke at a time, for as long as the point is within its reach.
-fn deepest_bite(wheel: Wheel, track: Track, reach: F64, point: Point) -> Bite? {
-  half_span = max(reach * reach - point.y * point.y, 0.0).sqrt()
-  first = track.turn_at(point.x - half_span).floor().to_int_clamped()
-  last = track.turn_at(point.x + half_span).ceil().to_int_clamped()
-  var deepest: Bite? = none, depth = reach * graze
-  for turn in first..=last {
-    axle_x = track.contact(F64(turn)).x
-    offset = Point { x: point.x - axle_x, y: point.y }
-    while is_buried(wheel, F64(turn), offset, depth) {
-      deepest = Bite { point, axle_x, depth }
-      depth *= 1.01
+// The axle's place at each whole turn that brings the stone within reach of the first repeat.
+type Roll { first_turn: Int, axle_xs: List<F64> }
+
+fn Roll.along(track: Track, reach: F64) -> Roll {
+  first_turn = track.turn_at(-reach).floor().to_int_clamped() - 1
+  last_turn = track.turn_at(track.repeat_length() + reach).ceil().to_int_clamped() + 1
+  Roll { first_turn, axle_xs: track.surface(first_turn, last_turn).map(point => point.x) }
+}
+
+fn Roll.sighting(self, point: Point, turn: Int) -> Sighting {
+  Sighting(point, F64(turn), @axle_xs[turn - @first_turn])
+}
+
+// Rolls the wheel away from a point each way, a spoke at a time, until the point is out of reach.
+fn deepest_bite(wheel: Wheel, track: Track, roll: Roll, reach: F64, point: Point) -> Bite? {
+  touch = track.turn_at(point.x)
+  below = touch.floor().to_int_clamped()
+  var deepest: Bite? = none, depth = reach * graze, slice: Slice? = none
+  for (start, step) in [(below, -1), (below + 1, 1)] {
+    var turn = start, unswept = Unswept { behind: below, ahead: below + 1 }
+    loop {
+      seen = roll.sighting(point, turn)
+      if seen.distance > reach { break }
+      while is_buried(wheel, seen, depth) {
+        deepest = Bite { point, axle_x: seen.axle_x, depth }
+        depth *= 1.01
+      }
+
+      if deepest is none and slice is none { slice = unswept.sweep_to(seen, wheel, depth) }
+      turn += step
     }
   }
 
-  deepest
+  if deepest is not none { return deepest }
+  Bite { point, axle_x: (try slice).axle_x(track, point, touch), depth }
 }
 
-// Whether a point has more than `depth` of stone beyond it, and as much on either side. `offset` is
-// measured from the axle.
-fn is_buried(wheel: Wheel, turn: F64, offset: Point, depth: F64) -> Bool {
-  distance = offset.length()
-  spoke = turn + offset.angle() / spoke_angle
-  aside = depth / distance / spoke_angle
-  wheel.radius_at(spoke) > distance + depth
-    and wheel.radius_at(spoke - aside) > distance
-    and wheel.radius_at(spoke + aside) > distance
+// Where a point of the track is at one turn, as the axle sees it: so far out along some spoke.
+data Sighting { turn: F64, axle_x: F64, spoke: F64, distance: F64 }
+
+fn Sighting.new(point: Point, turn: F64, axle_x: F64) -> Sighting {
+  offset = Point { x: point.x - axle_x, y: point.y }
+  Sighting { turn, axle_x, spoke: turn + offset.angle() / spoke_angle, distance: offset.length() }
+}
+
+// How many spokes it takes to cover a width, at the point's distance.
+fn Sighting.spokes_across(self, width: F64) -> F64 { width / @distance / spoke_angle }
+
+// Whether a point has more than `depth` of stone beyond it, and as much on either side.
+fn is_buried(wheel: Wheel, seen: Sighting, depth: F64) -> Bool {
+  aside = seen.spokes_across(depth)
+  wheel.radius_at(seen.spoke) > seen.distance + depth
+    and wheel.radius_at(seen.spoke - aside) > seen.distance
+    and wheel.radius_at(seen.spoke + aside) > seen.distance
+}
+
+// The nearest spokes on either side that haven't yet swept over a point.
+data Unswept { behind: Int, ahead: Int }
+
+// A spoke that has cut through a point, and how that point was seen just afterward.
+data Slice { spoke: Int, afterward: Sighting }
+
+// Counts off the spokes that have now passed a point by more than `depth`, and stops at one that
+// also reaches more than `depth` beyond it.
+fn Unswept.sweep_to(edit self, seen: Sighting, wheel: Wheel, depth: F64) -> Slice? {
+  aside = seen.spokes_across(depth)
+  beyond = (seen.distance + depth) * grains_per_pixel
+  while F64(@ahead) < seen.spoke - aside {
+    if F64(wheel.radius(@ahead)) > beyond { return Slice { spoke: @ahead, afterward: seen } }
+    @ahead += 1
+  }
+
+  while F64(@behind) > seen.spoke + aside {
+    if F64(wheel.radius(@behind)) > beyond { return Slice { spoke: @behind, afterward: seen } }
+    @behind -= 1
+  }
+
+  none
+}
+
+// Where the axle is when the spoke is right on the point, which is found by halving.
+fn Slice.axle_x(self, track: Track, point: Point, touch: F64) -> F64 {
+  is_ahead = @afterward.spoke > F64(@spoke)
+  var before = touch, after = @afterward.turn
+  for _ in 0..30 {
+    middle = (before + after) / 2.0
+    seen = Sighting(point, middle, track.contact(middle).x)
+    if (seen.spoke > F64(@spoke)) == is_ahead { after = middle } else { before = middle }
+  }
+
+  track.contact(after).x
 }

@@ -1,5 +1,7 @@
 import math { tau }
-import ./samples { ellipse, lumpy, polygon, wheel_of }
+import ./outline { Outline }
+import ./plain_search { Overlap, overlaps, posed_rim }
+import ./samples { ellipse, jagged, lumpy, polygon, thorned_outline, wheel_of }
 
 fn digs_of(wheel: Wheel) -> List<Dig> { find_digs(wheel, Track.under(wheel)) }
 
@@ -32,27 +34,34 @@ test "a dig that crosses the join between repeats is one dig" {
   })
 }
 
-// The tests below pose the stone as a plain polygon, and so share no arithmetic with the search.
-fn posed_rim(wheel: Wheel, axle_x: F64, turn: F64) -> List<Point> {
-  wheel.rim().map(tip => tip.turned(turn * spoke_angle) + Point { x: axle_x })
+// How far a place is from a point of the first repeat, or from its twin in another.
+fn apart(track: Track, point: Point, place: Point) -> F64 {
+  half = track.repeat_length() / 2.0
+  ((point.x - place.x + half).floor_mod(2.0 * half) - half).hypot(point.y - place.y)
+}
+
+fn is_flagged_beside(track: Track, flagged: [Point], overlap: Overlap) -> Bool {
+  flagged.any(point => apart(track, point, overlap.place) < 2.0 * overlap.depth + 3.0)
 }
 
 fn expect_flagged_wherever_buried(wheel: Wheel) {
-  track = Track.under(wheel)
-  surface = track.surface(-1680, 2520)
-  flagged = digs_of(wheel).flat_map(dig => dig.surface)
-  for turn in 0..wheel.lobe.size by 21 {
-    for tip in posed_rim(wheel, track.contact(F64(turn)).x, F64(turn)) {
-      under = surface.partition_point(point => point.x < tip.x)
-      if tip.y < max(surface[under - 1].y, surface[under].y) + 1.0 { continue }
-      buried = path.clearance(path.edges(surface[under - 60..under + 60]), tip)
-      if buried < 1.0 { continue }
-      expect flagged.any(point => {
-        apart = (point.x - tip.x + 50.0).floor_mod(track.repeat_length()) - 50.0
-        apart.hypot(point.y - tip.y) < 2.0 * buried + 3.0
-      })
-    }
+  (track, flagged) = (Track.under(wheel), digs_of(wheel).flat_map(dig => dig.surface))
+  for overlap in overlaps(wheel, 1.0) { expect is_flagged_beside(track, flagged, overlap) }
+}
+
+// A long thorn's tip can be nearer to some other wall than to the one that it went in by, so here
+// the red may be at either. The least overlap is a pixel at a longest radius of 170.
+fn expect_flagged_wherever_cut(wheel: Wheel) {
+  (track, flagged) = (Track.under(wheel), digs_of(wheel).flat_map(dig => dig.surface))
+  for overlap in overlaps(wheel, wheel.reach() / 170.0) {
+    expect flagged.any(point => apart(track, point, overlap.entry) < 3.0)
+      or is_flagged_beside(track, flagged, overlap)
   }
+}
+
+fn expect_inside_stone(wheel: Wheel, bite: Bite) {
+  rim = posed_rim(wheel, bite.axle_x, Track.under(wheel).turn_at(bite.axle_x))
+  expect path.surrounds(path.edges(path.closed(rim)), bite.point)
 }
 
 test "wherever the rim goes underground, the track is flagged" (lumps: List<u8>) {
@@ -70,10 +79,7 @@ test "that holds for a triangle and a star, which surely dig" {
 test "each dig's deepest point really is inside the stone" (lumps: List<u8>) {
   set_time_limit(120s)
   wheel = lumpy(lumps)
-  for dig in digs_of(wheel) {
-    rim = posed_rim(wheel, dig.deepest.axle_x, Track.under(wheel).turn_at(dig.deepest.axle_x))
-    expect path.surrounds(path.edges(path.closed(rim)), dig.deepest.point)
-  }
+  for dig in digs_of(wheel) { expect_inside_stone(wheel, dig.deepest) }
 }
 
 test "it holds for shallow digs, as a square's corners are drawn out little by little" {
@@ -82,4 +88,50 @@ test "it holds for shallow digs, as a square's corners are drawn out little by l
   pointed =
     wheel_of(angle => 100.0 / (sharpness * (angle.floor_mod(quarter) - quarter / 2.0)).cos())
   expect_flagged_wherever_buried(pointed)
+}
+
+// The tip follows a trochoid, x = 90 t - 185 sin t, and comes out of the ground where cos t is
+// 90 / 185. That's 66 from its slot, give or take a graze and a spoke's step.
+test "a thin thorn cuts one unbroken gouge on each side of its slot" {
+  angle = each(0.0, 1.0)
+  outline = thorned_outline(each(1.5, 2.0, 4.0)).map(corner => corner.turned(angle))
+  wheel = Outline(outline).carve(Point {}) else panic("no wheel")
+  [a, b] = digs_of(wheel) else panic("not two digs")
+  track = Track.under(wheel)
+  slot = Point { x: track.contact(-angle / spoke_angle).x, y: 90.0 }
+  for dig in [a, b] {
+    box = path.bounds(dig.surface)
+    ends = [box.left, box.right].map(x => apart(track, slot, Point { x, y: box.top }))
+    expect min(ends[0], ends[1]) < 2.0 and max(ends[0], ends[1]).is_near(66.0, 3.0)
+    expect box.bottom > 180.0
+    expect_inside_stone(wheel, dig.deepest)
+  }
+
+  expect_flagged_wherever_buried(wheel)
+}
+
+// The tests that follow check little unless their stones dig.
+test "most jagged stones go more than a pixel underground" {
+  set_time_limit(120s)
+  seeds = List.filled_by(40, i => u32(i))
+  expect seeds.count(seed => not overlaps(jagged(seed), 1.0, poses: 20).is_empty()) >= 30
+}
+
+test "wherever a jagged stone goes underground, the track is flagged" (seed: u32) {
+  set_time_limit(120s)
+  expect_flagged_wherever_cut(jagged(seed))
+}
+
+test "nothing is flagged that a jagged stone doesn't really cut through" (seed: u32) {
+  set_time_limit(120s)
+  wheel = jagged(seed)
+  (track, reach) = (Track.under(wheel), wheel.reach())
+  roll = Roll.along(track, reach)
+  for dig in digs_of(wheel) {
+    expect_inside_stone(wheel, dig.deepest)
+    for i in 0..dig.surface.size by 9 {
+      point = Point { ..dig.surface[i], x: dig.surface[i].x.floor_mod(track.repeat_length()) }
+      expect_inside_stone(wheel, deepest_bite(wheel, track, roll, reach, point) else panic("none"))
+    }
+  }
 }

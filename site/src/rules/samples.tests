@@ -1,5 +1,8 @@
-// Wheels whose tracks are known from the textbooks, for the other tests to use.
+// Wheels for the other tests to use: some from the textbooks, and some that are meant to be
+// awkward.
 import math { tau }
+import random
+import ./point { Point }
 import ./wheel { Radius, Wheel, spoke_angle, spoke_count }
 
 // Takes the radius in pixels at each angle.
@@ -30,5 +33,49 @@ pub fn lumpy(lumps: [u8]) -> Wheel {
     }
 
     radius
+  })
+}
+
+// The outline of a round stone of radius 90, with a thorn that points down and reaches out to 185.
+pub fn thorned_outline(width: F64) -> List<Point> {
+  side = width / 2.0
+  List.filled_by(119, i => Point.toward(tau * F64(i + 1) / 120.0) * 90.0)
+    + [Point { x: -side, y: 90.0 }, Point { x: -side, y: 185.0 }]
+    + [Point { x: side, y: 185.0 }, Point { x: side, y: 90.0 }]
+}
+
+type Profile = wedge | block | rising | falling
+
+// A thorn, or a notch if its height is negative. Its start and its width are angles.
+data Flaw { profile: Profile, start: F64, width: F64, height: F64 }
+
+fn Flaw.height_at(self, angle: F64, lobe_angle: F64) -> F64 {
+  part = (angle - @start).floor_mod(lobe_angle) / @width
+  if part >= 1.0 { return 0.0 }
+  @height * match @profile {
+    :wedge => 1.0 - (2.0 * part - 1.0).abs()
+    :block => 1.0
+    :rising => part
+    :falling => 1.0 - part
+  }
+}
+
+// A stone with thorns, notches and cliffs, from one spoke wide to a hundred. Most of these dig.
+pub fn jagged(seed: u32) -> Wheel {
+  var rng = random.new(seed), flaws = List<Flaw>()
+  for _ in 0..=rng.below(4) {
+    flaws.push(Flaw {
+      profile: Profile.all[rng.below(4)],
+      start: tau * rng.float(),
+      width: spoke_angle * F64(100.0).pow(rng.float()),
+      height: [-4.0, 4.0, 4.0][rng.below(3)] * F64(30.0).pow(rng.float()),
+    })
+  }
+
+  (body, repeats) = (20.0 + 100.0 * rng.float(), [1, 1, 2, 3, 7][rng.below(5)])
+  wheel_of(angle => {
+    var radius = body
+    for flaw in flaws { radius += flaw.height_at(angle, tau / F64(repeats)) }
+    radius.clamp(10.0, 400.0)
   })
 }

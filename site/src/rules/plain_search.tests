@@ -1,0 +1,63 @@
+// A slow search for overlaps, to check the real one against. It poses the stone as a plain polygon,
+// and so shares none of that one's arithmetic.
+import ./path { Edge }
+import ./point { Point }
+import ./track { Track }
+import ./wheel { Wheel, spoke_angle }
+
+// A point of the rim that's in the ground, or of the surface that's in the stone, and how far in.
+// `entry` is where the stone passes through the surface to get there.
+pub data Overlap { place: Point, depth: F64, entry: Point }
+
+pub fn posed_rim(wheel: Wheel, axle_x: F64, turn: F64) -> List<Point> {
+  wheel.rim().map(tip => tip.turned(turn * spoke_angle) + Point { x: axle_x })
+}
+
+// The overlaps that are deeper than `least`, in some poses from one repeat. Those are a little
+// askew, so that they fall between the poses that the real search tries.
+pub fn overlaps(wheel: Wheel, least: F64, poses: Int = 40) -> List<Overlap> {
+  track = Track.under(wheel)
+  margin = wheel.reach() + 1.0
+  surface = track.surface_between(-2.0 * margin, track.repeat_length() + 2.0 * margin)
+  ground = path.edges(surface)
+  var found = List<Overlap>()
+  for pose in 0..poses {
+    turn = (F64(pose) + 0.37) / F64(poses) * F64(wheel.lobe.size)
+    axle = Point { x: track.contact(turn).x }
+    rim = path.closed(posed_rim(wheel, axle.x, turn))
+    found.append(
+      path.subdivided(rim, 2.0).filter_map(place => in_ground(ground, axle, place, least))
+    )
+
+    walls = path.edges(rim)
+    in_reach = surface.filter(place => (place.x - axle.x).abs() < margin)
+    for place in path.subdivided(in_reach, 2.0) {
+      if in_stone(walls, axle, turn, place, least) is some(overlap) { found.push(overlap) }
+    }
+  }
+
+  found
+}
+
+fn in_ground(ground: [Edge], axle: Point, place: Point, least: F64) -> Overlap? {
+  above = ground[ground.partition_point(edge => edge.to.x < place.x)]
+  if (above.to - above.from).cross(place - above.from) <= 0.0 { return none }
+  at_most = path.clearance([above], place)
+  if at_most <= least { return none }
+  first = ground.partition_point(edge => edge.to.x < place.x - at_most)
+  end = ground.partition_point(edge => edge.from.x <= place.x + at_most)
+  depth = path.clearance(ground[first..end], place)
+  if depth <= least { return none }
+  inward = (axle - place) / place.distance_to(axle)
+  way_out = path.first_hit(ground, place, inward) else panic("the axle is underground")
+  Overlap { place, depth, entry: place + inward * way_out }
+}
+
+fn in_stone(walls: [Edge], axle: Point, turn: F64, place: Point, least: F64) -> Overlap? {
+  spoke = ((place - axle).angle() / spoke_angle + turn).floor().to_int_clamped()
+  facing = walls[spoke.floor_mod(walls.size)]
+  if (facing.to - facing.from).cross(place - facing.from) >= 0.0 { return none }
+  if path.clearance([facing], place) <= least { return none }
+  depth = path.clearance(walls, place)
+  if depth > least { Overlap { place, depth, entry: place } } else { none }
+}
