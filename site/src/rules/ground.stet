@@ -57,7 +57,7 @@ pub data Fit {
 
 // Sinks the ground until a wheel closes after this many repeats of it.
 pub fn Ground.fit(self, repeats: Repeats) -> Fit {
-  claim result.wheel.repeats == repeats
+  claim result.wheel.repeats == repeats and result.wheel.reach() == 170.0
 
   tallest = @drops.max() else panic("the ground has columns")
   least = max(1, (tallest * fitted_hub).ceil_div(fitted_reach - fitted_hub))
@@ -65,11 +65,13 @@ pub fn Ground.fit(self, repeats: Repeats) -> Fit {
   middles = List.filled_by(column_count, i => Drop((@drop(i) + @drop(i + 1)) / 2))
   depth = closing.closing_depth(middles, goal, least)
 
-  grains_per_unit = F64(fitted_reach) / F64(depth + tallest)
-  lobe = @drops_under_spokes(middles, depth, lobe_size(repeats))
-    .map(drop => Radius(((F64(depth) + drop) * grains_per_unit).round().to_int_clamped()))
-  fitted = Wheel(lobe, repeats)
+  // The bottom of a narrow pit can fall between two spokes, so the scale comes from the spokes.
+  spokes = @drops_under_spokes(middles, depth, lobe_size(repeats))
+    .map(drop => depth + drop.round().to_int_clamped())
+  longest = spokes.max() else panic("a lobe has spokes")
+  fitted = at_full_size(spokes, longest, repeats)
 
+  grains_per_unit = F64(fitted_reach) / F64(longest)
   length = Track.under(fitted).repeat_length()
   hidden = @hidden_parts().map(part => part.map(point => Point {
     x: (point.x - @box.left) / @box.width() * length,
@@ -79,6 +81,21 @@ pub fn Ground.fit(self, repeats: Repeats) -> Fit {
 
   turned = F64(closing.total_turn(middles, depth)) / F64(goal)
   Fit { wheel: fitted, flattened_to: if depth == least { turned } else { 1.0 }, hidden }
+}
+
+fn at_full_size(spokes: [Int], longest: Int, repeats: Repeats) -> Wheel {
+  proved require spokes.max() == longest
+  claim result.repeats == repeats and result.reach() == 170.0
+
+  Wheel(spokes.map(spoke => in_grains(spoke, longest)), repeats)
+}
+
+fn in_grains(spoke: Int, longest: Int) -> Radius {
+  require longest > 0
+  claim if spoke <= longest { result <= fitted_reach }
+  claim if spoke == longest { result == fitted_reach }
+
+  Radius((2 * spoke * fitted_reach + longest) / (2 * longest))
 }
 
 fn Ground.drop(self, column: Int) -> Drop { @drops[column % column_count] }

@@ -32,11 +32,13 @@ test "any stone's track gives that stone back" (lumps: List<u8>) {
   expect_same_shape(one_repeat_under(stone).fit(stone.repeats).wheel, stone)
 }
 
-// On a slope of 1, the radius grows by a factor of e for each radian.
+// On a slope of 1, the radius grows by a factor of e for each radian. The longest spoke is halfway
+// through the lobe, or half a spoke short of that if the lobe has an odd number.
 test "a zigzag is sunk to the depth that the formula gives" {
   repeats = each(2..=8)
   fit = ground_of([(0, 0), (100, 100), (200, 0)]).fit(repeats)
-  expect fit.wheel.radius_at(0.0).is_near(170.0 / (tau / F64(2 * repeats)).exp(), 0.05)
+  to_longest = tau * F64(420 / repeats) / 840.0
+  expect fit.wheel.radius_at(0.0).is_near(170.0 / to_longest.exp(), 0.05)
   expect fit.flattened_to == 1.0
 }
 
@@ -62,7 +64,8 @@ test "any scribble gives a wheel, if it has some width" (line: List<(i16, i16)>,
   points = line.map(((x, y)) => Point { x: F64(x) / 50.0, y: F64(y) / 50.0 })
   ground = Ground.from_line(points)
   expect (ground is none) == (path.bounds(points).width() < 1.0)
-  if ground is some(drawn) { expect drawn.fit(repeats).wheel.repeats == repeats }
+  wheel = (ground else return).fit(repeats).wheel
+  expect wheel.repeats == repeats and wheel.reach() == 170.0 and wheel.shortest_radius() >= 12.0
 }
 
 test "ground under a ledge is hidden, but a cliff isn't" {
@@ -77,7 +80,7 @@ test "ground under a ledge is hidden, but a cliff isn't" {
 }
 
 test "the tallest and narrowest lines still give a wheel" {
-  expect ground_of([(0, 655), (1, -655)]).fit(each(1, 8)).wheel.reach() <= 170.0
+  expect ground_of([(0, 655), (1, -655)]).fit(each(1, 8)).wheel.reach() == 170.0
   line = [Point { x: 0.84 }, Point {}, Point { x: -0.16, y: 595.24 }]
   expect Ground.from_line(line) is not none
 }

@@ -56,3 +56,9 @@ test "any stroke that's accepted as ground makes a door" (stroke: List<(i8, i8)>
   drawn = ground_from(points(stroke.map(((x, y)) => (Int(x) * 4, Int(y)))), 840.0) else return
   expect Door.from_shape(drawn) is not none
 }
+
+test "a narrow pit doesn't shrink the wheel, though its bottom falls between two spokes" {
+  (bottom, edge) = each((405, 410), (400, 401), (401, 401))
+  stroke = points([(100, 20), (400, 20), (bottom, 210), (edge, 20), (900, 20)])
+  expect door_from(ground_from(stroke, 880.0)).wheel.reach() == 170.0
+}

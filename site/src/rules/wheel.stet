@@ -69,6 +69,8 @@ pub fn Wheel.radius_at(self, spoke: F64) -> F64 {
 }
 
 pub fn Wheel.longest_spoke(self) -> Int {
+  claim 0 <= result < @lobe.size and @lobe.all(radius => radius <= @lobe[result])
+
   var longest = 0
   for spoke, radius in @lobe {
     if radius > @lobe[longest] { longest = spoke }
