@@ -8,21 +8,33 @@ import ./shape { Shape, ground_shape, to_points }
 import ./track { Track }
 import ./wheel { Repeats, Wheel }
 
-pub data Door {
-  wheel: Wheel,
-  track: Track,
-  digs: List<Dig>,
+pub type Door {
+  pub readonly wheel: Wheel,
+  pub readonly track: Track,
+  pub readonly digs: List<Dig>,
   // The axle and the outline are placed on the drawing board. The outline still has its overhangs.
-  axle: Point,
-  outline: List<Point>,
-  hidden_outline: List<List<Point>> = [],
-  cuts: List<Run> = [],
-  hidden_ground: List<List<Point>> = [],
-  flattened_to: F64 = 1.0,
+  pub readonly axle: Point,
+  pub readonly outline: List<Point>,
+  pub readonly hidden_outline: List<List<Point>> = [],
+  pub readonly cuts: List<Run> = [],
+  pub readonly hidden_ground: List<List<Point>> = [],
+  pub readonly flattened_to: F64 = 1.0,
 }
+  // The track and the digs are this wheel's own, and never left over from another.
+  claim @track == Track.under(@wheel)
+  claim identical(@digs, find_digs(@wheel, @track))
 
 // This is none if a stone has no room for its axle, or if the ground has no width.
 pub fn Door.from_shape(shape: Shape) -> Door? {
+  claim if result is some(door) and shape is :stone(corners, axle) {
+    door.wheel == Outline(to_points(corners)).carve(axle.point())
+      and identical(door.axle, axle.point())
+  }
+
+  claim if result is some(door) and shape is :ground(_, repeats) {
+    door.wheel.repeats == repeats and door.wheel.reach() == 170.0
+  }
+
   match shape {
     :stone(corners, axle) => from_stone(to_points(corners), axle.point())
     :ground(line, repeats) => from_ground(to_points(line), repeats)

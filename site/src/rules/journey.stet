@@ -1,6 +1,7 @@
 // The door's way from the cave mouth to where it comes to rest.
 import ./door { Door }
 import ./point { Point }
+import ./track { Track }
 import ./wheel { spoke_angle, spoke_count }
 
 // The door rolls this many times its longest radius. That's more than 2π, so it always turns once.
@@ -13,10 +14,21 @@ pub data Pose { turn: F64, contact: Point }
 
 // `openness` runs from 0, when the door is shut, to 1.
 pub fn pose_at(door: Door, openness: F64) -> Pose {
+  spec distance = openness * length(door)
+  claim identical(result, pose_after(door, result.turn))
+  claim if distance.abs() <= 100_000.0 { (result.axle().x - distance).abs() <= 0.01 }
+
+  proof if distance.abs() <= 100_000.0 { track.turn_at_undoes_contact(door.track, distance) }
   pose_after(door, door.track.turn_at(openness * length(door)))
 }
 
 pub fn pose_after(door: Door, turn: F64) -> Pose {
+  // The axle is on the level line, and the track is straight below it, just where the rim is.
+  claim identical(result.turn, turn)
+    and identical(result.axle(), Point { x: result.contact.x, y: 0.0 })
+  claim identical(result.contact, Track.under(door.wheel).contact(turn))
+  claim if turn.abs() <= 1e9 { result.contact.y == door.wheel.radius_at(turn) }
+
   Pose { turn, contact: door.track.contact(turn) }
 }
 

@@ -4,7 +4,10 @@
 // level only if that point is straight below it. That fixes the track: it lies one radius below the
 // axle, and it advances by that radius for each radian that the wheel turns.
 import ./point { Point }
+import ./rounding { floored }
 import ./wheel { Radius, Wheel, grains_per_pixel, spoke_angle, spoke_count }
+
+part proofs/track
 
 // While the wheel turns from one spoke to the next, it advances by their mean times the angle
 // between them. Measured in this unit, that's just their sum.
@@ -15,15 +18,26 @@ pub data Footprint { along: Int, depth: Radius }
 
 // One repeat of the track. The period is its length in paces.
 pub type Track { footprints: List<Footprint>, period: Int }
-  claim @footprints.size > 0 and @period > 0
+  claim 0 < @footprints.size <= min(spoke_count, @period) and @footprints[0].along == 0
+  claim every i in 1..@footprints.size {
+    @footprints[i].along == @footprints[i - 1].step_to(@footprints[i])
+  }
+  claim @period == @footprints[@footprints.size - 1].step_to(@footprints[0])
+
+// How far along the next footprint has to be, if the wheel isn't to slip.
+spec fn Footprint.step_to(self, next: Footprint) -> Int { @along + @depth + next.depth }
 
 pub fn Track.under(wheel: Wheel) -> Track {
   var footprints = List<Footprint>(), along = 0
   for spoke, depth in wheel.lobe {
+    invariant spoke == 0
+      or along == footprints[spoke - 1].along + wheel.lobe[spoke - 1] + wheel.radius(spoke)
+
     footprints.push(Footprint { along, depth })
     along += depth + wheel.radius(spoke + 1)
   }
 
+  prove wheel.radius(wheel.lobe.size) == footprints[0].depth
   Track { footprints, period: along }
 }
 
@@ -54,14 +68,9 @@ pub proof fn rolls_true(wheel: Wheel, spoke: i32) {
   claim a_turn_later.along - here.along == wheel.repeats * track.period
   claim a_turn_later.depth == here.depth
 
+  steps_evenly(track, spoke)
   skip_repeats(spoke, wheel.lobe.size, 1)
   skip_repeats(spoke, wheel.lobe.size, wheel.repeats)
-}
-
-proof fn skip_repeats(spoke: Int, size: Int, repeats: Int) {
-  require size > 0
-  claim (spoke + size * repeats).floor_div(size) == spoke.floor_div(size) + repeats
-  claim (spoke + size * repeats).floor_mod(size) == spoke.floor_mod(size)
 }
 
 pub fn Track.spokes_per_repeat(self) -> Int { @footprints.size }
@@ -70,26 +79,75 @@ pub fn Track.repeat_length(self) -> F64 { F64(@period) * pixels_per_pace }
 // Where the wheel touches the track once it has turned by this many spokes, measured in pixels
 // from the axle's starting place. The axle is then at the same x, with a y of 0.
 pub fn Track.contact(self, turn: F64) -> Point {
-  spoke = turn.floor().to_int_clamped()
-  part = turn - F64(spoke)
-  (from, to) = (@footprint(spoke), @footprint(spoke + 1))
-  depth = F64(from.depth) + F64(to.depth - from.depth) * part
-  along = F64(from.along) + (F64(from.depth) + depth) * part
+  spoke = floored(turn)
+  @footprint(spoke).part_way_to(@footprint(spoke + 1), turn - F64(spoke))
+}
+
+// The radius changes evenly between two spokes, so the distance is a quadratic in the turn.
+fn Footprint.part_way_to(self, next: Footprint, part: F64) -> Point {
+  depth = F64(@depth) + F64(next.depth - @depth) * part
+  along = F64(@along) + (F64(@depth) + depth) * part
   Point { x: along * pixels_per_pace, y: depth / grains_per_pixel }
 }
 
 // How many spokes the wheel has turned by when its axle reaches `x`. This undoes `contact`.
 pub fn Track.turn_at(self, x: F64) -> F64 {
   paces = x / pixels_per_pace
-  repeat = (paces / F64(@period)).floor().to_int_clamped()
-  within = max(paces - F64(repeat * @period), 0.0)
-  index = @footprints.partition_point(footprint => F64(footprint.along) <= within) - 1
-  spoke = repeat * @footprints.size + index
+  spoke = @spoke_before(floored(paces))
   (from, to) = (@footprint(spoke), @footprint(spoke + 1))
+  F64(spoke) + part_after(from.depth, to.depth, paces - F64(from.along))
+}
 
-  // The radius changes evenly between two spokes, so the distance is a quadratic in the turn.
-  (rest, depth) = (paces - F64(from.along), F64(from.depth))
-  F64(spoke) + rest / (depth + (depth * depth + F64(to.depth - from.depth) * rest).sqrt())
+// A footprint's two fields, in arithmetic that can't overflow.
+spec fn Track.along(self, spoke: Int) -> Int {
+  @footprints[spoke.floor_mod(@footprints.size)].along + spoke.floor_div(@footprints.size) * @period
+}
+
+spec fn Track.depth(self, spoke: Int) -> Radius {
+  @footprints[spoke.floor_mod(@footprints.size)].depth
+}
+
+// The last spoke to have come down, this many paces along.
+fn Track.spoke_before(self, paces: Int) -> Int {
+  claim @along(result) <= paces < @along(result + 1)
+  claim result.abs() <= paces.abs() + @footprints.size
+
+  within = paces.floor_mod(@period)
+  index = @footprints.partition_point(footprint => footprint.along <= within) - 1
+  paces.floor_div(@period) * @footprints.size + index
+}
+
+// Solves that quadratic, for the part of the way between two spokes that covers so many paces.
+fn part_after(from: Radius, to: Radius, paces: F64) -> F64 {
+  claim if -0.001 <= paces <= F64(from + to) + 0.001 {
+    -1e-5 <= result <= 1.00001
+      and ((2.0 * F64(from) + F64(to - from) * result) * result - paces).abs() <= 0.001
+  }
+
+  depth = F64(from)
+  paces / (depth + (depth * depth + F64(to - from) * paces).sqrt())
+}
+
+// The page draws by `contact` and `turn_at`, so these carry the rules over to them. They cover
+// 100,000 pixels each way. The scene shows under 5,000, and rounds to a hundredth.
+pub proof fn contact_meets_each_footprint(track: Track, spoke: i32) {
+  spec footprint = track.footprint(spoke)
+  spec contact = track.contact(F64(spoke))
+  claim if footprint.along.abs() <= 3_000_000_000 {
+    (contact.x - F64(footprint.along) * pixels_per_pace).abs() <= 0.001
+  }
+
+  if footprint.along.abs() <= 3_000_000_000 {
+    prove floored(F64(spoke)) == spoke
+    at_start(footprint, track.footprint(Int(spoke) + 1), F64(spoke) - F64(floored(F64(spoke))))
+  }
+}
+
+pub proof fn turn_at_undoes_contact(track: Track, x: F64) {
+  require x.abs() <= 100_000.0
+  claim (track.contact(track.turn_at(x)).x - x).abs() <= 0.01
+
+  there_and_back(track, x)
 }
 
 // The surface from one spoke's footprint to another's, with both ends.

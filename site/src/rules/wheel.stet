@@ -1,6 +1,7 @@
 // A wheel, as its axle sees it: one radius in each direction. So no wheel can have an overhang.
 import math { tau }
 import ./point { Point }
+import ./rounding { floored }
 
 // Every number of repeats from 1 to 8 divides this.
 pub const spoke_count = 840
@@ -63,7 +64,7 @@ pub fn Wheel.radius(self, spoke: Int) -> Radius { @lobe[spoke.floor_mod(@lobe.si
 
 // The radius in pixels, at a spoke or anywhere between two.
 pub fn Wheel.radius_at(self, spoke: F64) -> F64 {
-  before = spoke.floor().to_int_clamped()
+  before = floored(spoke)
   (first, second) = (F64(@radius(before)), F64(@radius(before + 1)))
   (first + (second - first) * (spoke - F64(before))) / grains_per_pixel
 }
