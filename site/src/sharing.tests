@@ -1,5 +1,5 @@
 import test_tabs { css, open_tab, wait }
-import ./reading { numbers, stone_extent }
+import ./reading { draw, numbers, stone_extent }
 
 with test_tabs
 
@@ -27,6 +27,22 @@ test "a copied link shows a friend the same door, with the same chalk" {
   ] {
     expect numbers(friend, selector, name) == numbers(tab, selector, name)
   }
+}
+
+test "a drawn stone with a moved axle outlasts a reload, and so does drawn ground" {
+  tab = open_tab("/")
+  draw(tab, "#stone-board", [(-150, -90), (110, -90), (110, 70), (-150, 70), (-150, -80)])
+  draw(tab, "#stone-board", [(-20, -10), (-50, 10)])
+  wait(1s)
+  tab.reload()
+  expect stone_extent(tab) == [-100, 160, -100, 60]
+
+  draw(tab, "#track-board", [(100, 150), (210, 95), (320, 150)])
+  drawn = numbers(tab, "#stone-board .stone", "d")
+  wait(1s)
+  tab.reload()
+  expect numbers(tab, "#stone-board .stone", "d") == drawn
+  expect tab.texts(css("output")) == ["4 repeats to a turn"] and tab.count(css(".toast")) == 0
 }
 
 test "a damaged link says so, and the page still works" {

@@ -36,7 +36,7 @@ pub fn drop_draft() { @draft = none }
 
 // The design with its axle moved, if the stone has room for it there.
 pub fn with_axle_at(axle: Point) -> Design? {
-  Design { ..@design, shape: try mounted_stone(@door.outline, axle) }
+  @design.reshaped(try mounted_stone(@door.outline, axle))
 }
 
 pub fn with_chalk_at(color: Color, place: Point) -> Design {
@@ -50,6 +50,8 @@ pub fn toggle_chalk(color: Color) {
 
 // Puts a new door in the cave mouth, and rolls it open.
 pub fn start_with(shape: Shape) {
+  proved require shape.is_within_limits()
+
   change(@kept.with_shape(shape))
   rolling.replay()
 }
@@ -60,7 +62,7 @@ pub fn change_repeats(by: Int) {
 }
 
 pub fn chisel() {
-  change(Design { ..@design, shape: chiseled_clear(@door) else panic("a circle never digs") })
+  change(@design.reshaped(chiseled_clear(@door) else panic("a circle never digs")))
   rolling.replay()
 }
 

@@ -2,7 +2,7 @@
 import ./door { Door }
 import ./outline { hub_radius }
 import ./point { Point }
-import ./shape { Shape, mounted_stone }
+import ./shape { Shape, board_reach, mounted_stone }
 import ./wheel { Radius, Wheel }
 
 // How much longer than its neighbor a spoke may be, in hundred-thousandths.
@@ -22,9 +22,16 @@ pub fn chiseled_clear(door: Door) -> Shape? {
   none
 }
 
-// The rim is kept a hair clear of the hub, so that rounding its corners can't crowd the axle.
+// The rim is kept a hair clear of the hub, so that rounding its corners can't crowd the axle. It's
+// also kept on the board, as a link's stone has to be.
 fn corners_of(wheel: Wheel, axle: Point) -> List<Point> {
-  wheel.rim().map(tip => axle + tip * max(1.0, (hub_radius + 0.1) / tip.length()))
+  wheel.rim().map(tip => {
+    corner = axle + tip * max(1.0, (hub_radius + 0.1) / tip.length())
+    Point {
+      x: corner.x.clamp(-board_reach, board_reach),
+      y: corner.y.clamp(-board_reach, board_reach),
+    }
+  })
 }
 
 fn chiseled(wheel: Wheel, steepness: Steepness) -> Wheel {

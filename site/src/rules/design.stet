@@ -6,7 +6,10 @@ import ./presets { Preset }
 import ./shape { Dot, Shape }
 
 // The chalk is placed on the board, so it stays where it's stuck when the axle is moved.
-pub data Design { shape: Shape, chalk: Map<Color, Dot> }
+pub type Design { pub readonly shape: Shape, pub readonly chalk: Map<Color, Dot> }
+  // Every design can be shared. A link is tested against this as it's read.
+  claim @shape.is_within_limits()
+
 pub Design is Bytes
 
 pub fn Design.first() -> Design {
@@ -24,11 +27,20 @@ pub fn door_of(shape: Shape) -> Door {
 
 // Changes to another shape, and takes the chalk along.
 pub fn Design.with_shape(self, shape: Shape) -> Design {
+  proved require shape.is_within_limits()
+
   if shape == @shape { return self }
   (from, to) = (door_of(@shape), door_of(shape))
   var chalk = @chalk
   for color, place in @chalk { chalk[color] = carried(place, from, to) }
   Design { shape, chalk }
+}
+
+// Changes the shape, and leaves the chalk where it is on the board.
+pub fn Design.reshaped(self, shape: Shape) -> Design {
+  proved require shape.is_within_limits()
+
+  Design { ..self, shape }
 }
 
 pub fn Design.with_chalk(self, color: Color, place: Dot) -> Design {

@@ -1,12 +1,21 @@
+import bytes { Bytes }
+import ./chalk { Color }
 import ./chisel { chiseled_clear }
 import ./design { door_of }
 import ./point { Point }
 import ./presets { Preset, points }
-import ./shape { stone_shape }
+import ./shape { Dot, Shape, ground_shape, mounted_stone, on_board, stone_shape }
+import ./strokes
+import ./wheel { Repeats }
+
+// A design's twin, which can break the limits.
+data Forgery { shape: Shape, chalk: Map<Color, Dot> }
+Forgery is Bytes
 
 fn opens(shape: Shape) -> Bool {
-  design = Design { ..Design.first(), shape }
-  open(write(design)) == design
+  chalk = Design.first().chalk
+  design = open(codec.base64_url(bytes.encode(Forgery { shape, chalk }))) else return false
+  design.shape == shape and design.chalk == chalk
 }
 
 test "each preset can be shared, and so can what the page makes from it" {
@@ -14,6 +23,59 @@ test "each preset can be shared, and so can what the page makes from it" {
   expect opens(shape)
   expect opens(door_of(shape).with_repeats(shape, 2))
   expect opens(chiseled_clear(door_of(shape)) else panic("no cure"))
+}
+
+type Stroke = List<(i8, i8)> where it.size <= 12
+
+// What a person can do to a design.
+type Step =
+  | draw_stone(Stroke)
+  | draw_ground(Stroke)
+  | pick(Preset)
+  | move_axle(i8, i8)
+  | set_repeats(Repeats)
+  | chisel
+  | stick_chalk(Color, i8, i8)
+  | rub_off(Color)
+
+type Steps = List<Step> where it.size <= 5
+
+// These reach past the edges of the stone's board, as a pointer can.
+fn place(x: i8, y: i8) -> Point { on_board(Point { x: F64(x), y: F64(y) } * 1.6) }
+
+fn after(design: Design, step: Step) -> Design? {
+  door = door_of(design.shape)
+  match step {
+    :draw_stone(stroke) =>
+      design.with_shape(try strokes.stone_from(stroke.map(((x, y)) => place(x, y))))
+    :draw_ground(stroke) =>
+      design.with_shape(try strokes.ground_from(stroke.map(((x, y)) => place(x, y)), 880.0))
+    :pick(preset) => design.with_shape(preset.shape())
+    :move_axle(x, y) => design.reshaped(try mounted_stone(door.outline, place(x, y)))
+    :set_repeats(repeats) => design.with_shape(door.with_repeats(design.shape, repeats))
+    :chisel => design.reshaped(chiseled_clear(door) else panic("no cure"))
+    :stick_chalk(color, x, y) => design.with_chalk(color, Dot.near(place(x, y)))
+    :rub_off(color) => design.without_chalk(color)
+  }
+}
+
+test "whatever is drawn, dragged or pressed makes a design that its link opens" (steps: Steps) {
+  set_time_limit(120s)
+  var design = Design.first()
+  for step in steps {
+    design = after(design, step) else continue
+    expect open(write(design)) == design
+  }
+}
+
+test "the longest strokes can be shared, and so can a stone that reaches the board's edge" {
+  coil = List.filled_by(4_000, i => on_board(Point.toward(F64(i) / 50.0) * (180.0 + F64(i) / 40.0)))
+  expect opens(strokes.stone_from(coil) else panic("no stone"))
+  expect opens(strokes.ground_from(coil, 880.0) else panic("no ground"))
+
+  // The axle is 10 from the edge, and the chisel would like to leave a hair more stone than that.
+  wedge = stone_shape(points([(-200, -200), (200, -200), (200, 200)]), Point { x: 190.0 })
+  expect opens(wedge) and opens(chiseled_clear(door_of(wedge)) else panic("no cure"))
 }
 
 test "a link is refused if it's cut short, or if its stone can't be used" {
@@ -24,6 +86,8 @@ test "a link is refused if it's cut short, or if its stone can't be used" {
   expect not opens(stone_shape(triangle, Point { x: 150.0 }))
   expect not opens(stone_shape(triangle.map(corner => corner * 3.0), Point {}))
   expect not opens(stone_shape(List.filled_by(1_002, i => triangle[i / 334]), Point {}))
+  expect opens(ground_shape(List.filled_by(1_000, i => Point { x: F64(i) }), 1))
+  expect not opens(ground_shape(List.filled_by(1_001, i => Point { x: F64(i) }), 1))
 }
 
 test "no text makes it panic" (text: Text, data: List<u8>) {

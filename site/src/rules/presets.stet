@@ -24,7 +24,9 @@ pub const stones: List<Preset> = Preset.all.filter(preset => preset.shape() is :
 pub const grounds: List<Preset> = Preset.all.filter(preset => not stones.has(preset))
 
 pub fn Preset.shape(self) -> Shape {
-  match self {
+  claim result.is_within_limits()
+
+  shape = match self {
     :boulder => stone_shape(polar(boulder_radius), Point {})
     :square => stone_shape(polygon(4, 175.0), Point {})
     :egg =>
@@ -42,6 +44,10 @@ pub fn Preset.shape(self) -> Shape {
       ground_shape(points([(0, 0), (70, 0), (80, 55), (220, 55), (230, 0), (300, 0)]), 5)
     :breakers => ground_shape(List.filled_by(121, i => breaker_point(F64(i) / 120.0)), 4)
   }
+
+  // The constants above try every preset, so this would stop the build.
+  if not shape.is_within_limits() { panic("a preset is too large for a link") }
+  shape
 }
 
 fn boulder_radius(angle: F64) -> F64 {

@@ -30,14 +30,31 @@ pub fn to_points(dots: [Dot]) -> List<Point> { dots.map(dot => dot.point()) }
 
 pub type Shape = stone(corners: List<Dot>, axle: Dot) | ground(line: List<Dot>, repeats: Repeats)
 
+// Nothing that the page makes has more points than this. A forged link with many more could keep it
+// busy for minutes.
+const most_points = 1_000
+
+// Whether a link may hold this shape.
+pub fn Shape.is_within_limits(self) -> Bool {
+  match self {
+    :stone(corners, _) => corners.size <= most_points
+      and corners.all(corner => max(corner.point().x.abs(), corner.point().y.abs()) <= board_reach)
+    :ground(line, _) => line.size <= most_points
+  }
+}
+
 pub fn stone_shape(corners: [Point], axle: Point) -> Shape {
   :stone(corners.map(Dot.near), Dot.near(axle))
 }
 
-// The same, but none unless the stone has room for its axle once both have been rounded.
+// The same, but none unless the stone is within the limits, and has room for its axle once both
+// have been rounded.
 pub fn mounted_stone(corners: [Point], axle: Point) -> Shape? {
-  outline = Outline(to_points(corners.map(Dot.near)))
-  if outline.holds_axle(Dot.near(axle).point()) { stone_shape(corners, axle) } else { none }
+  claim if result is some(shape) { shape.is_within_limits() }
+
+  shape = stone_shape(corners, axle)
+  has_room = Outline(to_points(corners.map(Dot.near))).holds_axle(Dot.near(axle).point())
+  if has_room and shape.is_within_limits() { shape } else { none }
 }
 
 // Only the ground's proportions matter, so it's centered and scaled to use the range of a Dot.
