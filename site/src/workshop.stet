@@ -1,5 +1,6 @@
 // The design that's being worked on, and the door that follows from it.
 import extra/undo
+import widgets/toasts
 import ./rolling
 import ./rules/chalk { Color }
 import ./rules/chisel { chiseled_clear }
@@ -62,7 +63,13 @@ pub fn change_repeats(by: Int) {
 }
 
 pub fn chisel() {
-  change(@design.reshaped(chiseled_clear(@door) else panic("a circle never digs")))
+  // The chisel's last resort is a circle. That this always rolls clear is tested, but not proved.
+  cured = chiseled_clear(@door) else return toasts.show(
+    "The chisel can't cure this stone. Try moving its axle.",
+    kind: :warning,
+  )
+
+  change(@design.reshaped(cured))
   rolling.replay()
 }
 

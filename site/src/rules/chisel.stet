@@ -3,7 +3,7 @@ import ./door { Door }
 import ./outline { hub_radius }
 import ./point { Point }
 import ./shape { Shape, board_reach, mounted_stone }
-import ./wheel { Radius, Wheel }
+import ./wheel { Radius, Wheel, spoke_count }
 
 // How much longer than its neighbor a spoke may be, in hundred-thousandths.
 type Steepness = Int where 0 <= it <= 100_000
@@ -11,27 +11,43 @@ type Steepness = Int where 0 <= it <= 100_000
 // 750 makes slopes of 45 degrees, which hardly ever dig, and 0 makes a circle, which never does.
 const steepness_to_try: List<Steepness> = [6000, 3000, 2000, 1500, 1200, 1000, 850, 700, 400, 0]
 
+// Redrawing a wheel as an outline, and carving that again, can lengthen a spoke by this many
+// grains.
+const redrawing_error = 30
+
 // The stone that's left by the first of those that makes it roll clear.
 pub fn chiseled_clear(door: Door) -> Shape? {
+  // It rolls clear on the same axle, loses no repeats, and gains no more than 0.3 pixels anywhere.
+  claim if result is some(shape) {
+    shape.is_within_limits()
+      and Door.from_shape(shape) is some(cured)
+      and cured.digs.is_empty()
+      and cured.axle == door.axle
+      and cured.wheel.repeats >= door.wheel.repeats
+      and every spoke in 0..840 { cured.wheel.radius(spoke) <= door.wheel.radius(spoke) + 30 }
+  }
+
   for steepness in steepness_to_try {
-    shape =
-      mounted_stone(corners_of(chiseled(door.wheel, steepness), door.axle), door.axle) else continue
-    if Door.from_shape(shape) is some(cured) and cured.digs.is_empty() { return shape }
+    shape = redrawn(chiseled(door.wheel, steepness), door.axle) else continue
+    if Door.from_shape(shape) is some(cured) and is_cure(cured, door) { return shape }
   }
 
   none
 }
 
+fn is_cure(cured: Door, door: Door) -> Bool {
+  for spoke in 0..spoke_count {
+    if cured.wheel.radius(spoke) > door.wheel.radius(spoke) + redrawing_error { return false }
+  }
+
+  cured.digs.is_empty() and cured.axle == door.axle and cured.wheel.repeats >= door.wheel.repeats
+}
+
 // The rim is kept a hair clear of the hub, so that rounding its corners can't crowd the axle. It's
 // also kept on the board, as a link's stone has to be.
-fn corners_of(wheel: Wheel, axle: Point) -> List<Point> {
-  wheel.rim().map(tip => {
-    corner = axle + tip * max(1.0, (hub_radius + 0.1) / tip.length())
-    Point {
-      x: corner.x.clamp(-board_reach, board_reach),
-      y: corner.y.clamp(-board_reach, board_reach),
-    }
-  })
+fn redrawn(wheel: Wheel, axle: Point) -> Shape? {
+  corners = wheel.rim().map(tip => axle + tip * max(1.0, (hub_radius + 0.1) / tip.length()))
+  mounted_stone(corners.map(corner => corner.kept_within(board_reach)), axle)
 }
 
 fn chiseled(wheel: Wheel, steepness: Steepness) -> Wheel {

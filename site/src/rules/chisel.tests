@@ -1,5 +1,5 @@
 import ./presets { Preset, points }
-import ./samples { ellipse, polygon }
+import ./samples { ellipse, jagged, polygon, thorned_outline }
 import ./strokes
 
 expect chiseled(ellipse(), 0).lobe.all(radius => radius == 5_000)
@@ -37,4 +37,30 @@ test "any scribble can be cured" (stroke: List<(i8, i8)>) {
   set_time_limit(120s)
   drawn = strokes.stone_from(points(stroke.map(((x, y)) => (Int(x), Int(y))))) else return
   _ = expect_cured(drawn)
+}
+
+test "any jagged stone can be cured" (seed: u32) {
+  set_time_limit(120s)
+  wheel = jagged(seed)
+  shrink = min(1.0, 190.0 / wheel.reach())
+  corners = wheel.rim().map(tip => tip * max(shrink, 10.1 / tip.length()))
+  _ = expect_cured(mounted_stone(corners, Point {}) else panic("no room"))
+}
+
+// Rounding matters most to the smallest, and 200 pixels is the largest that fits on the board.
+test "the last resort, a circle, rolls clear at any size" {
+  radius = each(List.filled_by(40, i => 1_000 + i) + List.filled_by(20, i => 1_000 * (i + 1)))
+  circle = Wheel(List.filled(840, Radius(radius)), 1)
+
+  // It's also tried pressed into a corner of the board.
+  offset = each(0.0, 200.0 - F64(radius) / 100.0)
+  shape = redrawn(circle, Point { x: offset, y: offset }) else panic("no room")
+  door = Door.from_shape(shape) else panic("no door")
+  expect door.digs.is_empty() and door.wheel.repeats == 8
+  expect door.wheel.lobe.all(spoke => spoke <= radius + 30)
+}
+
+test "a thorn is taken off, and the stone that it stood on is left" {
+  cured = expect_cured(mounted_stone(thorned_outline(2.0), Point {}) else panic("no room"))
+  expect cured.wheel.reach() < 100.0 and cured.wheel.shortest_radius() > 89.9
 }

@@ -11,10 +11,7 @@ const ground_size = 1000.0
 pub const board_reach = 200.0
 
 // The nearest point that's a little way inside the board's edges.
-pub fn on_board(point: Point) -> Point {
-  limit = board_reach - 8.0
-  Point { x: point.x.clamp(-limit, limit), y: point.y.clamp(-limit, limit) }
-}
+pub fn on_board(point: Point) -> Point { point.kept_within(board_reach - 8.0) }
 
 // A point that's been rounded for keeping, so that it reads back exactly.
 pub data Dot { x: i16, y: i16 }
