@@ -1,0 +1,169 @@
+#!/usr/bin/env node
+// Checks that corrections really show in violet and digs in red, by looking at the built page's
+// pixels. Page tests can't, since they see classes and not what the styles make of them.
+import assert from "node:assert/strict";
+import { spawn } from "node:child_process";
+import { once } from "node:events";
+import { mkdtempSync, readFileSync, rmSync } from "node:fs";
+import { createServer } from "node:http";
+import { tmpdir } from "node:os";
+import { extname, join } from "node:path";
+
+const types = { ".html": "text/html", ".js": "text/javascript", ".css": "text/css" };
+
+function serveSite() {
+  return createServer((request, response) => {
+    const file = request.url === "/" ? "/index.html" : request.url.split("?")[0];
+    try {
+      const body = readFileSync(join(process.env.SITE, file));
+      response.writeHead(200, { "content-type": types[extname(file)] ?? "image/svg+xml" }).end(body);
+    } catch {
+      response.writeHead(404).end();
+    }
+  }).listen(Number(process.env.PORT), "127.0.0.1");
+}
+
+// Starts Chromium, and gives a function that sends it one DevTools command.
+function startBrowser(profile) {
+  const program = process.env.CHROME_PATH || process.env.CHROME || "chromium";
+  const flags = ["--headless", "--no-sandbox", "--remote-debugging-pipe", "--window-size=1400,1100"];
+  const browser = spawn(program, [...flags, `--user-data-dir=${profile}`], {
+    stdio: ["ignore", "ignore", "ignore", "pipe", "pipe"],
+  });
+
+  const waiting = new Map();
+  let lastId = 0, unread = "";
+  browser.stdio[4].setEncoding("utf8").on("data", (text) => {
+    const messages = (unread + text).split("\0");
+    unread = messages.pop();
+    for (const message of messages.map((json) => JSON.parse(json))) waiting.get(message.id)?.(message);
+  });
+
+  const send = (method, params = {}, sessionId) => new Promise((resolve, reject) => {
+    waiting.set(++lastId, ({ result, error }) => error ? reject(Error(error.message)) : resolve(result));
+    browser.stdio[3].write(JSON.stringify({ id: lastId, method, params, sessionId }) + "\0");
+  });
+
+  return { browser, send };
+}
+
+// Runs in the page. Presses a button once it's there, and waits for the result to be drawn.
+async function pressInPage(label) {
+  const frame = () => new Promise(requestAnimationFrame);
+  const find = () => [...document.querySelectorAll("button")]
+    .find((button) => (button.ariaLabel ?? button.textContent.trim()) === label);
+  while (!find()) await frame();
+  find().click();
+  await frame();
+  await frame();
+}
+
+// Runs in the page. Finds the share of an element's pixels that are violet, and that are red, in a
+// screenshot. Those are the pixels along its `line`, or in its `fill` or its `box`.
+async function sharesInPage(png, selector, where) {
+  const bytes = Uint8Array.from(atob(png), (character) => character.charCodeAt(0));
+  const picture = await createImageBitmap(new Blob([bytes]));
+  const canvas = new OffscreenCanvas(picture.width, picture.height).getContext("2d");
+  canvas.drawImage(picture, 0, 0);
+  const { data } = canvas.getImageData(0, 0, picture.width, picture.height);
+
+  const element = document.querySelector(selector);
+  let places = [];
+  if (where === "line") {
+    for (let along = 0; along < element.getTotalLength(); along += 1) {
+      places.push(element.getPointAtLength(along).matrixTransform(element.getScreenCTM()));
+    }
+  } else {
+    const { left, right, top, bottom } = element.getBoundingClientRect();
+    for (let y = top; y < bottom; y++) for (let x = left; x < right; x++) places.push(new DOMPoint(x, y));
+  }
+
+  if (where === "fill") {
+    const toElement = element.getScreenCTM().inverse();
+    places = places.filter((place) => element.isPointInFill(place.matrixTransform(toElement)));
+  }
+
+  // Marks run on past a drawing's edges, and the track's board shades what's outside one turn.
+  if (where !== "box") {
+    const drawing = element.ownerSVGElement;
+    const { left, right } = (drawing.querySelector(".axle-line") ?? drawing).getBoundingClientRect();
+    places = places.filter(({ x }) => left < x && x < right);
+  }
+
+  const pixels = places.map(({ x, y }) => 4 * (Math.floor(y) * picture.width + Math.floor(x)))
+    .map((at) => data.subarray(at, at + 3));
+  const share = (isColor) => pixels.filter(isColor).length / pixels.length;
+  return {
+    violet: share(([r, g, b]) => b > 200 && b > r + 30 && r > g + 20),
+    red: share(([r, g, b]) => r > 200 && r > g + 100 && Math.abs(b - g) < 35),
+  };
+}
+
+async function checkColors(send) {
+  const { targetId } = await send("Target.createTarget", { url: "about:blank" });
+  const { sessionId } = await send("Target.attachToTarget", { targetId, flatten: true });
+  const tab = (method, params) => send(method, params, sessionId);
+  const run = async (code, ...values) => {
+    const expression = `(${code})(...${JSON.stringify(values)})`;
+    const reply = await tab("Runtime.evaluate", { expression, awaitPromise: true, returnByValue: true });
+    if (reply.exceptionDetails) throw Error(reply.exceptionDetails.exception.description);
+    return reply.result.value;
+  };
+
+  let png;
+  const press = async (...labels) => {
+    for (const label of labels) await run(pressInPage, label);
+    png = (await tab("Page.captureScreenshot")).data;
+  };
+
+  const expectColor = async (color, least, selector, where) => {
+    const share = (await run(sharesInPage, png, selector, where))[color];
+    console.log(`${selector}: ${(share * 100).toFixed(1)}% ${color}`);
+    assert(share >= least, `${selector} isn't ${color}`);
+  };
+
+  // With less motion, each door stands still at the far end.
+  await tab("Emulation.setEmulatedMedia", {
+    features: [{ name: "prefers-reduced-motion", value: "reduce" }],
+  });
+  await tab("Page.navigate", { url: `http://127.0.0.1:${process.env.PORT}/` });
+
+  // The two colors mean nothing unless a door with no faults has neither.
+  await press("Pink chalk", "Blue chalk", "White chalk", "Square");
+  for (const drawing of ["#stone-board", "#scene", "#track-board"]) {
+    assert.deepEqual(await run(sharesInPage, png, drawing, "box"), { violet: 0, red: 0 }, drawing);
+  }
+
+  await press("Moon");
+  await expectColor("violet", 0.9, "#stone-board .hidden-outline", "line");
+  await expectColor("violet", 0.9, "#stone-board .cut", "line");
+  await expectColor("violet", 0.7, "#scene .cut", "line");
+  await expectColor("violet", 0.02, ".note.correction", "box");
+
+  await press("Breakers");
+  await expectColor("violet", 0.9, "#scene .corrected", "line");
+  await expectColor("violet", 0.9, "#track-board .corrected", "line");
+
+  await press("Triangle");
+  await expectColor("red", 0.02, ".note.digs", "box");
+  for (const drawing of ["#scene", "#track-board"]) {
+    await expectColor("red", 0.7, `${drawing} .gouge`, "line");
+    await expectColor("red", 0.3, `${drawing} .flags`, "fill");
+  }
+
+  await press("Show me");
+  await expectColor("red", 0.003, ".lens .glass", "box");
+}
+
+const profile = mkdtempSync(join(tmpdir(), "colors-"));
+const server = serveSite();
+const { browser, send } = startBrowser(profile);
+const tooLate = new Promise((_, reject) => setTimeout(reject, 120_000, Error("timed out")).unref());
+try {
+  await Promise.race([checkColors(send), tooLate]);
+} finally {
+  browser.kill();
+  await once(browser, "exit");
+  server.close();
+  rmSync(profile, { recursive: true, force: true, maxRetries: 5 });
+}
