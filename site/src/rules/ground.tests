@@ -1,4 +1,5 @@
-import ./samples { ellipse, lumpy, polygon }
+import ./plain_search { is_blocked }
+import ./samples { ellipse, lumpy, polygon, scribble }
 
 fn ground_of(points: [(Int, Int)]) -> Ground {
   line = points.map(((x, y)) => Point { x: F64(x), y: F64(y) })
@@ -83,4 +84,27 @@ test "the tallest and narrowest lines still give a wheel" {
   expect ground_of([(0, 655), (1, -655)]).fit(each(1, 8)).wheel.reach() == 170.0
   line = [Point { x: 0.84 }, Point {}, Point { x: -0.16, y: 595.24 }]
   expect Ground.from_line(line) is not none
+}
+
+test "ground that's under other ground is reported, and nothing else is" (seed: u32) {
+  line = scribble(seed)
+  ground = Ground.from_line(line) else return
+  reported = ground.hidden_parts().flat_map(part => part)
+  expect reported.all(point => is_covered(ground.walls, point, 0.4))
+
+  // A point that's open to one side is on a cliff.
+  points = path.subdivided(line, 0.5)
+  marks = points.map(point => {
+    [-0.01, 0.0, 0.01].all(x => is_covered(ground.walls, point + Point { x }, 0.6))
+  })
+
+  for run in runs(marks) {
+    stretch = run.items_of(points)
+    if path.length(stretch) < 2.5 { continue }
+    expect stretch.all(point => reported.any(shown => shown.distance_to(point) < 2.5))
+  }
+}
+
+fn is_covered(walls: [Edge], point: Point, margin: F64) -> Bool {
+  is_blocked(walls, Point { x: point.x, y: -1000.0 }, point, margin)
 }

@@ -54,10 +54,20 @@ fn Outline.hides(self, point: Point, axle: Point) -> Bool {
 // The spokes after which the wheel's rim leaves the outline, to cut across an overhang.
 pub fn Outline.cuts(self, axle: Point, carved: Wheel) -> List<Run> {
   runs_around(List.filled_by(spoke_count, spoke => {
-    (from, to) = (axle + carved.tip(spoke), axle + carved.tip(spoke + 1))
-    from.distance_to(to) > 4.0 * hairline
-      and path.clearance(@walls, from.part_way_to(to, 0.5)) > hairline
+    @is_left_between(axle + carved.tip(spoke), axle + carved.tip(spoke + 1))
   }))
+}
+
+// A cut may follow the outline for most of its length, so this looks all along it.
+fn Outline.is_left_between(self, from: Point, to: Point) -> Bool {
+  length = from.distance_to(to)
+  if length <= 4.0 * hairline { return false }
+  pieces = 2 * (length / 4.0).ceil().to_int_clamped(1, 8)
+  for i in 1..pieces {
+    if path.clearance(@walls, from.part_way_to(to, F64(i) / F64(pieces))) > hairline { return true }
+  }
+
+  false
 }
 
 // A first place for the axle: the middle, unless the stone has far more room somewhere else.

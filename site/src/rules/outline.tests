@@ -1,4 +1,9 @@
 import math { tau }
+import ./door { Door }
+import ./plain_search { is_blocked }
+import ./presets { points }
+import ./samples { scribble }
+import ./shape { stone_shape }
 
 fn outline_of(corners: [(Int, Int)]) -> Outline {
   Outline(corners.map(((x, y)) => Point { x: F64(x), y: F64(y) }))
@@ -70,6 +75,51 @@ test "no spoke leaves the outline, and each one ends on it" (corners: List<(i8, 
     for tenth in 1..=10 {
       along = Point.toward(tau * F64(spoke) / 840.0) * (length * F64(tenth) / 10.0)
       expect path.surrounds(outline.walls, axle + along)
+    }
+  }
+}
+
+test "what the axle can't see is reported, and nothing else is" (seed: u32) {
+  outline = Outline(scribble(seed))
+  axle = outline.suggest_axle() else return
+  reported = outline.hidden_from(axle).flat_map(part => part)
+  expect reported.all(point => is_blocked(outline.walls, axle, point, 0.4))
+
+  // The outline is looked at every 2 pixels, so a shorter stretch may be passed over.
+  places = path.subdivided(outline.loop_points, 0.5)
+  for run in runs_around(places.map(point => is_blocked(outline.walls, axle, point, 0.6))) {
+    stretch = run.items_of(places)
+    if path.length(stretch) < 2.5 { continue }
+    expect stretch.all(point => reported.any(shown => shown.distance_to(point) < 2.5))
+  }
+}
+
+test "most scribbles have a part that the axle can't see" {
+  outlines = List.filled_by(40, seed => Outline(scribble(u32(seed))))
+  hiding = outlines.count(outline => {
+    outline.suggest_axle() is some(axle) and not outline.hidden_from(axle).is_empty()
+  })
+
+  expect hiding >= 30
+}
+
+test "wherever the rim leaves the outline, it's marked as a cut" (seed: u32) {
+  expect_cuts_marked(scribble(seed))
+}
+
+test "a cut is marked even if it follows the outline for half of its length" {
+  expect_cuts_marked(points([
+    (-24, 84), (54, -83), (76, 16), (8, 87), (60, 65), (146, 116), (55, -115),
+  ]))
+}
+
+fn expect_cuts_marked(corners: [Point]) {
+  outline = Outline(corners)
+  door = Door.from_shape(stone_shape(corners, outline.suggest_axle() else return)) else return
+  cuts = door.cut_edges().flat_map(edge => path.edges(edge))
+  for point in path.subdivided(path.closed(door.wheel.rim()), 1.0) {
+    if path.clearance(outline.walls, door.axle + point) > 2.0 {
+      expect path.clearance(cuts, point) < 0.01
     }
   }
 }

@@ -1,5 +1,5 @@
-// A slow search for overlaps, to check the real one against. It poses the stone as a plain polygon,
-// and so shares none of that one's arithmetic.
+// Slow searches for overlaps and for hidden parts, to check the real ones against. They work on
+// plain polygons, and so share none of those ones' arithmetic.
 import ./path { Edge }
 import ./point { Point }
 import ./track { Track }
@@ -60,4 +60,17 @@ fn in_stone(walls: [Edge], axle: Point, turn: F64, place: Point, least: F64) -> 
   if path.clearance([facing], place) <= least { return none }
   depth = path.clearance(walls, place)
   if depth > least { Overlap { place, depth, entry: place } } else { none }
+}
+
+// Whether the sight line from `eye` to `place` passes through a wall, at least `margin` before it
+// gets there.
+pub fn is_blocked(walls: [Edge], eye: Point, place: Point, margin: F64) -> Bool {
+  end = place.part_way_to(eye, margin / eye.distance_to(place))
+  sight = Edge { from: eye, to: end }
+  walls.any(wall => straddles(wall, sight) and straddles(sight, wall))
+}
+
+fn straddles(edge: Edge, line: Edge) -> Bool {
+  along = line.to - line.from
+  along.cross(edge.from - line.from) * along.cross(edge.to - line.from) <= 0.0
 }

@@ -79,3 +79,13 @@ pub fn jagged(seed: u32) -> Wheel {
     radius.clamp(10.0, 400.0)
   })
 }
+
+// Some points scattered over a box that's 300 across. Joined up, they nearly always overhang.
+pub fn scribble(seed: u32) -> List<Point> {
+  var rng = random.new(seed), points = List<Point>()
+  for _ in 0..5 + rng.below(6) {
+    points.push(Point { x: F64(rng.below(301) - 150), y: F64(rng.below(301) - 150) })
+  }
+
+  points
+}

@@ -14,8 +14,9 @@ pub fn line(points: [Point], scale: F64 = 1.0) -> Text {
   data
 }
 
+// A part with only one point is closed, since a browser then draws it as a dot.
 pub fn lines(parts: [List<Point>], scale: F64 = 1.0) -> Text {
-  parts.map(part => line(part, scale)).join("")
+  parts.map(part => if part.size == 1 { polygon(part, scale) } else { line(part, scale) }).join("")
 }
 
 pub fn polygon(points: [Point], scale: F64 = 1.0) -> Text { line(points, scale) + "Z" }
@@ -34,3 +35,4 @@ pub fn placement(pose: Pose, scale: F64) -> Text {
 }
 
 expect polygon([Point { x: 1.0 }, Point { x: 2.004, y: -3.5 }], 2.0) == "M2 0L4.01 -7Z"
+expect lines([[Point { x: 1.0 }], [Point {}, Point { y: 2.0 }]]) == "M1 0ZM0 0L0 2"
