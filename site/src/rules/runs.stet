@@ -13,6 +13,9 @@ pub fn runs(marks: [Bool]) -> List<Run> {
 
   claim every run in result { 0 <= run.start < run.end <= marks.size }
 
+  // There's a gap between one run and the next, so no stretch is counted twice.
+  claim every i in 1..result.size { result[i - 1].end < result[i].start }
+
   var found = List<Run>()
   for i, is_marked in marks {
     if not is_marked { continue }
@@ -28,6 +31,14 @@ pub fn runs(marks: [Bool]) -> List<Run> {
 
 // The same for marks around a ring. A run that crosses the join ends past the last position.
 pub fn runs_around(marks: [Bool]) -> List<Run> {
+  claim every i in 0..marks.size {
+    marks[i] == any run in result { run.start <= i < run.end or i + marks.size < run.end }
+  }
+
+  claim every run in result {
+    0 <= run.start < marks.size and run.start < run.end <= run.start + marks.size
+  }
+
   var found = runs(marks)
   if found.size > 1 and found[0].start == 0 and found[found.size - 1].end == marks.size {
     first = found.remove(0)

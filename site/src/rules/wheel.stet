@@ -41,7 +41,14 @@ pub fn Wheel.new(take lobe: List<Radius>, repeats: Repeats) -> Wheel {
 // Makes the wheel that has these spokes, with as many repeats as their symmetry allows.
 pub fn Wheel.with_spokes(spokes: [Radius]) -> Wheel {
   require spokes.size == spoke_count
-  claim every i in 0..spoke_count { (result.radius(i) - spokes[i]).abs() <= symmetry_tolerance }
+  claim every i in 0..spoke_count { (result.radius(i) - spokes[i]).abs() <= 20 }
+
+  // No larger number of repeats would have kept every spoke that close.
+  claim every more in result.repeats + 1..=8 {
+    any i in 0..spoke_count {
+      (spokes[i.floor_mod(spoke_count / more)] - spokes[i]).abs() > 20
+    }
+  }
 
   for repeats in reverse 2..=most_repeats {
     size = lobe_size(repeats)
