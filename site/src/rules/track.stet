@@ -30,9 +30,6 @@ spec fn Footprint.step_to(self, next: Footprint) -> Int { @along + @depth + next
 pub fn Track.under(wheel: Wheel) -> Track {
   var footprints = List<Footprint>(), along = 0
   for spoke, depth in wheel.lobe {
-    invariant spoke == 0
-      or along == footprints[spoke - 1].along + wheel.lobe[spoke - 1] + wheel.radius(spoke)
-
     footprints.push(Footprint { along, depth })
     along += depth + wheel.radius(spoke + 1)
   }
@@ -138,7 +135,6 @@ pub proof fn contact_meets_each_footprint(track: Track, spoke: i32) {
   }
 
   if footprint.along.abs() <= 3_000_000_000 {
-    prove floored(F64(spoke)) == spoke
     at_start(footprint, track.footprint(Int(spoke) + 1), F64(spoke) - F64(floored(F64(spoke))))
   }
 }

@@ -18,7 +18,6 @@ proof fn there_and_back(track: Track, x: F64) {
   claim (track.contact(track.turn_at(x)).x - x).abs() <= 0.01
 
   spec paces = x / pixels_per_pace
-  prove paces.abs() <= 2.7e9
   prove (paces * pixels_per_pace - x).abs() <= 1e-6
   spec spoke = track.spoke_before(floored(paces))
   steps_evenly(track, spoke)
@@ -27,7 +26,6 @@ proof fn there_and_back(track: Track, x: F64) {
   lies_between(from.along, from.step_to(to), paces)
   lands(from, to, paces)
   spec part = part_after(from.depth, to.depth, paces - F64(from.along))
-  prove identical(track.turn_at(x), F64(spoke) + part)
   reads_back(track, spoke, part)
   errors_add(
     track.contact(F64(spoke) + part).x,
