@@ -4,7 +4,7 @@ Draw a lumpy stone door, and get the one bumpy track on which it rolls with its 
 the track, and get the door.
 
     stet run --watch    # serves the page at http://127.0.0.1:8080
-    stet test
+    stet test --scripts
     stet prove
 
 It's written in Stet, whose pages are experimental. It has only been tried in Chromium.
@@ -32,16 +32,18 @@ out in exact integers. The proofs are about calls that return. They don't rule o
 
 | Rule | Proved | Only tested |
 |-|-|-|
-| The axle stays level, and the stone doesn't slip. | Under every spoke of every wheel, the track is exactly that spoke's length below the axle. From one spoke to the next, it moves forward in proportion to their mean length. | The curve between spokes, and turning it into pixels. They're compared with the square's catenaries and the ellipse's cosine wave. |
-| One turn covers a whole number of repeats. | The track repeats, and a turn from any spoke covers exactly the wheel's number of repeats. Treating a stone as symmetric changes no spoke by more than 0.2 pixels. | That the largest such number, up to 8, is found. |
-| Drawn ground is sunk until its wheel closes. | The wheel has the repeats that were asked for. The search returns the shallowest allowed depth at which the summed turn is no more than its goal. | That this sum is the wheel's true turn, and that the wheel's track is the ground that was drawn. |
-| What an overhang hides is corrected, and shown in violet. | Of a ray's crossings with the outline, the nearest is taken. | Finding the crossings, making spokes of them, and finding and drawing the hidden parts. |
-| Any place where the stone would dig in is flagged. | Grouping marked points into stretches drops none and adds none. | Finding those points, and joining a stretch across two repeats. They're compared with a plain search that poses the rim as a polygon. |
-| Chiseling only takes stone away. | The chisel lengthens no spoke, and keeps the repeats. | Redrawing the result as an outline, which may move it by 0.3 pixels. That it rolls clear is checked on every call. |
-| A link gives back its design. | Any design's text is parsed as that same design. | That the page's own designs pass the limits on links, and that damaged ones are refused. |
+| The axle stays level, and the stone doesn't slip. | A door's track is always its own wheel's. In every pose, at a spoke or between two, the track is exactly as far below the axle as the rim is. From one spoke to the next, it moves forward in proportion to their mean length. A pose's axle is within 0.01 pixels of the distance that was asked for. These cover the first 100,000 pixels each way. | The scale of that forward step, the slip between two spokes, the angle that the stone is drawn at, and the SVG. They're compared with the square's catenaries and the ellipse's cosine wave. |
+| One turn covers a whole number of repeats. | The track repeats, and a turn from any spoke covers exactly the wheel's number of repeats. A drawn stone gets the largest number, up to 8, that changes no spoke by more than 0.2 pixels. | The figures and rulings that show them. |
+| Drawn ground is sunk until its wheel closes. | The wheel has the repeats that were asked for, and a longest radius of exactly 1.70 m. The search returns the shallowest allowed depth at which the summed turn is no more than its goal. | That the search gets the right goal, that this sum is the wheel's true turn, and that the wheel's track is the ground that was drawn. |
+| What an overhang hides is corrected, and shown in violet. | Of a ray's crossings with the outline, the nearest is taken. | Finding the crossings, making spokes of them, and finding the hidden parts and the cuts. On generated scribbles, every hidden stretch of 2.5 pixels has to be reported, and nothing that's in view. |
+| Any place where the stone would dig in is flagged. | A door's digs are always what the search finds for its own wheel and track. Grouping marked points into stretches drops none and adds none, even across two repeats. | The search itself. On generated stones with thorns, notches and cliffs, a plain search poses the rim as a polygon. Each overlap deeper than 1/170 of the longest radius has to be flagged, and a sample of the flagged points have to be inside the stone at some moment. |
+| Chiseling only takes stone away. | Trimming lengthens no spoke. The redrawn stone is **checked on every call**, and it's proved that the button gets none that fails: it has no digs, the same axle and no fewer repeats, and no spoke is more than 0.3 pixels longer. | That a cure is always found, and that it takes off little. If there were none, the page would say so and keep the stone. No test has found such a stone, so none has seen that message. |
+| A link gives back its design. | Every design is within the limits on links. If it makes a door, as any that the page shows does, its link opens as that same design. A link that opens makes a door. | A stone is **checked** against those limits as it's made, and it's only tested that this refuses nothing that a person can draw. So are refusing damaged links, and keeping the address up to date. |
 
 The chalk's curves, the border, the cutting plan and all the controls are only tested. The page
 tests read the drawings and figures back, and compare them with answers worked out by hand.
+test/colors.mjs looks at the built page's pixels in Chromium, to see that corrections are violet,
+that digs are red, and that a door with neither shows neither color.
 
 ## What the brief left open
 
@@ -54,12 +56,17 @@ tests read the drawings and figures back, and compare them with answers worked o
   says by how much. A stretch whose ends are nearly level is tilted to meet, and any other ends in a
   cliff.
 - Digs are found by rolling the stone a spoke at a time. An overlap thinner than 0.25% of the longest
-  radius, which is under a third of a pixel in the scene, counts as a graze and isn't flagged.
+  radius, which is under a third of a pixel in the scene, counts as a graze and isn't flagged. A thorn
+  that's thinner than that is still flagged wherever it cuts through the surface.
+- A thorn or a pit that's narrower than the gap between two spokes, which is 1.3 cm at a radius of
+  1.70 m, may be shortened or missed, and isn't shown in violet. The track and the digs are those of
+  the stone that's shown.
 - An axle needs 10 cm of stone around it. Chalk pegs pass in front of the track, and never dig.
 
 ## The code
 
 - site/src/rules/ has the geometry, with no vars or views. Start with wheel.stet and track.stet.
+  Its tests share the stones in samples.tests, and the slow searches in plain_search.tests.
 - site/src/ has the state, in workshop.stet, hand.stet, rolling.stet and sharing.stet, and the page
   tests.
 - site/src/views/ has the drawings and controls, each with its own styles.
