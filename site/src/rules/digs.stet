@@ -6,6 +6,7 @@
 // without ever burying it, so this also follows which spokes sweep over each point.
 import ./path
 import ./point { Point }
+import ./rounding { floored }
 import ./runs { runs_around }
 import ./track { Track }
 import ./wheel { Wheel, grains_per_pixel, spoke_angle }
@@ -110,6 +111,13 @@ fn is_buried(wheel: Wheel, seen: Sighting, depth: F64) -> Bool {
   wheel.radius_at(seen.spoke) > seen.distance + depth
     and wheel.radius_at(seen.spoke - aside) > seen.distance
     and wheel.radius_at(seen.spoke + aside) > seen.distance
+    and (aside < 1.0 or is_between_longer_spokes(wheel, seen))
+}
+
+// A point at the edge of a narrow notch has stone some way off on both sides, but isn't deep in it.
+fn is_between_longer_spokes(wheel: Wheel, seen: Sighting) -> Bool {
+  before = floored(seen.spoke)
+  F64(min(wheel.radius(before), wheel.radius(before + 1))) > seen.distance * grains_per_pixel
 }
 
 // The nearest spokes on either side that haven't yet swept over a point.

@@ -135,3 +135,8 @@ test "nothing is flagged that a jagged stone doesn't really cut through" (seed: 
     }
   }
 }
+
+test "a point at the edge of a narrow notch isn't taken for a dig's deepest" {
+  wheel = jagged(2_708_648_523)
+  for dig in digs_of(wheel) { expect_inside_stone(wheel, dig.deepest) }
+}
