@@ -20,7 +20,7 @@ function serveSite() {
     } catch {
       response.writeHead(404).end();
     }
-  }).listen(Number(process.env.PORT), "127.0.0.1");
+  }).listen(0, "127.0.0.1");
 }
 
 // Starts Chromium, and gives a function that sends it one DevTools command.
@@ -99,7 +99,7 @@ async function sharesInPage(png, selector, where) {
   };
 }
 
-async function checkColors(send) {
+async function checkColors(send, port) {
   const { targetId } = await send("Target.createTarget", { url: "about:blank" });
   const { sessionId } = await send("Target.attachToTarget", { targetId, flatten: true });
   const tab = (method, params) => send(method, params, sessionId);
@@ -126,7 +126,7 @@ async function checkColors(send) {
   await tab("Emulation.setEmulatedMedia", {
     features: [{ name: "prefers-reduced-motion", value: "reduce" }],
   });
-  await tab("Page.navigate", { url: `http://127.0.0.1:${process.env.PORT}/` });
+  await tab("Page.navigate", { url: `http://127.0.0.1:${port}/` });
 
   // The two colors mean nothing unless a door with no faults has neither.
   await press("Pink chalk", "Blue chalk", "White chalk", "Square");
@@ -157,10 +157,11 @@ async function checkColors(send) {
 
 const profile = mkdtempSync(join(tmpdir(), "colors-"));
 const server = serveSite();
+await once(server, "listening");
 const { browser, send } = startBrowser(profile);
 const tooLate = new Promise((_, reject) => setTimeout(reject, 120_000, Error("timed out")).unref());
 try {
-  await Promise.race([checkColors(send), tooLate]);
+  await Promise.race([checkColors(send, server.address().port), tooLate]);
 } finally {
   browser.kill();
   await once(browser, "exit");
