@@ -22,6 +22,15 @@ test "a circle that stops short or overshoots is closed, with nothing to correct
   expect door.wheel.rim().all(tip => tip.length().is_near(121.0, 9.0))
 }
 
+test "a head on a narrow neck is kept, though the stroke starts on it and stops short" {
+  stroke = points([
+    (-30, -170), (-60, -140), (-6, -80), (-100, -20), (-100, 120), (100, 120), (100, -20), (6, -80),
+    (60, -140), (-15, -170),
+  ])
+  door = door_from(stone_from(stroke))
+  expect path.bounds(door.outline).top.is_near(-170.0, 1.0) and door.hidden_outline.size == 2
+}
+
 test "a dot or a line makes no stone" {
   expect stone_from([]) is none
   expect stone_from(points([(5, 5), (5, 5)])) is none
