@@ -1,6 +1,8 @@
 import math { tau }
+import random
 import ./door { Door }
 import ./presets { points }
+import ./samples { scribble }
 
 fn door_from(shape: Shape?) -> Door {
   Door.from_shape(shape else panic("refused")) else panic("no door")
@@ -29,6 +31,48 @@ test "a head on a narrow neck is kept, though the stroke starts on it and stops 
   ])
   door = door_from(stone_from(stroke))
   expect path.bounds(door.outline).top.is_near(-170.0, 1.0) and door.hidden_outline.size == 2
+}
+
+// Smoothing blunts a sharp corner, and a short tail may come off, but nothing larger.
+fn expect_all_kept(stroke: [Point], shape: Shape) {
+  walls = path.edges(path.closed(door_from(shape).outline))
+  expect stroke.all(point => path.clearance(walls, point) < 25.0)
+}
+
+test "a stroke that ends beside its start is all kept, however it winds" (seed: u32) {
+  set_time_limit(120s)
+  corners = scribble(seed)
+  stroke = corners + [corners[0] + Point.toward(F64(seed)) * 8.0]
+  expect_all_kept(stroke, stone_from(stroke) else return)
+}
+
+test "a head is kept on any neck, wherever the stroke starts and ends" (seed: u32) {
+  set_time_limit(120s)
+  var rng = random.new(seed)
+  (neck, length, head) = (1 + rng.below(8), rng.below(60), 25 + rng.below(40))
+  left: List<(Int, Int)> = [
+    (-head, -60 - length - head), (-head, -60 - length), (-neck, -50 - length), (-neck, -50),
+    (-90, -30), (-90, 90),
+  ]
+  outline = points(left + left.reversed().map(((x, y)) => (-x, y)))
+  ring = path.subdivided(path.closed(outline), 2.0)
+
+  // It stops short by up to 20 pixels, or runs on by as much while it drifts to one side.
+  (start, size) = (rng.below(ring.size), ring.size - 10 + rng.below(21))
+  drift = Point.toward(tau * rng.float()) * 6.0
+  stroke = List.filled_by(size, i => ring[(start + i) % ring.size] + drift * (F64(i) / F64(size)))
+  expect_all_kept(stroke, stone_from(stroke) else panic("refused"))
+}
+
+test "the tails of a stroke still come off, if they cross, turn inward or go round again" {
+  box: List<(Int, Int)> = [(100, -100), (100, 100), (-100, 100)]
+  (start, end) =
+    each(((-150, -100), (-100, -160)), ((-150, -100), (-100, -95)), ((-100, -100), (-100, -170)))
+  inward = points([(-100, -100)] + box + [(-100, -100), (-50, -50)])
+  for stroke in [points([start] + box + [end]), inward, hand_circle(1.9, 3.0)] {
+    door = door_from(stone_from(stroke))
+    expect door.hidden_outline.is_empty() and door.wheel.shortest_radius() > 95.0
+  }
 }
 
 test "a dot or a line makes no stone" {
