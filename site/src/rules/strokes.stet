@@ -8,6 +8,10 @@ import ./wheel { Repeats, most_repeats }
 // A stroke that ends this near to an earlier part of itself was meant to join it there.
 const joining_distance = 14.0
 
+// Two tails end at least this part of their combined length apart. They do if they cross at 40
+// degrees or more.
+const least_spread = 0.34
+
 const shortest_stretch = 40.0
 
 // Ends whose heights differ by less than this part of the stretch's length were meant to be level.
@@ -77,9 +81,25 @@ fn without_tails(points: [Point]) -> List<Point> {
   for i in 0..tail {
     for j in points.size - tail..points.size {
       distance = points[i].distance_to(points[j])
-      if distance < gap { (first, last, gap) = (i, j, distance) }
+      if distance < gap and are_tails(points, i, j) { (first, last, gap) = (i, j, distance) }
     }
   }
 
   points[first..last + 1]
 }
+
+// Whether what's before `first` and after `last` is only overshoot. Tails lead off, away from each
+// other, or else run along the loop. Ends that go off and come together again are the sides of a
+// lobe, and the place where they're close is just its neck.
+fn are_tails(points: [Point], first: Int, last: Int) -> Bool {
+  (before, after) = (points[..first + 1], points[last..])
+  is_spread = end_to_end(points) >= (path.length(before) + path.length(after)) * least_spread
+  if is_spread and leads_off(before) and leads_off(after) { return true }
+  walls = path.edges(points[first..last + 1])
+  (before + after).all(point => path.clearance(walls, point) < joining_distance)
+}
+
+// A tail may curve, but it doesn't hook back.
+fn leads_off(tail: [Point]) -> Bool { end_to_end(tail) >= path.length(tail) * 0.7 }
+
+fn end_to_end(line: [Point]) -> F64 { line[0].distance_to(line[line.size - 1]) }

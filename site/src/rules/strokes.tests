@@ -48,6 +48,14 @@ test "a stroke that ends beside its start is all kept, however it winds" (seed: 
 
 test "a head is kept on any neck, wherever the stroke starts and ends" (seed: u32) {
   set_time_limit(120s)
+  expect_head_kept(seed)
+}
+
+test "a stroke that starts with a hook, inside a slot, keeps that slot" {
+  expect_head_kept(1_945_602_350)
+}
+
+fn expect_head_kept(seed: u32) {
   var rng = random.new(seed)
   (neck, length, head) = (1 + rng.below(8), rng.below(60), 25 + rng.below(40))
   left: List<(Int, Int)> = [
