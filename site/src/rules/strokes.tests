@@ -89,6 +89,14 @@ test "a dot or a line makes no stone" {
   expect stone_from(points([(-100, 0), (100, 9)])) is none
 }
 
+test "a sword whose blade is 26 wide has room for an axle" {
+  sword = points([
+    (-5, -190), (21, -190), (21, 100), (190, 100), (190, 106), (21, 106), (21, 190), (-5, 190),
+    (-5, 106), (-190, 106), (-190, 100), (-5, 100), (-5, -190),
+  ])
+  expect door_from(stone_from(sword)).axle.x.is_near(8.0, 6.0)
+}
+
 test "any stroke that's accepted as a stone makes a door" (stroke: List<(i8, i8)>) {
   set_time_limit(120s)
   drawn = stone_from(points(stroke.map(((x, y)) => (Int(x), Int(y))))) else return
