@@ -3,7 +3,7 @@ import ./door { Door }
 import ./plain_search { is_blocked }
 import ./presets { points }
 import ./samples { scribble }
-import ./shape { stone_shape }
+import ./shape { mounted_stone, stone_shape }
 
 fn outline_of(corners: [(Int, Int)]) -> Outline {
   Outline(corners.map(((x, y)) => Point { x: F64(x), y: F64(y) }))
@@ -63,6 +63,19 @@ test "a horseshoe's axle goes in its metal, and not in its gap" {
 
 expect square().suggest_axle() == Point {}
 expect outline_of([(0, 0), (200, 0), (200, 15), (0, 15)]).suggest_axle() is none
+
+// The disc is the only place with room. The spurs on it make the stone large, and put it anywhere.
+test "a stone gets an axle if it has room anywhere" (x: i8, y: i8, spurs: [u8; 3]) {
+  center = Point { x: F64(x), y: F64(y) } * 0.3
+  var corners = List.filled_by(60, i => center + Point.toward(tau * F64(i) / 60.0) * 10.3)
+  for i, spur in spurs {
+    at = 20 * i + Int(spur) % 20
+    corners[at] = center + Point.toward(tau * F64(at) / 60.0) * (30.0 + F64(spur) / 2.0)
+  }
+
+  axle = Outline(corners).suggest_axle() else panic("refused")
+  expect axle.distance_to(center) < 0.5 and mounted_stone(corners, axle) is not none
+}
 
 // This checks a spoke by walking along it, and casts no ray.
 test "no spoke leaves the outline, and each one ends on it" (corners: List<(i8, i8)>) {
