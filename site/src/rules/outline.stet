@@ -8,6 +8,9 @@ import ./wheel { Radius, Wheel, grains_per_pixel, least_radius, spoke_angle, spo
 // The least distance from an axle to the outline, in pixels.
 pub const hub_radius: F64 = F64(least_radius) / grains_per_pixel
 
+// The search for room asks for this much more, so that the axle still fits after rounding.
+const spare_room = 0.05
+
 // A part counts as hidden, or an edge as cut, when it's off by more than this many pixels.
 const hairline = 0.5
 
@@ -70,7 +73,8 @@ fn Outline.is_left_between(self, from: Point, to: Point) -> Bool {
   false
 }
 
-// A first place for the axle: the middle, unless the stone has far more room somewhere else.
+// A first place for the axle: the middle, unless the stone has far more room somewhere else. A
+// slender stone may only have room between the places that are compared.
 pub fn Outline.suggest_axle(self) -> Point? {
   steps = 24
   box = path.bounds(@loop_points)
@@ -84,5 +88,18 @@ pub fn Outline.suggest_axle(self) -> Point? {
     }
   }
 
-  if @holds_axle(best) { best } else { none }
+  if @holds_axle(best) { best } else { @room_within(middle, max(box.width(), box.height()) / 2.0) }
+}
+
+// Any place with room for the axle, in the square that reaches this far each way from `center`.
+// Room can't grow faster than the distance from a place, so most squares are ruled out at once.
+fn Outline.room_within(self, center: Point, reach: F64) -> Point? {
+  shortfall = hub_radius + spare_room - @room_at(center)
+  if shortfall <= 0.0 { return center }
+  if reach < 0.1 or shortfall > reach.hypot(reach) { return none }
+  for (x, y) in [(-0.5, -0.5), (0.5, -0.5), (-0.5, 0.5), (0.5, 0.5)] {
+    if @room_within(center + Point { x, y } * reach, reach / 2.0) is some(place) { return place }
+  }
+
+  none
 }
