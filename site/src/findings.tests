@@ -148,3 +148,34 @@ test "a thin thorn is flagged once on each side of its slot, all the way to wher
     expect entry.distance_to(tip) > 5.0 and gouges.any(point => point.distance_to(entry) < 1.0)
   }
 }
+
+test "a spike of ground that's too thin for the spokes is shown in violet" {
+  tab = open_tab("/")
+  draw(tab, "#track-board", [(100, 200), (400, 200), (400, 100), (400, 200), (900, 200)])
+  expect tab.texts(css(".correction")) == ["Left out 1 sliver that's too thin to carve."]
+
+  // The track is nearly flat, and the spike stands an eighth of a repeat above it.
+  (spike, surface) =
+    (corners(tab, "#track-board .corrected"), corners(tab, "#track-board .surface"))
+  repeat_length = numbers(tab, "#track-board .axle-line", "d")[2]
+  expect ((path.bounds(surface).bottom - path.bounds(spike).top) / repeat_length).is_near(
+    0.12,
+    0.01,
+  )
+}
+
+test "a thorn that falls between two spokes is shown in violet" {
+  tab = open_tab("/")
+  draw(tab, "#stone-board", [
+    (-90, -180), (90, -180), (90, 0), (2, 0), (0, 190), (-2, 0), (-90, 0), (-90, -180),
+  ])
+  [x, y] = numbers(tab, ".axle-handle", "transform") else panic("no axle")
+  draw(tab, "#stone-board", [(x.round().to_int_clamped(), y.round().to_int_clamped()), (1, -160)])
+
+  // The stone's thorn stops well short, and the violet goes on to where it was drawn.
+  tip = path.bounds(corners(tab, "#stone-board .stone")).bottom - 160.0
+  expect tip < 160.0
+  expect tab.texts(css(".correction")) == ["Left out 1 sliver that's too thin to carve."]
+  sliver = path.bounds(corners(tab, "#stone-board .sliver"))
+  expect sliver.top < tip + 6.0 and sliver.bottom > 180.0
+}
