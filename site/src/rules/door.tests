@@ -1,4 +1,7 @@
+import math { tau }
+import random
 import ./path
+import ./shape { stone_shape }
 import ./wheel { spoke_angle }
 import ./presets { Preset }
 
@@ -69,4 +72,49 @@ test "changing the repeats and changing them back gives the same stone" {
     expected = door.wheel.radius_at(F64(spoke)) * 170.0 / door.wheel.reach()
     expect again.wheel.radius_at(F64(spoke)).is_near(expected, 0.1)
   }
+}
+
+// Whatever was drawn has to be either on the line that was made from it, or in violet.
+fn expect_made_or_marked(drawn: [Point], made: [Point], violet: [List<Point>]) {
+  (walls, marks) = (path.edges(made), violet.flat_map(part => part))
+  for point in path.subdivided(drawn, 3.0) {
+    expect path.clearance(walls, point) < 5.0 or marks.any(mark => mark.distance_to(point) < 3.0)
+  }
+}
+
+test "all of a drawn outline is on the rim or in violet, however thin its thorns" (seed: u32) {
+  set_time_limit(120s)
+  var rng = random.new(seed), corners = List<Point>()
+  for i in 0..24 {
+    angle = tau * (F64(i) + 0.8 * rng.float()) / 24.0
+    corners.push(Point.toward(angle) * 110.0)
+    if rng.below(6) > 0 { continue }
+
+    // A thorn or a crack, from nothing to three spokes wide.
+    width = 3.0 * spoke_angle * rng.float().powi(2)
+    corners.push(Point.toward(angle + width * rng.float()) * (20.0 + 170.0 * rng.float()))
+    corners.push(Point.toward(angle + width) * 110.0)
+  }
+
+  axle = Point.toward(F64(seed)) * [0.0, 0.0, 2.0][rng.below(3)]
+  door = Door.from_shape(stone_shape(corners, axle)) else panic("no door")
+  rim = path.closed(door.wheel.rim().map(tip => door.axle + tip))
+  expect_made_or_marked(path.closed(corners), rim, door.hidden_outline)
+}
+
+test "all of drawn ground is on the track or in violet, however thin its spikes" (seed: u32) {
+  set_time_limit(120s)
+  var rng = random.new(seed), line: List<Point> = [Point {}]
+  for i in 0..=rng.below(4) {
+    (x, width) = (100.0 + 200.0 * F64(i) + 100.0 * rng.float(), 6.0 * rng.float().powi(2))
+    tip = Point { x: x + width * rng.float(), y: 200.0 * rng.float() - 100.0 }
+    line.extend([Point { x }, tip, Point { x: x + width }])
+  }
+
+  line.push(Point { x: 1000.0 })
+  door = Door.from_shape(ground_shape(line, 1 + rng.below(8))) else panic("no door")
+  (start, scale) = (door.track.contact(0.0), door.track.repeat_length() / 1000.0)
+  drawn = line.map(point => start + Point { x: point.x, y: point.y * door.flattened_to } * scale)
+  surface = door.track.surface(0, door.track.spokes_per_repeat())
+  expect_made_or_marked(drawn, surface, door.corrected_track())
 }
