@@ -29,6 +29,7 @@ function startBrowser(profile) {
   const flags = ["--headless", "--no-sandbox", "--remote-debugging-pipe", "--window-size=1400,1100"];
   const browser = spawn(program, [...flags, `--user-data-dir=${profile}`], {
     stdio: ["ignore", "ignore", "ignore", "pipe", "pipe"],
+    detached: true,
   });
 
   const waiting = new Map();
@@ -163,7 +164,8 @@ const tooLate = new Promise((_, reject) => setTimeout(reject, 120_000, Error("ti
 try {
   await Promise.race([checkColors(send, server.address().port), tooLate]);
 } finally {
-  browser.kill();
+  // Chromium's helpers outlive it and go on writing to the profile, so its whole group is ended.
+  process.kill(-browser.pid, "SIGKILL");
   await once(browser, "exit");
   server.close();
   rmSync(profile, { recursive: true, force: true, maxRetries: 5 });
