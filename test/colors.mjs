@@ -59,6 +59,13 @@ async function pressInPage(label) {
   await frame();
 }
 
+// Runs in the page. Opens a link's design, and waits for an element of it to be drawn.
+async function openInPage(fragment, selector) {
+  location.hash = fragment;
+  while (!document.querySelector(selector)) await new Promise(requestAnimationFrame);
+  await new Promise(requestAnimationFrame);
+}
+
 // Runs in the page. Finds the share of an element's pixels that are violet, and that are red, in a
 // screenshot. Those are the pixels along its `line`, or in its `fill` or its `box`.
 async function sharesInPage(png, selector, where) {
@@ -140,6 +147,12 @@ async function checkColors(send, port) {
   await expectColor("violet", 0.9, "#stone-board .cut", "line");
   await expectColor("violet", 0.7, "#scene .cut", "line");
   await expectColor("violet", 0.02, ".note.correction", "box");
+
+  // No preset has a sliver, so this opens a link to a square with a needle between two spokes.
+  const needle = "guVEVY3C45CnAout-LI5kxE5kxEZlBE5kxEZlBEZlBEYMhmUERgjGRwlDxmUETmTERmUEYKLrfiyAABg";
+  await run(openInPage, needle, ".sliver");
+  await press();
+  await expectColor("violet", 0.9, "#stone-board .sliver", "line");
 
   await press("Breakers");
   await expectColor("violet", 0.9, "#scene .corrected", "line");

@@ -18,6 +18,9 @@ pub type Door {
   pub readonly hidden_outline: List<List<Point>> = [],
   pub readonly cuts: List<Run> = [],
   pub readonly hidden_ground: List<List<Point>> = [],
+  // The drawn parts that were too thin for the spokes to catch.
+  pub readonly outline_slivers: List<List<Point>> = [],
+  pub readonly ground_slivers: List<List<Point>> = [],
   pub readonly flattened_to: F64 = 1.0,
 }
   // The track and the digs are this wheel's own, and never left over from another.
@@ -46,13 +49,18 @@ fn from_stone(corners: [Point], axle: Point) -> Door? {
   door = on_its_track(try outline.carve(axle), axle, corners)
   hidden_outline = outline.hidden_from(axle)
   cuts: List<Run> = if hidden_outline.is_empty() { [] } else { outline.cuts(axle, door.wheel) }
-  Door { ..door, hidden_outline, cuts }
+  Door { ..door, hidden_outline, cuts, outline_slivers: outline.slivers(axle, door.wheel) }
 }
 
 fn from_ground(line: [Point], repeats: Repeats) -> Door? {
   fit = (try Ground.from_line(line)).fit(repeats)
   door = on_its_track(fit.wheel, Point {}, fit.wheel.rim())
-  Door { ..door, hidden_ground: fit.hidden, flattened_to: fit.flattened_to }
+  Door {
+    ..door,
+    hidden_ground: fit.hidden,
+    ground_slivers: fit.slivers,
+    flattened_to: fit.flattened_to,
+  }
 }
 
 fn on_its_track(wheel: Wheel, axle: Point, outline: [Point]) -> Door {
@@ -79,5 +87,5 @@ pub fn Door.cut_edges(self) -> List<List<Point>> {
 // The parts of the first repeat that are there because of a correction.
 pub fn Door.corrected_track(self) -> List<List<Point>> {
   in_first_repeat = @cuts.filter(cut => cut.start < @track.spokes_per_repeat())
-  in_first_repeat.map(cut => @track.surface(cut.start, cut.end)) + @hidden_ground
+  in_first_repeat.map(cut => @track.surface(cut.start, cut.end)) + @hidden_ground + @ground_slivers
 }

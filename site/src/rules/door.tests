@@ -82,6 +82,20 @@ fn expect_made_or_marked(drawn: [Point], made: [Point], violet: [List<Point>]) {
   }
 }
 
+fn expect_all_off(made: [Point], slivers: [List<Point>]) {
+  walls = path.edges(made)
+  expect slivers.all(part => part.all(point => path.clearance(walls, point) > 2.9))
+}
+
+test "no preset has a sliver, whatever its repeats" {
+  set_time_limit(120s)
+  shape = each(Preset.all).shape()
+  door = Door.from_shape(shape) else panic("no door")
+  expect door.outline_slivers.is_empty() and door.ground_slivers.is_empty()
+  other = Door.from_shape(door.with_repeats(shape, each(1, 2, 8))) else panic("no door")
+  expect other.ground_slivers.is_empty()
+}
+
 test "all of a drawn outline is on the rim or in violet, however thin its thorns" (seed: u32) {
   set_time_limit(120s)
   var rng = random.new(seed), corners = List<Point>()
@@ -99,7 +113,8 @@ test "all of a drawn outline is on the rim or in violet, however thin its thorns
   axle = Point.toward(F64(seed)) * [0.0, 0.0, 2.0][rng.below(3)]
   door = Door.from_shape(stone_shape(corners, axle)) else panic("no door")
   rim = path.closed(door.wheel.rim().map(tip => door.axle + tip))
-  expect_made_or_marked(path.closed(corners), rim, door.hidden_outline)
+  expect_made_or_marked(path.closed(corners), rim, door.hidden_outline + door.outline_slivers)
+  expect_all_off(rim, door.outline_slivers)
 }
 
 test "all of drawn ground is on the track or in violet, however thin its spikes" (seed: u32) {
@@ -117,4 +132,5 @@ test "all of drawn ground is on the track or in violet, however thin its spikes"
   drawn = line.map(point => start + Point { x: point.x, y: point.y * door.flattened_to } * scale)
   surface = door.track.surface(0, door.track.spokes_per_repeat())
   expect_made_or_marked(drawn, surface, door.corrected_track())
+  expect_all_off(surface, door.ground_slivers)
 }

@@ -5,7 +5,7 @@ import ./path { Bounds, Edge }
 import ./point { Point }
 import ./runs { runs }
 import ./track { Track }
-import ./wheel { Radius, Repeats, Wheel, grains_per_pixel, least_radius, lobe_size }
+import ./wheel { Radius, Repeats, Wheel, blunting, grains_per_pixel, least_radius, lobe_size }
 
 const column_count = 1_680
 
@@ -53,6 +53,8 @@ pub data Fit {
   flattened_to: F64,
   // The parts of the line that lie under an overhang, placed on the track's first repeat.
   hidden: List<List<Point>>,
+  // And those that are in view, but were missed because they fall between two spokes.
+  slivers: List<List<Point>>,
 }
 
 // Sinks the ground until a wheel closes after this many repeats of it.
@@ -72,15 +74,38 @@ pub fn Ground.fit(self, repeats: Repeats) -> Fit {
   fitted = at_full_size(spokes, longest, repeats)
 
   grains_per_unit = F64(fitted_reach) / F64(longest)
-  length = Track.under(fitted).repeat_length()
-  hidden = @hidden_parts().map(part => part.map(point => Point {
-    x: (point.x - @box.left) / @box.width() * length,
-    y: (F64(depth) + (point.y - @peak) * units_per_pixel(@box)) * grains_per_unit
-      / grains_per_pixel,
-  }))
+  track = Track.under(fitted)
+  placement = Placement {
+    drawn: Point { x: @box.left, y: @peak },
+    depth: F64(depth) * grains_per_unit / grains_per_pixel,
+    across: track.repeat_length() / @box.width(),
+    down: units_per_pixel(@box) * grains_per_unit / grains_per_pixel,
+  }
+
+  surface = path.edges(track.surface_between(-blunting, track.repeat_length() + blunting))
+  slivers = @stretches_where(point => {
+    path.clearance(surface, placement.place(point)) > blunting and not @hides(point)
+  })
 
   turned = F64(closing.total_turn(middles, depth)) / F64(goal)
-  Fit { wheel: fitted, flattened_to: if depth == least { turned } else { 1.0 }, hidden }
+  Fit {
+    wheel: fitted,
+    flattened_to: if depth == least { turned } else { 1.0 },
+    hidden: placement.place_all(@hidden_parts()),
+    slivers: placement.place_all(slivers),
+  }
+}
+
+// How a drawn line lies on its track. The point `drawn` goes this far below the axle's starting
+// place, and the rest is scaled about it.
+data Placement { drawn: Point, depth: F64, across: F64, down: F64 }
+
+fn Placement.place(self, point: Point) -> Point {
+  Point { x: (point.x - @drawn.x) * @across, y: @depth + (point.y - @drawn.y) * @down }
+}
+
+fn Placement.place_all(self, parts: [List<Point>]) -> List<List<Point>> {
+  parts.map(part => part.map(point => @place(point)))
 }
 
 fn at_full_size(spokes: [Int], longest: Int, repeats: Repeats) -> Wheel {
@@ -118,9 +143,11 @@ fn Ground.drops_under_spokes(self, middles: [Drop], depth: Depth, spokes: Int) -
   found
 }
 
-fn Ground.hidden_parts(self) -> List<List<Point>> {
+fn Ground.hidden_parts(self) -> List<List<Point>> { @stretches_where(point => @hides(point)) }
+
+fn Ground.stretches_where(self, is_wanted: fn(Point) -> Bool) -> List<List<Point>> {
   points = path.subdivided(@line, max(2.0, path.length(@line) / 1500.0))
-  runs(points.map(point => @hides(point))).map(run => run.items_of(points))
+  runs(points.map(point => is_wanted(point))).map(run => run.items_of(points))
 }
 
 fn Ground.hides(self, point: Point) -> Bool {

@@ -16,6 +16,10 @@ pub const grains_per_pixel = 100.0
 pub const least_radius = 1_000
 pub const greatest_radius = 200_000
 
+// Spokes blunt any corner a little. A drawn part that they miss by more pixels than this is a
+// sliver, which is shown as a correction.
+pub const blunting = 3.0
+
 // Spokes that differ by no more than this count as equal, when looking for a stone's symmetry.
 const symmetry_tolerance = 20
 

@@ -40,6 +40,7 @@ view Digs() {
 view Corrections() {
   live cut_away = workshop.door.hidden_outline.size
   live filled_in = workshop.door.hidden_ground.size
+  live left_out = workshop.door.outline_slivers.size + workshop.door.ground_slivers.size
   live percent = (workshop.door.flattened_to * 100.0).floor().to_int_clamped()
 
   if @cut_away > 0 {
@@ -47,6 +48,9 @@ view Corrections() {
   }
   if @filled_in > 0 {
     <Correction text="Filled in {@filled_in.with_noun("hollow", "hollows")} that the axle can't see."/>
+  }
+  if @left_out > 0 {
+    <Correction text="Left out {@left_out.with_noun("sliver that's", "slivers that are")} too thin to carve."/>
   }
   if @percent < 100 {
     <Correction text="Flattened the bumps to {@percent}% of their height, to clear the axle."/>

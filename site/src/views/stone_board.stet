@@ -61,6 +61,9 @@ pub view StoneBoard() {
       <g transform={svg.move_to(workshop.door.axle)}>
         <Stone door={workshop.door}/>
       </g>
+      if not workshop.door.outline_slivers.is_empty() {
+        <path class="sliver" d={svg.lines(workshop.door.outline_slivers)}/>
+      }
       <AxleHandle/>
       for (color, held) in workshop.chalk_held key color.name {
         <ChalkHandle color={color} held={held}/>
