@@ -13,6 +13,15 @@ test "a design outlasts a reload, and so does an Undo" {
   expect stone_extent(tab) == square_extent and tab.count(css(".curve")) == 4
 }
 
+test "after a reload there's nothing to undo, so Undo can't throw the door away" {
+  tab = open_tab("/")
+  tab.click("Square")
+  wait(1s)
+  tab.reload()
+  tab.press("ctrl+z")
+  expect stone_extent(tab) == square_extent and tab.is_disabled("Undo")
+}
+
 test "a copied link shows a friend the same door, with the same chalk" {
   tab = open_tab("/")
   for label in ["Hills", "More repeats", "Pink chalk", "Copy link"] { tab.click(label) }
