@@ -1,5 +1,6 @@
 import test_tabs { css, open_tab, wait }
 import ./reading { draw, numbers, stone_extent }
+import ./rules/presets { Preset }
 
 with test_tabs
 
@@ -20,6 +21,60 @@ test "after a reload there's nothing to undo, so Undo can't throw the door away"
   tab.reload()
   tab.press("ctrl+z")
   expect stone_extent(tab) == square_extent and tab.is_disabled("Undo")
+}
+
+type Sample = Preset where it is :square | :triangle
+type Step = pick(Sample) | paste(Sample) | undo | redo | reload
+type Steps = List<Step> where it.size <= 5
+
+// The doors that a person has seen since the page loaded, and the one that they're on.
+data Seen { doors: List<Preset>, at: Int = 0 }
+
+fn Seen.go_to(edit self, door: Preset) {
+  if door == @doors[@at] { return }
+  @doors = @doors[..@at + 1] + [door]
+  @at += 1
+}
+
+test "Undo and Redo go through just the doors that were seen, and a reload keeps the last" (
+  steps: Steps,
+) {
+  set_time_limit(120s)
+  tab = open_tab("/")
+  tab.set_frame_rate(1)
+  var seen = Seen { doors: [:boulder] }
+  for step in steps + [Step.reload] {
+    match step {
+      :pick(sample) => {
+        tab.click(sample.label)
+        seen.go_to(sample)
+      }
+      :paste(sample) => {
+        // Over the same stone it might only move the chalk, which this doesn't follow.
+        if sample == seen.doors[seen.at] { continue }
+        tab.visit("/#{link.write(Design.first().with_shape(sample.shape()))}")
+        seen.go_to(sample)
+      }
+      :undo => {
+        tab.press("ctrl+z")
+        seen.at = max(seen.at - 1, 0)
+      }
+      :redo => {
+        tab.press("ctrl+shift+z")
+        seen.at = min(seen.at + 1, seen.doors.size - 1)
+      }
+      :reload => {
+        tab.reload()
+        seen = Seen { doors: [seen.doors[seen.at]] }
+      }
+    }
+
+    wait(300ms)
+    expect tab.attribute(css(".shelf [aria-pressed=true]"), "aria-label")
+      == seen.doors[seen.at].label
+    expect tab.is_enabled("Undo") == (seen.at > 0)
+    expect tab.is_enabled("Redo") == (seen.at < seen.doors.size - 1)
+  }
 }
 
 test "a copied link shows a friend the same door, with the same chalk" {
