@@ -1,15 +1,18 @@
 // The design that's being worked on, and the door that follows from it.
 import extra/undo
+import router
 import widgets/toasts
 import ./rolling
 import ./rules/chalk { Color }
 import ./rules/chisel { chiseled_clear }
 import ./rules/design { Design, door_of }
+import ./rules/link
 import ./rules/point { Point }
 import ./rules/shape { Dot, Shape, mounted_stone, on_board }
 import ./rules/wheel { Repeats }
 
-pub var kept = Design.first()
+// The page starts from the design in its address, so there's no earlier one to undo back to.
+pub var kept = link.open(router.fragment()) else Design.first()
 
 // While something is dragged, this is shown in its place. Only the end of a drag is a step to undo.
 var draft: Design? = none
