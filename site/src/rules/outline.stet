@@ -9,7 +9,7 @@ import ./wheel { Radius, Wheel, blunting, grains_per_pixel, least_radius, spoke_
 // The least distance from an axle to the outline, in pixels.
 pub const hub_radius: F64 = F64(least_radius) / grains_per_pixel
 
-// The search for room asks for this much more, so that the axle still fits after rounding.
+// A suggested axle has this much more if it can, so that it still fits after rounding.
 const spare_room = 0.05
 
 // A part counts as hidden, or an edge as cut, when it's off by more than this many pixels.
@@ -105,7 +105,9 @@ pub fn Outline.suggest_axle(self) -> Point? {
     }
   }
 
-  if @holds_axle(best) { best } else { @room_within(middle, max(box.width(), box.height()) / 2.0) }
+  if @room_at(best) >= hub_radius + spare_room { return best }
+  if @room_within(middle, max(box.width(), box.height()) / 2.0) is some(place) { return place }
+  if @holds_axle(best) { best } else { none }
 }
 
 // Any place with room for the axle, in the square that reaches this far each way from `center`.

@@ -64,8 +64,16 @@ test "a horseshoe's axle goes in its metal, and not in its gap" {
 expect square().suggest_axle() == Point {}
 expect outline_of([(0, 0), (200, 0), (200, 15), (0, 15)]).suggest_axle() is none
 
-// The disc is the only place with room. The spurs on it make the stone large, and put it anywhere.
 test "a stone gets an axle if it has room anywhere" (x: i8, y: i8, spurs: [u8; 3]) {
+  expect_axle_in_disc(x, y, spurs)
+}
+
+test "an axle isn't put where it only fits until the stone is rounded" {
+  expect_axle_in_disc(0, 0, [7, 12, 0])
+}
+
+// The disc is the only place with room. The spurs on it make the stone large, and put it anywhere.
+fn expect_axle_in_disc(x: i8, y: i8, spurs: [u8]) {
   center = Point { x: F64(x), y: F64(y) } * 0.3
   var corners = List.filled_by(60, i => center + Point.toward(tau * F64(i) / 60.0) * 10.3)
   for i, spur in spurs {
