@@ -1,3 +1,4 @@
+import random
 import test_tabs { css, open_tab, wait }
 import ./reading { draw, numbers, stone_extent }
 import ./rules/presets { Preset }
@@ -23,9 +24,7 @@ test "after a reload there's nothing to undo, so Undo can't throw the door away"
   expect stone_extent(tab) == square_extent and tab.is_disabled("Undo")
 }
 
-type Sample = Preset where it is :square | :triangle
-type Step = pick(Sample) | paste(Sample) | undo | redo | reload
-type Steps = List<Step> where it.size <= 5
+type Step = pick | paste | undo | redo | reload
 
 // The doors that a person has seen since the page loaded, and the one that they're on.
 data Seen { doors: List<Preset>, at: Int = 0 }
@@ -36,20 +35,19 @@ fn Seen.go_to(edit self, door: Preset) {
   @at += 1
 }
 
-test "Undo and Redo go through just the doors that were seen, and a reload keeps the last" (
-  steps: Steps,
-) {
+test "Undo and Redo go through just the doors that were seen, and a reload keeps the last" {
   set_time_limit(120s)
   tab = open_tab("/")
   tab.set_frame_rate(1)
-  var seen = Seen { doors: [:boulder] }
-  for step in steps + [Step.reload] {
-    match step {
-      :pick(sample) => {
+  var rng = random.new(each(1..=6)), seen = Seen { doors: [:boulder] }
+  for _ in 0..20 {
+    sample = [Preset.square, Preset.egg, Preset.clover][rng.below(3)]
+    match Step.all[rng.below(Step.all.size)] {
+      :pick => {
         tab.click(sample.label)
         seen.go_to(sample)
       }
-      :paste(sample) => {
+      :paste => {
         // Over the same stone it might only move the chalk, which this doesn't follow.
         if sample == seen.doors[seen.at] { continue }
         tab.visit("/#{link.write(Design.first().with_shape(sample.shape()))}")
