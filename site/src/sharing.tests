@@ -116,6 +116,17 @@ test "a damaged link says so, and the page still works" {
   expect stone_extent(tab) == square_extent and tab.count(css(".toast")) == 0
 }
 
+test "a damaged link that's pasted over a door doesn't lose that door" {
+  tab = open_tab("/")
+  tab.click("Square")
+  wait(1s)
+  tab.visit("/#not-a-door")
+  expect tab.is_visible("That link is damaged, so its door can't be shown.")
+  wait(1s)
+  tab.reload()
+  expect stone_extent(tab) == square_extent
+}
+
 test "a change to the address doesn't start the door rolling again" {
   tab = open_tab("/")
   tab.click("Square")
