@@ -24,7 +24,7 @@ test "after a reload there's nothing to undo, so Undo can't throw the door away"
   expect stone_extent(tab) == square_extent and tab.is_disabled("Undo")
 }
 
-type Step = pick | paste | undo | redo | reload
+type Step = pick | paste | paste_damaged | undo | redo | reload
 
 // The doors that a person has seen since the page loaded, and the one that they're on.
 data Seen { doors: List<Preset>, at: Int = 0 }
@@ -53,6 +53,7 @@ test "Undo and Redo go through just the doors that were seen, and a reload keeps
         tab.visit("/#{link.write(Design.first().with_shape(sample.shape()))}")
         seen.go_to(sample)
       }
+      :paste_damaged => tab.visit("/#{link.write(Design.first()).first_bytes(1 + rng.below(50))}")
       :undo => {
         tab.press("ctrl+z")
         seen.at = max(seen.at - 1, 0)
@@ -70,6 +71,8 @@ test "Undo and Redo go through just the doors that were seen, and a reload keeps
     wait(300ms)
     expect tab.attribute(css(".shelf [aria-pressed=true]"), "aria-label")
       == seen.doors[seen.at].label
+    (_, fragment) = tab.address().cut('#')
+    expect (link.open(fragment else "") else Design.first()).shape == seen.doors[seen.at].shape()
     expect tab.is_enabled("Undo") == (seen.at > 0)
     expect tab.is_enabled("Redo") == (seen.at < seen.doors.size - 1)
   }
