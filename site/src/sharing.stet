@@ -19,7 +19,12 @@ task open_address {
       workshop.change(design)
       rolling.replay()
     }
-    none => toasts.show("That link is damaged, so its door can't be shown.", kind: :error)
+    none => {
+      toasts.show("That link is damaged, so its door can't be shown.", kind: :error)
+
+      // It has taken the place of the only saved copy of the design.
+      if workshop.kept != Design.first() { write_address() }
+    }
   }
 }
 
@@ -29,8 +34,10 @@ task update_address {
 
   // Browsers limit how often an address may change, and a held arrow key would pass that.
   await sleep(200ms)
-  router.replace("#{link.write(workshop.kept)}")
+  write_address()
 }
+
+fn write_address() { router.replace("#{link.write(workshop.kept)}") }
 
 pub action copy_link() {
   skip if running
