@@ -9,6 +9,24 @@ the track, and get the door.
 
 It's written in Stet, whose pages are experimental. It has only been tried in Chromium.
 
+## Open questions for the owner
+
+1. **Should the cutting plan flag digs?** It has no red or violet, so someone can cut out a stone
+   that jams, with no warning on the paper. It could mark them, or the button could ask first.
+2. **Is a line that crosses a stone an edge?** It is now, so a five-pointed star that's drawn in one
+   stroke becomes its middle pentagon, with the points cut away in violet. Only the outer boundary
+   could count instead.
+3. **Is a graze a dig?** The brief says "any place". Overlaps of up to 0.38% of the longest radius,
+   or 6 mm at 1.70 m, have been seen with no flag. A finer limit would start to flag rounding errors.
+4. **Should chalk pegs dig?** They pass in front of the track and are never flagged, though the
+   first door's pegs go below its surface. Chalk could be kept on the stone, but wouldn't then loop.
+5. **Should tilting be shown?** Ground whose ends are within 15% of level is tilted to meet, with no
+   violet and no note, so a gentle ramp gives a round stone.
+6. **Does drawing need a keyboard's way?** A keyboard can't draw a stone or ground, and moves the
+   axle and the chalk only in steps of 5 cm. It can do everything else.
+7. **Should a link have a checksum?** One that's cut short is refused, but a changed character opens
+   another design about a quarter of the time. A checksum would need a new form of link.
+
 ## Using it
 
 - **Draw a loop** on the stone's board, and **drag the axle**. The track and the border follow.
@@ -17,28 +35,29 @@ It's written in Stet, whose pages are experimental. It has only been tried in Ch
 - **Tap the stone** to stick chalk on it. Drag a point past the rim to put it on a peg, which makes
   wider loops, and tap it to rub it off.
 - **Roll the door** with the button or the slider, or push it.
-- **Violet** is what was corrected, and a **red flag** is a dig. "Show me" magnifies the worst one,
-  and "Chisel it clear" trims the stone until there are none.
-- The design is kept in the page's address, so **Copy link** shares it. **Cutting plan** downloads
-  the stone and its track as an SVG.
+- **Violet** is what was corrected, and a **red flag** is a dig. "Show me" magnifies the thickest
+  overlap, and "Chisel it clear" trims the stone until there are none.
+- The design is kept in the page's address, a fifth of a second after its last change, so **Copy
+  link** shares it. **Cutting plan** downloads the stone and its track as an SVG.
 
 The arrow keys move the axle or a chalk point that has the focus, Escape abandons a stroke or a
-drag, and Ctrl+Z undoes. Drawing itself needs a pointer.
+drag, and Ctrl+Z undoes up to 200 steps since the page was loaded.
 
 ## The rules
 
 A wheel is 840 spokes of whole-number lengths, so it can't have an overhang, and its track is worked
-out in exact integers. The proofs are about calls that return. They don't rule out a panic.
+out in exact integers. The proofs are about calls that return. They don't rule out a panic, and
+they'd allow any drawing to be refused. It's only tested that one with room for an axle makes a door.
 
 | Rule | Proved | Only tested |
 |-|-|-|
 | The axle stays level, and the stone doesn't slip. | A door's track is always its own wheel's. In every pose, at a spoke or between two, the track is exactly as far below the axle as the rim is. From one spoke to the next, it moves forward in proportion to their mean length. A pose's axle is within 0.01 pixels of the distance that was asked for. These cover the first 100,000 pixels each way. | The scale of that forward step, the slip between two spokes, the angle that the stone is drawn at, and the SVG. They're compared with the square's catenaries and the ellipse's cosine wave. |
-| One turn covers a whole number of repeats. | The track repeats, and a turn from any spoke covers exactly the wheel's number of repeats. A drawn stone gets the largest number, up to 8, that changes no spoke by more than 0.2 pixels. | The figures and rulings that show them. |
+| One turn covers a whole number of repeats. | The track repeats, and a turn from any spoke covers exactly the wheel's number of repeats. Given 840 spokes, the search for symmetry finds the largest number, up to 8, for which copying the first lobe changes no spoke by more than 0.2 pixels. | That a drawn stone's spokes go through that search, and the figures and rulings that show the repeats. |
 | Drawn ground is sunk until its wheel closes. | The wheel has the repeats that were asked for, and a longest radius of exactly 1.70 m. The search returns the shallowest allowed depth at which the summed turn is no more than its goal. | That the search gets the right goal, that this sum is the wheel's true turn, and that the wheel's track is the ground that was drawn. |
-| What an overhang hides is corrected, and shown in violet. | Of a ray's crossings with the outline, the nearest is taken. | Finding the crossings, making spokes of them, and finding the hidden parts and the cuts. On generated scribbles, every hidden stretch of 2.5 pixels has to be reported, and nothing that's in view. |
+| What an overhang hides is corrected, and shown in violet. | The search along a ray returns the nearest of the crossings that it finds. | Finding the crossings, making spokes of them, and finding the hidden parts, the slivers and the cuts. On generated scribbles, every hidden stretch of 2.5 pixels has to be reported, and nothing that's in view. With generated thorns and spikes, every point has to be within 5 pixels of the rim or the track, or else be violet. A stroke that closes has to keep all but short tails. |
 | Any place where the stone would dig in is flagged. | A door's digs are always what the search finds for its own wheel and track. Grouping marked points into stretches drops none and adds none, even across two repeats. | The search itself. On generated stones with thorns, notches and cliffs, a plain search poses the rim as a polygon. Each overlap deeper than 1/170 of the longest radius has to be flagged, and a sample of the flagged points have to be inside the stone at some moment. |
 | Chiseling only takes stone away. | Trimming lengthens no spoke. The redrawn stone is **checked on every call**, and it's proved that the button gets none that fails: it has no digs, the same axle and no fewer repeats, and no spoke is more than 0.3 pixels longer. | That a cure is always found, and that it takes off little. If there were none, the page would say so and keep the stone. No test has found such a stone, so none has seen that message. |
-| A link gives back its design. | Every design is within the limits on links. If it makes a door, as any that the page shows does, its link opens as that same design. A link that opens makes a door. | A stone is **checked** against those limits as it's made, and it's only tested that this refuses nothing that a person can draw. So are refusing damaged links, and keeping the address up to date. |
+| A link gives back its design. | Every design is within the limits on links. If it makes a door, as any that the page shows does, its link opens as that same design. A link that opens makes a door. | A stone is **checked** against those limits as it's made, and it's only tested that this refuses nothing that a person can draw. So are refusing links that are cut short, and keeping the address up to date. |
 
 The chalk's curves, the border, the cutting plan and all the controls are only tested. The page
 tests read the drawings and figures back, and compare them with answers worked out by hand.
@@ -59,9 +78,11 @@ that digs are red, and that a door with neither shows neither color.
   radius, which is under a third of a pixel in the scene, counts as a graze and isn't flagged. A thorn
   that's thinner than that is still flagged wherever it cuts through the surface.
 - A thorn or a pit that's narrower than the gap between two spokes, which is 1.3 cm at a radius of
-  1.70 m, may be shortened or missed, and isn't shown in violet. The track and the digs are those of
-  the stone that's shown.
-- An axle needs 10 cm of stone around it. Chalk pegs pass in front of the track, and never dig.
+  1.70 m, may be shortened or missed. Whatever is more than 3 cm off is shown in violet, as a
+  sliver. The track and the digs are those of the stone without it.
+- Where a stroke's two ends pass within 14 cm of each other, it's joined there, and the tails come
+  off with no violet. Ends that hook back or come together again are kept as a part of the outline.
+- An axle needs 10 cm of stone around it. A stone with less than 2 mm to spare may be refused.
 
 ## The code
 

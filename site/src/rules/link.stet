@@ -6,7 +6,8 @@ import ./door { Door }
 
 pub fn write(design: Design) -> Text { codec.base64_url(bytes.encode(design)) }
 
-// This is none for a link that's damaged, or that holds something the page couldn't have made.
+// This is none for a link that can't be read, breaks the limits or makes no door. A link has no
+// checksum, so a changed character may just give another design.
 pub fn open(text: Str) -> Design? {
   claim if result is some(design) { Door.from_shape(design.shape) is not none }
 
