@@ -17,15 +17,16 @@ It's written in Stet, whose pages are experimental. It has only been tried in Ch
    stroke becomes its middle pentagon, with the points cut away in violet. Only the outer boundary
    could count instead.
 3. **Is a graze a dig?** The brief says "any place". Overlaps of up to 0.38% of the longest radius,
-   or 6 mm at 1.70 m, have been seen with no flag. A finer limit would start to flag rounding errors.
+   or 6 mm at 1.70 m, have been seen with no flag. The limit could be finer, but might then flag a
+   square's corners, which just touch.
 4. **Should chalk pegs dig?** They pass in front of the track and are never flagged, though the
    first door's pegs go below its surface. Chalk could be kept on the stone, but wouldn't then loop.
 5. **Should tilting be shown?** Ground whose ends are within 15% of level is tilted to meet, with no
    violet and no note, so a gentle ramp gives a round stone.
 6. **Does drawing need a keyboard's way?** A keyboard can't draw a stone or ground, and moves the
    axle and the chalk only in steps of 5 cm. It can do everything else.
-7. **Should a link have a checksum?** One that's cut short is refused, but a changed character opens
-   another design about a quarter of the time. A checksum would need a new form of link.
+7. **Should a link have a checksum?** One that's cut short is refused, but a changed character may open
+   another design, as it did at 33 of the 118 in the square's link. A checksum needs a new format.
 
 ## Using it
 
