@@ -1,6 +1,6 @@
 // The design that's being worked on, and the door that follows from it.
-import extra/undo
 import router
+import extra/undo
 import widgets/toasts
 import ./rolling
 import ./rules/chalk { Color }
