@@ -55,3 +55,13 @@ pub fn starts(tab: BrowserTab, selector: Str) -> List<Point> {
     Point { x, y }
   })
 }
+
+// Goes by way of a point to one side, since a very short drag would count as a tap.
+pub fn drag_axle(tab: BrowserTab, x: Int, y: Int) {
+  [from_x, from_y] = numbers(tab, ".axle-handle", "transform") else panic("no axle")
+  tab.point_at(css("#stone-board"), from_x, from_y)
+  tab.pointer_down()
+  tab.point_at(css("#stone-board"), from_x + 10.0, from_y)
+  tab.point_at(css("#stone-board"), F64(x), F64(y))
+  tab.pointer_up()
+}

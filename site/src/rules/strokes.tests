@@ -1,5 +1,7 @@
+import codec
 import math { tau }
 import random
+import sha256
 import ./door { Door }
 import ./presets { points }
 import ./samples { scribble }
@@ -81,6 +83,24 @@ test "the tails of a stroke still come off, if they cross, turn inward or go rou
     door = door_from(stone_from(stroke))
     expect door.hidden_outline.is_empty() and door.wheel.shortest_radius() > 95.0
   }
+}
+
+// Changes if any corner of the stone or its axle moves by a dot.
+fn fingerprint(stroke: [Point]) -> Text {
+  codec.hex(sha256.sha256("{stone_from(stroke) else panic("refused")}")).first_bytes(8)
+}
+
+test "a stroke that never meets itself makes just the stone that it always has" {
+  expect fingerprint(points([(-150, -90), (110, -90), (110, 70), (-150, 70), (-150, -80)]))
+    == "3da5fffe"
+  expect fingerprint(hand_circle(0.9, 6.0)) == "51cae709"
+
+  // The sides of this bent crack are so close that they cross once they're smoothed.
+  cracked = points([
+    (-100, -100), (0, -100), (0, -50), (40, -50), (10, -19), (41, -51), (1, -51), (1, -100),
+    (100, -100), (100, 100), (-100, 100), (-100, -100),
+  ])
+  expect fingerprint(cracked) == "d058b712"
 }
 
 test "a dot or a line makes no stone" {

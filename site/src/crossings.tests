@@ -1,0 +1,53 @@
+// Strokes that cross themselves, as they're drawn on the page.
+import math { tau }
+import test_tabs { BrowserTab, css, open_tab }
+import ./reading { corners, drag_axle, draw }
+import ./rules/path
+
+with test_tabs
+
+const board = "#stone-board"
+
+// This was made when a line across a stone still counted as an edge.
+const old_star_link: [u8] = embed "old_star.link"
+
+// These are in meters. Smoothing may change a radius by 0.03, and a turn by 0.08.
+fn expect_radii(tab: BrowserTab, shortest: F64, longest: F64) {
+  (low, high) = radii(tab)
+  expect low.is_near(shortest, 0.03) and high.is_near(longest, 0.03)
+}
+
+fn radii(tab: BrowserTab) -> (F64, F64) {
+  (low, high) = tab.texts(css("dd"))[2].cut_text("–")
+  (meters(low), meters(high else panic("no range")))
+}
+
+fn meters(figure: Str) -> F64 {
+  figure.replace(" m", "").to_float() else panic("not a length")
+}
+
+// Takes the point at each part of the way along a curve.
+fn curve(place: fn(F64) -> (F64, F64)) -> List<(Int, Int)> {
+  List.filled_by(49, i => {
+    (x, y) = place(F64(i) / 48.0)
+    (x.round().to_int_clamped(), y.round().to_int_clamped())
+  })
+}
+
+test "a figure eight keeps the lobe that has the axle, and the other is violet" {
+  set_time_limit(120s)
+  tab = open_tab("/")
+  tab.click("Pause")
+  draw(tab, board, curve(t => (170.0 * (tau * t).cos(), 100.0 * (2.0 * tau * t).sin())))
+  drag_axle(tab, -99, 0)
+  expect_radii(tab, 0.71, 1.03)
+  expect tab.texts(css(".correction")) == ["Cut away 1 part that the axle can't see."]
+  violet = path.bounds(corners(tab, ".hidden-outline"))
+  expect violet.left.is_near(0.0, 3.0) and violet.right.is_near(170.0, 1.0)
+}
+
+test "an old link to a star still opens its middle pentagon" {
+  tab = open_tab("/#{old_star_link.utf8_lossy().trim()}")
+  expect tab.texts(css("dd")) == ["3.55 m", "3.55 m", "0.53–0.65 m"]
+  expect tab.texts(css(".correction")) == ["Cut away 5 parts that the axle can't see."]
+}
