@@ -1,12 +1,13 @@
 // Strokes that cross themselves, as they're drawn on the page.
 import math { tau }
 import test_tabs { BrowserTab, css, open_tab }
-import ./reading { corners, drag_axle, draw }
+import ./reading { corners, drag_axle, draw, numbers }
 import ./rules/path
 
 with test_tabs
 
 const board = "#stone-board"
+const violet_marks = ".correction, .hidden-outline, .sliver, .cut, .corrected"
 
 // This was made when a line across a stone still counted as an edge.
 const old_star_link: [u8] = embed "old_star.link"
@@ -15,6 +16,10 @@ const old_star_link: [u8] = embed "old_star.link"
 fn expect_radii(tab: BrowserTab, shortest: F64, longest: F64) {
   (low, high) = radii(tab)
   expect low.is_near(shortest, 0.03) and high.is_near(longest, 0.03)
+}
+
+fn expect_turn(tab: BrowserTab, length: F64) {
+  expect meters(tab.texts(css("dd"))[0]).is_near(length, 0.08)
 }
 
 fn radii(tab: BrowserTab) -> (F64, F64) {
@@ -32,6 +37,48 @@ fn curve(place: fn(F64) -> (F64, F64)) -> List<(Int, Int)> {
     (x, y) = place(F64(i) / 48.0)
     (x.round().to_int_clamped(), y.round().to_int_clamped())
   })
+}
+
+test "a star that's drawn in one stroke keeps its points" {
+  tab = open_tab("/")
+  draw(tab, board, [(0, -170), (100, 138), (-162, -53), (162, -53), (-100, 138), (0, -170)])
+  drag_axle(tab, 0, 0)
+  expect tab.count(css(violet_marks)) == 0 and tab.count(css(".note.digs")) == 1
+  (shortest, longest) = radii(tab)
+  expect shortest.is_near(0.65, 0.03) and 1.60 <= longest <= 1.70
+  expect_turn(tab, 6.15)
+
+  // This is on the line that was drawn across it.
+  drag_axle(tab, 0, -53)
+  expect numbers(tab, ".axle-handle", "transform") == [0.0, -53.0]
+}
+
+test "a curl inside a stone leaves no trace" {
+  tab = open_tab("/")
+  draw(tab, board, [
+    (-150, -150), (40, -150), (40, -70), (-40, -70), (-40, -110), (150, -110), (150, 150),
+    (-150, 150), (-150, -150),
+  ])
+  drag_axle(tab, 0, 0)
+  expect tab.count(css(violet_marks)) == 0
+  expect radii(tab).0.is_near(1.17, 0.03)
+  expect_turn(tab, 10.30)
+}
+
+test "a loop that runs on past its start loses only its hook" {
+  set_time_limit(120s)
+  tab = open_tab("/")
+  tab.click("Pause")
+  draw(tab, board, curve(t => {
+    (angle, radius) = (tau * 1.15 * t, 150.0 - 20.0 * 1.15 * t)
+    (radius * angle.cos(), radius * angle.sin())
+  }))
+
+  drag_axle(tab, 0, 0)
+  expect_radii(tab, 1.29, 1.49)
+  expect_turn(tab, 8.74)
+  expect tab.texts(css(".correction")) == ["Cut away 1 part that the axle can't see."]
+  expect corners(tab, ".hidden-outline").all(point => point.x > 120.0 and -1.0 < point.y < 60.0)
 }
 
 test "a figure eight keeps the lobe that has the axle, and the other is violet" {
