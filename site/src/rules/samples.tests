@@ -2,6 +2,7 @@
 // awkward.
 import math { tau }
 import random
+import ./path
 import ./point { Point }
 import ./wheel { Radius, Wheel, spoke_angle, spoke_count }
 
@@ -88,4 +89,13 @@ pub fn scribble(seed: u32) -> List<Point> {
   }
 
   points
+}
+
+// A closed scribble. Most are drawn on a coarse grid, so that their lines also touch, run along
+// each other and meet several at a time.
+pub fn tangle(seed: u32) -> List<Point> {
+  step = [1.0, 50.0, 100.0][Int(seed % 3)]
+  path.closed(scribble(seed).map(point => {
+    Point { x: (point.x / step).round(), y: (point.y / step).round() } * step
+  }))
 }

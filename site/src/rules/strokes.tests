@@ -3,8 +3,9 @@ import math { tau }
 import random
 import sha256
 import ./door { Door }
+import ./flood { Flood }
 import ./presets { points }
-import ./samples { scribble }
+import ./samples { scribble, tangle }
 
 fn door_from(shape: Shape?) -> Door {
   Door.from_shape(shape else panic("refused")) else panic("no door")
@@ -46,6 +47,43 @@ test "a stroke that ends beside its start is all kept, however it winds" (seed: 
   corners = scribble(seed)
   stroke = corners + [corners[0] + Point.toward(F64(seed)) * 8.0]
   expect_all_kept(stroke, stone_from(stroke) else return)
+}
+
+// Smoothing moves the outline of a tangle by less than this.
+const blur = 7.0
+
+test "the stone is all that its stroke encloses, and no line inside it is an edge" (seed: u32) {
+  set_time_limit(120s)
+  expect_enclosed_kept(tangle(seed))
+}
+
+fn expect_enclosed_kept(stroke: [Point]) {
+  flood = Flood.around(stroke)
+  places = List
+    .filled_by(400, i => Point { x: F64(i % 20) - 9.5, y: F64(i / 20) - 9.5 } * 19.0)
+    .filter(place => path.clearance(flood.shore, place) > blur)
+  (inside, outside) =
+    (places.filter(place => not flood.reaches(place)), places.filter(place => flood.reaches(place)))
+  roomy = inside.filter(place => path.clearance(flood.shore, place) > 10.0 + blur)
+  shape = stone_from(stroke) else {
+    expect roomy.is_empty()
+    return
+  }
+
+  door = door_from(shape)
+  rim = path.closed(door.wheel.rim().map(tip => door.axle + tip))
+  (stone, offcuts) = (path.edges(rim), path.edges(path.closed(door.outline)))
+  expect outside.all(place => not path.surrounds(stone, place))
+  for place in inside {
+    is_hatched = not door.hidden_outline.is_empty() and path.surrounds(offcuts, place)
+    expect path.surrounds(stone, place) or is_hatched
+  }
+
+  // Only the outer boundary stops a spoke, is violet, or is in the axle's way.
+  marked = rim + door.hidden_outline.flatten() + door.outline_slivers.flatten()
+  expect marked.all(point => path.clearance(flood.shore, point) < blur)
+  outline = Outline(door.outline)
+  expect roomy.all(place => outline.holds_axle(place))
 }
 
 test "a head is kept on any neck, wherever the stroke starts and ends" (seed: u32) {
