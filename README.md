@@ -13,19 +13,16 @@ It's written in Stet, whose pages are experimental. It has only been tried in Ch
 
 1. **Should the cutting plan flag digs?** It has no red or violet, so someone can cut out a stone
    that jams, with no warning on the paper. It could mark them, or the button could ask first.
-2. **Is a line that crosses a stone an edge?** It is now, so a five-pointed star that's drawn in one
-   stroke becomes its middle pentagon, with the points cut away in violet. Only the outer boundary
-   could count instead.
-3. **Is a graze a dig?** The brief says "any place". Overlaps of up to 0.38% of the longest radius,
+2. **Is a graze a dig?** The brief says "any place". Overlaps of up to 0.38% of the longest radius,
    or 6 mm at 1.70 m, have been seen with no flag. The limit could be finer, but might then flag a
    square's corners, which just touch.
-4. **Should chalk pegs dig?** They pass in front of the track and are never flagged, though the
+3. **Should chalk pegs dig?** They pass in front of the track and are never flagged, though the
    first door's pegs go below its surface. Chalk could be kept on the stone, but wouldn't then loop.
-5. **Should tilting be shown?** Ground whose ends are within 15% of level is tilted to meet, with no
+4. **Should tilting be shown?** Ground whose ends are within 15% of level is tilted to meet, with no
    violet and no note, so a gentle ramp gives a round stone.
-6. **Does drawing need a keyboard's way?** A keyboard can't draw a stone or ground, and moves the
+5. **Does drawing need a keyboard's way?** A keyboard can't draw a stone or ground, and moves the
    axle and the chalk only in steps of 5 cm. It can do everything else.
-7. **Should a link have a checksum?** One that's cut short is refused, but a changed character may open
+6. **Should a link have a checksum?** One that's cut short is refused, but a changed character may open
    another design, as it did at 33 of the 118 in the square's link. A checksum needs a new format.
 
 ## Using it
@@ -67,6 +64,10 @@ that digs are red, and that a door with neither shows neither color.
 
 ## What the brief left open
 
+- Once a stroke is closed, the stone is everything inside its outer boundary, so a star keeps its
+  points and a hollow that the line wholly surrounds is stone. A line inside it is no edge: it stops
+  no spoke, hides nothing, isn't violet, and the axle may rest on it. A link from before this rule
+  keeps its inner lines as edges, even when its axle is moved, so it opens the door that it always did.
 - A stone keeps just what its axle can see, so hidden parts are cut away. Where drawn ground doubles
   back, the hollow is filled in.
 - A stone's repeats come from its symmetry, so most hand-drawn ones have 1.

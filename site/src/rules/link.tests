@@ -1,4 +1,5 @@
 import bytes { Bytes }
+import math { tau }
 import ./chalk { Color }
 import ./chisel { chiseled_clear }
 import ./design { door_of }
@@ -76,6 +77,13 @@ test "the longest strokes can be shared, and so can a stone that reaches the boa
   // The axle is 10 from the edge, and the chisel would like to leave a hair more stone than that.
   wedge = stone_shape(points([(-200, -200), (200, -200), (200, 200)]), Point { x: 190.0 })
   expect opens(wedge) and opens(chiseled_clear(door_of(wedge)) else panic("no cure"))
+}
+
+test "a stroke can be shared even if its boundary has more corners than a link may hold" {
+  // Each of its 601 corners is on the boundary, and there's a crossing between each and the next.
+  star = List.filled_by(602, i => Point.toward(tau * F64(i * 60 % 601) / 601.0) * 190.0)
+  shape = strokes.stone_from(star) else panic("no stone")
+  expect opens(shape) and door_of(shape).wheel.shortest_radius() > 185.0
 }
 
 test "a link is refused if it's cut short, or if its stone can't be used" {

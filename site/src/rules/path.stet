@@ -15,6 +15,17 @@ pub fn length(path: [Point]) -> F64 {
   total
 }
 
+// The corners that are further along a path than `from`, and less far than `to`.
+pub fn corners_between(path: [Point], from: F64, to: F64) -> List<Point> {
+  var corners = List<Point>(), along = 0.0
+  for edge in edges(path) {
+    along += edge.from.distance_to(edge.to)
+    if from < along < to { corners.push(edge.to) }
+  }
+
+  corners
+}
+
 // Keeps every corner, and adds points so that none is further than `spacing` from the next.
 pub fn subdivided(path: [Point], spacing: F64) -> List<Point> {
   var points = List<Point>()

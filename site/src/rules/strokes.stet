@@ -1,4 +1,5 @@
 // Turns what a hand drew into a shape.
+import ./boundary { outer_boundary }
 import ./outline { Outline }
 import ./path
 import ./point { Point }
@@ -19,10 +20,23 @@ const accidental_slope = 0.15
 
 // Closes a stroke and gives it an axle. This is none if there's nowhere with room for one.
 pub fn stone_from(stroke: [Point]) -> Shape? {
-  loop_points = path.closed(without_tails(evened(stroke)))
-  var corners = smoothed(evened(loop_points))
+  var corners = smoothed(evened(enclosure_of(stroke)))
   _ = corners.pop()
   mounted_stone(corners, try Outline(corners).suggest_axle())
+}
+
+// The loop around all that a stroke encloses. It's found here, and not when a door is made from its
+// shape, because older links hold outlines that cross themselves, and have to open as they did.
+fn enclosure_of(stroke: [Point]) -> List<Point> {
+  points = evened(stroke)
+  if points.is_empty() { return [] }
+  (first, last) = tail_cuts(points)
+
+  // Evening cuts corners, which could part two lines that touch, so this goes by the stroke's own.
+  spacing = path.length(stroke) / F64(points.size - 1)
+  drawn = path.corners_between(stroke, spacing * F64(first), spacing * F64(last))
+  outer_boundary([points[first]] + drawn + [points[last], points[first]])
+    else path.closed(points[first..last + 1])
 }
 
 // Takes a stroke as one repeat of the ground, and has it repeat about as often as it fits into
@@ -74,8 +88,9 @@ fn smoothed(take points: List<Point>) -> List<Point> {
   points
 }
 
-// A hand often overshoots the start. This cuts the loop where its two ends come closest.
-fn without_tails(points: [Point]) -> List<Point> {
+// A hand often overshoots the start. This gives the first and last points to keep, which are where
+// the two ends come closest.
+fn tail_cuts(points: [Point]) -> (Int, Int) {
   tail = points.size / 4
   var first = 0, last = points.size - 1, gap = joining_distance
   for i in 0..tail {
@@ -85,7 +100,7 @@ fn without_tails(points: [Point]) -> List<Point> {
     }
   }
 
-  points[first..last + 1]
+  (first, last)
 }
 
 // Whether what's before `first` and after `last` is only overshoot. Tails lead off, away from each

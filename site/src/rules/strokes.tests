@@ -42,11 +42,17 @@ fn expect_all_kept(stroke: [Point], shape: Shape) {
   expect stroke.all(point => path.clearance(walls, point) < 25.0)
 }
 
+// The same for a stroke that may cross itself, and so have corners that are inside the stone.
+fn expect_all_inside(stroke: [Point], shape: Shape) {
+  walls = path.edges(path.closed(door_from(shape).outline))
+  expect stroke.all(point => path.clearance(walls, point) < 25.0 or path.surrounds(walls, point))
+}
+
 test "a stroke that ends beside its start is all kept, however it winds" (seed: u32) {
   set_time_limit(120s)
   corners = scribble(seed)
   stroke = corners + [corners[0] + Point.toward(F64(seed)) * 8.0]
-  expect_all_kept(stroke, stone_from(stroke) else return)
+  expect_all_inside(stroke, stone_from(stroke) else return)
 }
 
 // Smoothing moves the outline of a tangle by less than this.
@@ -84,6 +90,39 @@ fn expect_enclosed_kept(stroke: [Point]) {
   expect marked.all(point => path.clearance(flood.shore, point) < blur)
   outline = Outline(door.outline)
   expect roomy.all(place => outline.holds_axle(place))
+}
+
+test "a hollow is stone if the line wholly surrounds it, even by just touching itself" {
+  mouth = each(-20, 0, 20)
+  door = door_from(stone_from(points([
+    (-150, -150), (0, -150), (-60, -30), (60, -30), (mouth, -150), (150, -150), (150, 150),
+    (-150, 150), (-150, -150),
+  ])))
+  expect Outline(door.outline).holds_axle(Point { y: -60.0 }) == (mouth <= 0)
+}
+
+test "a line that goes into the stone and comes back the same way leaves no crack" {
+  crack: List<(Int, Int)> = [(0, -100), (13, -40), (70, -25), (41, 60)]
+  box: List<(Int, Int)> = [(100, -100), (100, 100), (-100, 100), (-100, -100)]
+  door = door_from(stone_from(points([(-100, -100)] + crack + crack.reversed() + box)))
+  expect door.hidden_outline.is_empty() and door.wheel.shortest_radius() > 99.9
+}
+
+test "coloring a stone in doesn't wear its corners down" {
+  box: List<(Int, Int)> = [(-150, -150), (150, -150), (150, 150), (-150, 150), (-150, -150)]
+  shading = List.filled_by(200, i => (if i % 2 == 0 { -100 } else { 100 }, i - 100))
+  door = door_from(stone_from(points(box + shading + [(-150, -150)])))
+  expect door.hidden_outline.is_empty() and door.wheel.shortest_radius() > 149.9
+  expect [105, 315, 525, 735].all(spoke => door.wheel.tip(spoke).length() > 208.0)
+}
+
+test "lobes that meet at a point stay apart, so no spoke gets from one to the other" {
+  // The right lobe is drawn either way round, so the line crosses at the middle or only touches.
+  side = each(-90, 90)
+  stroke = points([(-150, -90), (0, 0), (150, side), (150, -side), (0, 0), (-150, 90), (-150, -90)])
+  outline = Outline(door_from(stone_from(stroke)).outline)
+  carved = outline.carve(Point { x: -100.0, y: each(0.0, 1.0, 20.0) }) else panic("no room")
+  expect path.bounds(carved.rim()).right < 101.0
 }
 
 test "a head is kept on any neck, wherever the stroke starts and ends" (seed: u32) {
