@@ -9,22 +9,6 @@ the track, and get the door.
 
 It's written in Stet, whose pages are experimental. It has only been tried in Chromium.
 
-## Open questions for the owner
-
-1. **Should the cutting plan flag digs?** It has no red or violet, so someone can cut out a stone
-   that jams, with no warning on the paper. It could mark them, or the button could ask first.
-2. **Is a graze a dig?** The brief says "any place". Overlaps of up to 0.38% of the longest radius,
-   or 6 mm at 1.70 m, have been seen with no flag. The limit could be finer, but might then flag a
-   square's corners, which just touch.
-3. **Should chalk pegs dig?** They pass in front of the track and are never flagged, though the
-   first door's pegs go below its surface. Chalk could be kept on the stone, but wouldn't then loop.
-4. **Should tilting be shown?** Ground whose ends are within 15% of level is tilted to meet, with no
-   violet and no note, so a gentle ramp gives a round stone.
-5. **Does drawing need a keyboard's way?** A keyboard can't draw a stone or ground, and moves the
-   axle and the chalk only in steps of 5 cm. It can do everything else.
-6. **Should a link have a checksum?** One that's cut short is refused, but a changed character may open
-   another design, as it did at 33 of the 118 in the square's link. A checksum needs a new format.
-
 ## Using it
 
 - **Draw a loop** on the stone's board, and **drag the axle**. The track and the border follow.
@@ -74,17 +58,35 @@ that digs are red, and that a door with neither shows neither color.
 - Only the proportions of drawn ground matter. Its wheel always has a longest radius of 1.70 m,
   where a pixel of the stone's board is a centimeter.
 - If no depth closes the wheel without the bumps striking the axle, they're flattened, and the page
-  says by how much. A stretch whose ends are nearly level is tilted to meet, and any other ends in a
-  cliff.
+  says by how much.
+- A stretch whose ends differ in height by less than 15% of the distance across between them is
+  tilted to meet, and any other ends in a cliff. If it's tilted by 5% or more, a passing message says
+  so, once, when the stroke is finished. A smaller tilt is a hand's wobble.
 - Digs are found by rolling the stone a spoke at a time. An overlap thinner than 0.25% of the longest
   radius, which is under a third of a pixel in the scene, counts as a graze and isn't flagged. A thorn
   that's thinner than that is still flagged wherever it cuts through the surface.
+- On the cutting plan, every dig along the turn is red and has one flag, where the page has it. A dig
+  that runs over the end of the turn is red at both ends. A sentence below the track gives the page's
+  count, and the sheet grows to hold it. The flags and the sentence are dark enough for a
+  black-and-white print, and the lines to cut are drawn over the marks. A door that rolls clear has
+  none of this, and no plan has violet.
 - A thorn or a pit that's narrower than the gap between two spokes, which is 1.3 cm at a radius of
   1.70 m, may be shortened or missed. Whatever is more than 3 cm off is shown in violet, as a
   sliver. The track and the digs are those of the stone without it.
 - Where a stroke's two ends pass within 14 cm of each other, it's joined there, and the tails come
   off with no violet. Ends that hook back or come together again are kept as a part of the outline.
 - An axle needs 10 cm of stone around it. A stone with less than 2 mm to spare may be refused.
+
+## Limits
+
+- **A graze isn't flagged.** The deepest overlap that has been seen with no flag, on 450 scribbles,
+  was 0.38% of the longest radius, or 6 mm at 1.70 m.
+- **Chalk pegs never dig.** They pass in front of the track, though the first door's go below its
+  surface.
+- **Drawing needs a pointer.** A keyboard moves the axle and the chalk in steps of 5 cm, and can do
+  everything else.
+- **Links have no checksum.** One that's cut short is refused, but a changed character may open
+  another design, as it did at 33 of the 118 in the square's link.
 
 ## The code
 
