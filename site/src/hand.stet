@@ -89,8 +89,13 @@ fn finish_outline(stroke: [Point]) {
 }
 
 fn finish_ground(stroke: [Point]) {
-  match strokes.ground_from(stroke, turn_width) {
-    some(shape) => workshop.start_with(shape)
-    none => toasts.show("That's too short to roll on. Draw further sideways.", kind: :warning)
+  shape = strokes.ground_from(stroke, turn_width) else return toasts.show(
+    "That's too short to roll on. Draw further sideways.",
+    kind: :warning,
+  )
+
+  workshop.start_with(shape)
+  if strokes.is_noticeably_tilted(stroke) {
+    toasts.show("Tilted the ground so that its ends meet. To keep a step, draw its cliff too.")
   }
 }

@@ -1,4 +1,4 @@
-import test_tabs { BrowserTab, css, open_tab }
+import test_tabs { BrowserTab, css, open_tab, wait }
 import ./reading { corners, draw, numbers, stone_extent, trace_path }
 import ./rules/path
 
@@ -70,6 +70,49 @@ test "a short stroke is refused, and an abandoned one is dropped" {
   tab.press("escape")
   tab.pointer_up()
   expect tab.is_disabled("Undo")
+}
+
+const tilted = "Tilted the ground so that its ends meet. To keep a step, draw its cliff too."
+const ramp: List<(Int, Int)> = [(100, 90), (500, 146)]
+
+fn radii(tab: BrowserTab) -> Text { tab.texts(css("dd"))[2] }
+
+test "a gentle ramp is tilted, and the page says so once" {
+  tab = open_tab("/")
+  tab.set_frame_rate(1)
+  draw(tab, board, each(ramp, ramp.reversed()))
+  expect radii(tab) == "1.70–1.70 m" and tab.is_visible(tilted) and tab.count(css(".toast")) == 1
+  wait(10s)
+  expect tab.count(css(".toast")) == 0
+  for label in ["Undo", "Redo", "More repeats", "Fewer repeats"] {
+    tab.click(label)
+    expect tab.count(css(".toast")) == 0
+  }
+
+  wait(1s)
+  friend = open_tab(tab.address(), browser: "friend")
+  expect radii(friend) == "1.70–1.70 m" and friend.count(css(".toast")) == 0
+}
+
+test "nothing is said of a wobble, a cliff, a ramp that has its own cliff, or a refused stroke" {
+  tab = open_tab("/")
+  grounds: List<(List<(Int, Int)>, Text)> = [
+    ([(100, 90), (500, 102)], "1.70–1.70 m"),
+    ([(100, 90), (500, 154)], "1.03–1.70 m"),
+    (ramp + [(500, 90)], "1.10–1.70 m"),
+    ([(100, 90), (130, 93)], "1.10–1.70 m"),
+  ]
+  for (stroke, expected) in grounds {
+    draw(tab, board, stroke)
+    expect radii(tab) == expected and not tab.is_visible(tilted)
+  }
+}
+
+test "the message starts at a tilt of exactly 5%" {
+  (top, rise) = each((90, 19), (90, 20), (37, 20), (163, -20))
+  tab = open_tab("/")
+  draw(tab, board, [(100, top), (500, top + rise)])
+  expect tab.is_visible(tilted) == (rise != 19)
 }
 
 // A square's turn is 872.5 of the 1154.9 that it rolls, and the board draws it at 160 to 175.

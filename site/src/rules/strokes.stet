@@ -18,6 +18,9 @@ const shortest_stretch = 40.0
 // Ends whose heights differ by less than this part of the stretch's length were meant to be level.
 const accidental_slope = 0.15
 
+// A smaller tilt is a hand's wobble. This is 5%, less a hair for the rounding of a pointer's place.
+const noticeable_slope = 0.049_999
+
 // Closes a stroke and gives it an axle. This is none if there's nowhere with room for one.
 pub fn stone_from(stroke: [Point]) -> Shape? {
   var corners = smoothed(evened(enclosure_of(stroke)))
@@ -52,8 +55,16 @@ pub fn ground_from(stroke: [Point], turn_width: F64) -> Shape? {
 // Tilts a line so that its ends meet when it repeats. A larger difference is left as a cliff.
 fn leveled(line: [Point]) -> List<Point> {
   (first, span) = (line[0], line[line.size - 1] - line[0])
-  if span.y.abs() >= span.x.abs() * accidental_slope { return line }
+  if not is_nearly_level(span) { return line }
   line.map(point => Point { x: point.x, y: point.y - (point.x - first.x) * span.y / span.x })
+}
+
+fn is_nearly_level(span: Point) -> Bool { span.y.abs() < span.x.abs() * accidental_slope }
+
+// Whether a stroke that's taken as ground is tilted by enough that its drawer should be told.
+pub fn is_noticeably_tilted(stroke: [Point]) -> Bool {
+  span = stroke[stroke.size - 1] - stroke[0]
+  is_nearly_level(span) and span.y.abs() >= span.x.abs() * noticeable_slope
 }
 
 // Spaces the points evenly, a few pixels apart, however fast the hand moved.

@@ -217,6 +217,18 @@ test "a slight slope is leveled, and a steep one ends in a cliff" {
   expect ramp.wheel.radius_at(-1.0) - ramp.wheel.radius_at(0.0) > 50.0
 }
 
+test "a tilt is noticeable if the ground was leveled, and by a twentieth or more" (
+  rise: i8,
+  bump: i8,
+) {
+  across = each(-400, 180, 400)
+  stroke = points([(0, 0), (across / 2, Int(bump) * 2), (across, Int(rise))])
+  shape = ground_from(stroke, 880.0) else panic("refused")
+  :ground(line, _) = shape else panic("not ground")
+  was_leveled = (Int(line[0].y) - Int(line[line.size - 1].y)).abs() <= 1
+  expect is_noticeably_tilted(stroke) == (was_leveled and Int(rise).abs() * 20 >= across.abs())
+}
+
 test "any stroke that's accepted as ground makes a door" (stroke: List<(i8, i8)>) {
   set_time_limit(120s)
   drawn = ground_from(points(stroke.map(((x, y)) => (Int(x) * 4, Int(y)))), 840.0) else return
