@@ -3,7 +3,7 @@ import test_tabs { BrowserTab, css }
 import ./rules/path
 import ./rules/point { Point }
 
-fn numbers_in(text: Str) -> List<F64> {
+pub fn numbers_in(text: Str) -> List<F64> {
   var spaced = ""
   for c in text.chars {
     spaced.push_char(if c.is_digit() or c is '.' | '-' { c } else { ' ' })
@@ -18,7 +18,11 @@ pub fn numbers(tab: BrowserTab, selector: Str, attribute: Str) -> List<F64> {
 
 // The corners of a path that's made of straight lines.
 pub fn corners(tab: BrowserTab, selector: Str) -> List<Point> {
-  all = numbers(tab, selector, "d")
+  points_in(tab.attribute(css(selector), "d") else panic("no path"))
+}
+
+fn points_in(data: Str) -> List<Point> {
+  all = numbers_in(data)
   List.filled_by(all.size / 2, i => Point { x: all[2 * i], y: all[2 * i + 1] })
 }
 
@@ -49,12 +53,10 @@ pub fn stone_extent(tab: BrowserTab) -> List<Int> {
 
 // Where each separate line of a path begins.
 pub fn starts(tab: BrowserTab, selector: Str) -> List<Point> {
-  data = tab.attribute(css(selector), "d") else panic("no path")
-  data.split('M').list()[1..].map(part => {
-    [x, y, ..] = numbers_in(part) else panic("an empty line")
-    Point { x, y }
-  })
+  lines_in(tab.attribute(css(selector), "d") else panic("no path")).map(line => line[0])
 }
+
+pub fn lines_in(data: Str) -> List<List<Point>> { data.split('M').list()[1..].map(points_in) }
 
 // Goes by way of a point to one side, since a very short drag would count as a tap.
 pub fn drag_axle(tab: BrowserTab, x: Int, y: Int) {

@@ -17,6 +17,9 @@ const graze = 0.0025
 // A stretch of the track's first repeat that the stone cuts into. It may run on into the second.
 pub data Dig { surface: List<Point>, deepest: Bite }
 
+// Where the dig's flag is planted.
+pub fn Dig.middle(self) -> Point { @surface[@surface.size / 2] }
+
 // A point of the track that's inside the stone, while the axle is at `axle_x`.
 pub data Bite { point: Point, axle_x: F64, depth: F64 }
 

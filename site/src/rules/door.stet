@@ -89,3 +89,30 @@ pub fn Door.corrected_track(self) -> List<List<Point>> {
   in_first_repeat = @cuts.filter(cut => cut.start < @track.spokes_per_repeat())
   in_first_repeat.map(cut => @track.surface(cut.start, cut.end)) + @hidden_ground + @ground_slivers
 }
+
+// The dug stretches of one whole turn. One that runs over the end goes on from the start.
+pub fn Door.gouges_in_turn(self) -> List<List<Point>> {
+  length = @track.repeat_length()
+  var gouges = List<List<Point>>()
+  for dig in @digs {
+    for repeat in 0..@wheel.repeats {
+      is_last = repeat == @wheel.repeats - 1
+      in_turn = dig.surface.filter(point => not is_last or point.x <= length)
+      gouges.push(in_turn.map(point => point + Point { x: F64(repeat) * length }))
+    }
+
+    overrun = dig.surface.filter(point => point.x >= length)
+    if not overrun.is_empty() { gouges.push(overrun.map(point => point - Point { x: length })) }
+  }
+
+  gouges
+}
+
+// Where the flags of one whole turn stand. Each dig has one in each repeat.
+pub fn Door.flags_in_turn(self) -> List<Point> {
+  length = @track.repeat_length()
+  @digs.flat_map(dig => {
+    Point { x, y } = dig.middle()
+    List.filled_by(@wheel.repeats, repeat => Point { x: x.floor_mod(length) + F64(repeat) * length, y })
+  })
+}

@@ -1,4 +1,5 @@
 // A drawing to print and cut out: the stone with its axle hole, and one turn's worth of track.
+// If the stone digs in, the plan shows where, and says so.
 import markup
 import ../rules/door { Door }
 import ../rules/wheel { spoke_count }
@@ -9,12 +10,34 @@ const millimeters_per_pixel = 0.25
 const margin = 20.0
 const base_thickness = 40.0
 
+// This is dark enough to come out black on a printer that has no color.
+const dig_color = "#d40000"
+
+// The warning prints at 12 points. No common font's letters are wider than this on average.
+const font_size = 17.0
+const letter_width = 0.6 * font_size
+
 pub fn cutting_plan(door: Door) -> Text {
   reach = door.wheel.reach()
   stone_middle = margin + reach
   axle_level = 2.0 * stone_middle
-  width = (max(door.turn_length(), 2.0 * reach) + 2.0 * margin).ceil()
-  height = (axle_level + reach + base_thickness + margin).ceil()
+  var width = (max(door.turn_length(), 2.0 * reach) + 2.0 * margin).ceil()
+  var height = (axle_level + reach + base_thickness + margin).ceil()
+  var marks: Html = "", warning: Html = ""
+  if not door.digs.is_empty() {
+    places = door.digs.size.with_noun("place", "places")
+    sentence = "This stone digs into the track at {places} in each repeat."
+    marks = dig_marks(door)
+    warning = """
+      <text x="{margin}" y="{height + font_size}" font-family="sans-serif" font-size="{font_size}"
+        fill="black" stroke="none">{sentence}</text>
+      """
+
+    // The sheet grows to give the warning a strip of its own, below the track.
+    width = max(width, (F64(sentence.size) * letter_width + 2.0 * margin).ceil())
+    height += font_size + margin
+  }
+
   stone = svg.polygon(door.wheel.rim())
   track = svg.area_below(door.track.surface(0, spoke_count), reach + base_thickness)
   plan: Html = """
@@ -25,10 +48,20 @@ pub fn cutting_plan(door: Door) -> Text {
     <path id="stone" d="{stone}"></path><circle r="6"></circle>
     </g>
     <g transform="translate({margin} {axle_level})">
-    <path id="track" d="{track}"></path>
+    {marks}<path id="track" d="{track}"></path>
     <path d="M0 0H{door.turn_length().round_to(2)}" stroke="gray" stroke-dasharray="6 6"></path>
     </g>
-    </svg>
+    {warning}</svg>
     """
   plan.text()
+}
+
+// These go under the track's line, so that they hide none of it.
+fn dig_marks(door: Door) -> Html {
+  """
+    <g stroke="{dig_color}" stroke-linecap="round" stroke-linejoin="round">
+    <path id="gouges" d="{svg.lines(door.gouges_in_turn())}" stroke-width="6"></path>
+    <path id="flags" d="{svg.flags(door.flags_in_turn())}" fill="{dig_color}" stroke-width="1.5"></path>
+    </g>
+    """
 }

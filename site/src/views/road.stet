@@ -1,6 +1,5 @@
 // The track, with its bumps echoed in bands below it. The axle's line is at a y of 0.
 import ../rules/door { Door }
-import ../rules/point { Point }
 import ./svg
 
 // `from` and `to` are in the track's own pixels, and `floor` is in those of the picture.
@@ -23,15 +22,11 @@ pub view Road(door: Door, from: F64, to: F64, floor: F64, scale: F64) {
 pub view RoadMarks(door: Door, from: F64, to: F64, scale: F64) {
   live corrected = door.track.repeated(door.corrected_track(), from, to)
   live gouged = door.track.repeated(door.digs.map(dig => dig.surface), from, to)
+  live flags = door.track.repeated([door.digs.map(dig => dig.middle())], from, to).flatten()
 
   if not @corrected.is_empty() { <path class="corrected" d={svg.lines(@corrected, scale)}/> }
   if not @gouged.is_empty() {
     <path class="gouge" d={svg.lines(@gouged, scale)}/>
-    <path
-      class="flags"
-      d={@gouged.map(stretch => flag_at(stretch[stretch.size / 2] * scale)).join("")}
-    />
+    <path class="flags" d={svg.flags(@flags, scale)}/>
   }
 }
-
-fn flag_at(foot: Point) -> Text { svg.line([foot]) + "v-26l13 5l-13 5" }
