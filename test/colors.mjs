@@ -59,15 +59,14 @@ async function pressInPage(label) {
   await frame();
 }
 
-// Runs in the page. Opens a link's design, and waits for an element of it to be drawn.
-async function openInPage(fragment, selector) {
-  location.hash = fragment;
+// Runs in the page. Waits for an element to be drawn.
+async function waitInPage(selector) {
   while (!document.querySelector(selector)) await new Promise(requestAnimationFrame);
   await new Promise(requestAnimationFrame);
 }
 
 // Runs in the page. Finds the share of an element's pixels that are violet, and that are red, in a
-// screenshot. Those are the pixels along its `line`, or in its `fill` or its `box`.
+// screenshot. Those are the pixels along its `line`, or in its `fill`, `stroke` or `box`.
 async function sharesInPage(png, selector, where) {
   const bytes = Uint8Array.from(atob(png), (character) => character.charCodeAt(0));
   const picture = await createImageBitmap(new Blob([bytes]));
@@ -86,9 +85,10 @@ async function sharesInPage(png, selector, where) {
     for (let y = top; y < bottom; y++) for (let x = left; x < right; x++) places.push(new DOMPoint(x, y));
   }
 
-  if (where === "fill") {
+  if (where === "fill" || where === "stroke") {
     const toElement = element.getScreenCTM().inverse();
-    places = places.filter((place) => element.isPointInFill(place.matrixTransform(toElement)));
+    const test = where === "fill" ? "isPointInFill" : "isPointInStroke";
+    places = places.filter((place) => element[test](place.matrixTransform(toElement)));
   }
 
   // Marks run on past a drawing's edges, and the track's board shades what's outside one turn.
@@ -105,6 +105,24 @@ async function sharesInPage(png, selector, where) {
     violet: share(([r, g, b]) => b > 200 && b > r + 30 && r > g + 20),
     red: share(([r, g, b]) => r > 200 && r > g + 100 && Math.abs(b - g) < 35),
   };
+}
+
+// Runs in the page. Presses the plan's button, and gives the file that it would download.
+async function planInPage() {
+  const addressOf = URL.createObjectURL;
+  const file = await new Promise((resolve) => {
+    URL.createObjectURL = (blob) => (resolve(blob), addressOf(blob));
+    [...document.querySelectorAll("button")].find((button) => /Cutting plan/.test(button.textContent)).click();
+  });
+  return file.text();
+}
+
+// Runs in the plan. Whether its warning, in a real font, is on the sheet and below the track.
+function warningFitsInPage() {
+  const [sheet, track, warning] = ["svg", "#track", "text"]
+    .map((selector) => document.querySelector(selector).getBoundingClientRect());
+  return sheet.left < warning.left && warning.right < sheet.right
+    && track.bottom < warning.top && warning.bottom < sheet.bottom;
 }
 
 async function checkColors(send, port) {
@@ -150,7 +168,8 @@ async function checkColors(send, port) {
 
   // No preset has a sliver, so this opens a link to a square with a needle between two spokes.
   const needle = "guVEVY3C45CnAout-LI5kxE5kxEZlBE5kxEZlBEZlBEYMhmUERgjGRwlDxmUETmTERmUEYKLrfiyAABg";
-  await run(openInPage, needle, ".sliver");
+  await run((fragment) => location.hash = fragment, needle);
+  await run(waitInPage, ".sliver");
   await press();
   await expectColor("violet", 0.9, "#stone-board .sliver", "line");
 
@@ -167,6 +186,16 @@ async function checkColors(send, port) {
 
   await press("Show me");
   await expectColor("red", 0.003, ".lens .glass", "box");
+
+  // The triangle's plan is opened by itself, as it would be for printing.
+  await send("Browser.setDownloadBehavior", { behavior: "deny" });
+  await tab("Page.navigate", { url: `data:image/svg+xml,${encodeURIComponent(await run(planInPage))}` });
+  await run(waitInPage, "text");
+  await press();
+  await expectColor("red", 0.5, "#flags", "fill");
+  await expectColor("red", 0.5, "#gouges", "stroke");
+  assert.equal((await run(sharesInPage, png, "svg", "box")).violet, 0);
+  assert(await run(warningFitsInPage), "the plan's warning doesn't fit");
 }
 
 const profile = mkdtempSync(join(tmpdir(), "colors-"));
