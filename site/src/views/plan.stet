@@ -2,6 +2,9 @@
 // If the stone digs in, the plan shows where, and says so.
 import markup
 import ../rules/door { Door }
+import ../rules/point { Point }
+import ../rules/rounding { floored }
+import ../rules/track { Track }
 import ../rules/wheel { spoke_count }
 import ./svg
 
@@ -10,8 +13,9 @@ const millimeters_per_pixel = 0.25
 const margin = 20.0
 const base_thickness = 40.0
 
-// This is dark enough to come out black on a printer that has no color.
-const dig_color = "#d40000"
+// With no color, a flag prints nearly black, and a gouge as a gray that the line to cut shows on.
+const flag_red = "#d40000"
+const gouge_red = "#ff4d4d"
 
 // The warning prints at 12 points. No common font's letters are wider than this on average.
 const font_size = 17.0
@@ -58,10 +62,21 @@ pub fn cutting_plan(door: Door) -> Text {
 
 // These go under the track's line, so that they hide none of it.
 fn dig_marks(door: Door) -> Html {
+  flags = door.flags_in_turn().map(foot => flag_at(foot, door.track))
   """
-    <g stroke="{dig_color}" stroke-linecap="round" stroke-linejoin="round">
-    <path id="gouges" d="{svg.lines(door.gouges_in_turn())}" stroke-width="6"></path>
-    <path id="flags" d="{svg.flags(door.flags_in_turn())}" fill="{dig_color}" stroke-width="1.5"></path>
+    <g stroke-linecap="round" stroke-linejoin="round">
+    <path id="gouges" d="{svg.lines(door.gouges_in_turn())}" stroke="{gouge_red}"
+      stroke-width="6"></path>
+    <path id="flags" d="{flags.join("")}" fill="{flag_red}" stroke="{flag_red}"
+      stroke-width="1.5"></path>
     </g>
     """
+}
+
+// A flag flies away from the wall that it stands on, or it would be lost in that wall's red. The
+// two that face each other across a valley fly at different heights.
+fn flag_at(foot: Point, track: Track) -> Text {
+  spoke = floored(track.turn_at(foot.x))
+  is_rising = track.footprint(spoke + 1).depth < track.footprint(spoke).depth
+  svg.line([foot]) + if is_rising { "v-30l-13 5l13 5" } else { "v-20l13 5l-13 5" }
 }

@@ -30,7 +30,7 @@ test "the plan of a door that rolls clear is just what it was before plans had f
 
 test "the triangle's plan is its old one, but for the marks, the warning and the warning's strip" {
   plan = cutting_plan(door_of(Preset.triangle.shape()))
-  marks = "<g stroke=" + between(plan, "<g stroke=", "</g>") + "</g>"
+  marks = "<g stroke-linecap" + between(plan, "<g stroke-linecap", "</g>") + "</g>"
   warning = "<text" + between(plan, "<text", "</text>") + "</text>"
   bare = plan.replace(marks, "").replace(warning, "")
   expect fingerprint(bare.replace(` 662"`, ` 625"`).replace("165.5mm", "156.25mm")) == "44e88ccf"
@@ -50,6 +50,12 @@ test "the triangle's plan has the page's flags and count, until it's chiseled" w
     expect flags.count(flag => valley < flag.x < valley + 45.0) == 1
   }
 
+  // Each flies toward its valley, clear of its own wall.
+  for flag in between(plan, `id="flags" d="`, `"`).split('M').list()[1..] {
+    [x, _, _, pennant, ..] = numbers_in(flag) else panic("an odd flag")
+    expect (pennant < 0.0) == (x % 230.5 > 115.2)
+  }
+
   board_width = numbers(tab, "#track-board .axle-line", "d")[2]
   shown = starts(tab, "#track-board .flags")
     .filter(flag => 0.0 <= flag.x < board_width)
@@ -60,7 +66,7 @@ test "the triangle's plan has the page's flags and count, until it's chiseled" w
   tab.click("Chisel it clear")
   tab.click("Cutting plan")
   cured = tab.downloads().last()?.text() else panic("no download")
-  for sign in [dig_color, "flags", "gouges", "digs"] {
+  for sign in [flag_red, gouge_red, "flags", "gouges", "digs"] {
     expect plan.contains(sign) and not cured.contains(sign)
   }
 }
@@ -87,7 +93,9 @@ test "a dig that runs over the end of the turn is red at both ends, and has one 
 fn expect_as_on_page(door: Door) {
   plan = cutting_plan(door)
   if door.digs.is_empty() {
-    expect not plan.contains(dig_color) and not plan.contains("<text")
+    expect not plan.contains(flag_red)
+      and not plan.contains(gouge_red)
+      and not plan.contains("<text")
     return
   }
 

@@ -1,5 +1,6 @@
 // The track, with its bumps echoed in bands below it. The axle's line is at a y of 0.
 import ../rules/door { Door }
+import ../rules/point { Point }
 import ./svg
 
 // `from` and `to` are in the track's own pixels, and `floor` is in those of the picture.
@@ -27,6 +28,8 @@ pub view RoadMarks(door: Door, from: F64, to: F64, scale: F64) {
   if not @corrected.is_empty() { <path class="corrected" d={svg.lines(@corrected, scale)}/> }
   if not @gouged.is_empty() {
     <path class="gouge" d={svg.lines(@gouged, scale)}/>
-    <path class="flags" d={svg.flags(@flags, scale)}/>
+    <path class="flags" d={@flags.map(foot => flag_at(foot * scale)).join("")}/>
   }
 }
+
+fn flag_at(foot: Point) -> Text { svg.line([foot]) + "v-26l13 5l-13 5" }

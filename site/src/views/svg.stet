@@ -27,11 +27,6 @@ pub fn area_below(surface: [Point], floor: F64, scale: F64 = 1.0) -> Text {
   "{line(surface, scale)}V{floor}H{(first.x * scale).round_to(2)}Z"
 }
 
-// A pennant on a pole, at each of these feet.
-pub fn flags(feet: [Point], scale: F64 = 1.0) -> Text {
-  feet.map(foot => line([foot], scale) + "v-26l13 5l-13 5").join("")
-}
-
 pub fn move_to(point: Point) -> Text { "translate({pair(point)})" }
 
 // Moves and turns something that's drawn about the axle.
