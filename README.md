@@ -20,7 +20,8 @@ It's written in Stet, whose pages are experimental. It has only been tried in Ch
 - **Violet** is what was corrected, and a **red flag** is a dig. "Show me" magnifies the thickest
   overlap, and "Chisel it clear" trims the stone until there are none.
 - The design is kept in the page's address, a fifth of a second after its last change, so **Copy
-  link** shares it. **Cutting plan** downloads the stone and its track as an SVG.
+  link** shares it. **Cutting plan** downloads the stone and its track as an SVG, with any digs
+  flagged.
 
 The arrow keys move the axle or a chalk point that has the focus, Escape abandons a stroke or a
 drag, and Ctrl+Z undoes up to 200 steps since the page was loaded.
@@ -36,22 +37,26 @@ they'd allow any drawing to be refused. It's only tested that one with room for 
 | The axle stays level, and the stone doesn't slip. | A door's track is always its own wheel's. In every pose, at a spoke or between two, the track is exactly as far below the axle as the rim is. From one spoke to the next, it moves forward in proportion to their mean length. A pose's axle is within 0.01 pixels of the distance that was asked for. These cover the first 100,000 pixels each way. | The scale of that forward step, the slip between two spokes, the angle that the stone is drawn at, and the SVG. They're compared with the square's catenaries and the ellipse's cosine wave. |
 | One turn covers a whole number of repeats. | The track repeats, and a turn from any spoke covers exactly the wheel's number of repeats. Given 840 spokes, the search for symmetry finds the largest number, up to 8, for which copying the first lobe changes no spoke by more than 0.2 pixels. | That a drawn stone's spokes go through that search, and the figures and rulings that show the repeats. |
 | Drawn ground is sunk until its wheel closes. | The wheel has the repeats that were asked for, and a longest radius of exactly 1.70 m. The search returns the shallowest allowed depth at which the summed turn is no more than its goal. | That the search gets the right goal, that this sum is the wheel's true turn, and that the wheel's track is the ground that was drawn. |
+| A stone is all that its stroke encloses. | Nothing. | On generated tangles, the boundary is compared with a flood from the outside. Whatever is dry and more than 7 pixels from the water has to be stone or violet, and no rim or violet may be that far from it. One old link, and the stones of three strokes that don't meet themselves, are checked to be as they were. |
 | What an overhang hides is corrected, and shown in violet. | The search along a ray returns the nearest of the crossings that it finds. | Finding the crossings, making spokes of them, and finding the hidden parts, the slivers and the cuts. On generated scribbles, every hidden stretch of 2.5 pixels has to be reported, and nothing that's in view. With generated thorns and spikes, every point has to be within 5 pixels of the rim or the track, or else be violet. A stroke that closes has to keep all but short tails. |
 | Any place where the stone would dig in is flagged. | A door's digs are always what the search finds for its own wheel and track. Grouping marked points into stretches drops none and adds none, even across two repeats. | The search itself. On generated stones with thorns, notches and cliffs, a plain search poses the rim as a polygon. Each overlap deeper than 1/170 of the longest radius has to be flagged, and a sample of the flagged points have to be inside the stone at some moment. |
 | Chiseling only takes stone away. | Trimming lengthens no spoke. The redrawn stone is **checked on every call**, and it's proved that the button gets none that fails: it has no digs, the same axle and no fewer repeats, and no spoke is more than 0.3 pixels longer. | That a cure is always found, and that it takes off little. If there were none, the page would say so and keep the stone. No test has found such a stone, so none has seen that message. |
 | A link gives back its design. | Every design is within the limits on links. If it makes a door, as any that the page shows does, its link opens as that same design. A link that opens makes a door. | A stone is **checked** against those limits as it's made, and it's only tested that this refuses nothing that a person can draw. So are refusing links that are cut short, and keeping the address up to date. |
 
-The chalk's curves, the border, the cutting plan and all the controls are only tested. The page
-tests read the drawings and figures back, and compare them with answers worked out by hand.
+The chalk's curves, the border, the cutting plan, the message about tilting and all the controls are
+only tested. The page tests read the drawings and figures back, and compare them with answers worked
+out by hand. On generated stones, the plan's marks and flags have to be just those of the page.
 test/colors.mjs looks at the built page's pixels in Chromium, to see that corrections are violet,
-that digs are red, and that a door with neither shows neither color.
+that digs are red, and that a door with neither shows neither color. It also looks at the triangle's
+plan. Nothing has been printed on paper.
 
 ## What the brief left open
 
 - Once a stroke is closed, the stone is everything inside its outer boundary, so a star keeps its
   points and a hollow that the line wholly surrounds is stone. A line inside it is no edge: it stops
   no spoke, hides nothing, isn't violet, and the axle may rest on it. A link from before this rule
-  keeps its inner lines as edges, even when its axle is moved, so it opens the door that it always did.
+  keeps its inner lines as edges, even when its axle is moved, so it opens the door that it always
+  did.
 - A stone keeps just what its axle can see, so hidden parts are cut away. Where drawn ground doubles
   back, the hollow is filled in.
 - A stone's repeats come from its symmetry, so most hand-drawn ones have 1.
@@ -60,19 +65,23 @@ that digs are red, and that a door with neither shows neither color.
 - If no depth closes the wheel without the bumps striking the axle, they're flattened, and the page
   says by how much.
 - A stretch whose ends differ in height by less than 15% of the distance across between them is
-  tilted to meet, and any other ends in a cliff. If it's tilted by 5% or more, a passing message says
-  so, once, when the stroke is finished. A smaller tilt is a hand's wobble.
-- Digs are found by rolling the stone a spoke at a time. An overlap thinner than 0.25% of the longest
-  radius, which is under a third of a pixel in the scene, counts as a graze and isn't flagged. A thorn
-  that's thinner than that is still flagged wherever it cuts through the surface.
-- On the cutting plan, every dig along the turn is red and has one flag, where the page has it. A dig
-  that runs over the end of the turn is red at both ends. A sentence below the track gives the page's
-  count, and the sheet grows to hold it. The flags and the sentence are dark enough for a
-  black-and-white print, and the lines to cut are drawn over the marks. A door that rolls clear has
+  tilted to meet, and any other ends in a cliff. If it's tilted by 5% or more, a passing message
+  says so, once, when the stroke is finished. A smaller tilt is a hand's wobble.
+- Digs are found by rolling the stone a spoke at a time. An overlap thinner than 0.25% of the
+  longest radius, which is under a third of a pixel in the scene, counts as a graze and isn't
+  flagged. A thorn that's thinner than that is still flagged wherever it cuts through the surface.
+- On the cutting plan, every dig along the turn is red and has one flag, where the page has it. A
+  dig that runs over the end of the turn is red at both ends. A sentence below the track gives the
+  page's count, and the sheet grows to hold it. The flags and the sentence are dark enough for a
+  black-and-white print, and the track's line is drawn over the marks. A door that rolls clear has
   none of this, and no plan has violet.
 - A thorn or a pit that's narrower than the gap between two spokes, which is 1.3 cm at a radius of
   1.70 m, may be shortened or missed. Whatever is more than 3 cm off is shown in violet, as a
   sliver. The track and the digs are those of the stone without it.
+- A stone's outline is smoothed, which rounds its corners. On 40,000 tangles, that took at most 6.2
+  cm off a point. It takes more from an outline that's over 24 m long. Before that, a stroke is
+  rounded to 1/16 cm to see where it touches itself, and a hollow that's open by any more than that
+  stays open.
 - Where a stroke's two ends pass within 14 cm of each other, it's joined there, and the tails come
   off with no violet. Ends that hook back or come together again are kept as a part of the outline.
 - An axle needs 10 cm of stone around it. A stone with less than 2 mm to spare may be refused.
@@ -91,9 +100,10 @@ that digs are red, and that a door with neither shows neither color.
 ## The code
 
 - site/src/rules/ has the geometry, with no vars or views. Start with wheel.stet and track.stet.
-  Its tests share the stones in samples.tests, and the slow searches in plain_search.tests.
+  Its tests share the stones in samples.tests, and the slow searches in plain_search.tests and
+  flood.tests.
 - site/src/ has the state, in workshop.stet, hand.stet, rolling.stet and sharing.stet, and the page
-  tests.
+  tests. old_star.link is a link from an earlier page, so never make it afresh.
 - site/src/views/ has the drawings and controls, each with its own styles.
 
 The page uses Stet's look, icons, toasts, tooltips, shortcuts and undo. It leaves out extra/gestures
