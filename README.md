@@ -81,7 +81,7 @@ plan. Nothing has been printed on paper.
 - A stone's outline is smoothed, which rounds its corners. On 40,000 tangles, that took at most 6.2
   cm off a point. It takes more from an outline that's over 24 m long. Before that, a stroke is
   rounded to 1/16 cm to see where it touches itself, and a hollow that's open by any more than that
-  stays open.
+  isn't stone.
 - Where a stroke's two ends pass within 14 cm of each other, it's joined there, and the tails come
   off with no violet. Ends that hook back or come together again are kept as a part of the outline.
 - An axle needs 10 cm of stone around it. A stone with less than 2 mm to spare may be refused.

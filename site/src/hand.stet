@@ -89,10 +89,8 @@ fn finish_outline(stroke: [Point]) {
 }
 
 fn finish_ground(stroke: [Point]) {
-  shape = strokes.ground_from(stroke, turn_width) else return toasts.show(
-    "That's too short to roll on. Draw further sideways.",
-    kind: :warning,
-  )
+  shape = strokes.ground_from(stroke, turn_width)
+    else return toasts.show("That's too short to roll on. Draw further sideways.", kind: :warning)
 
   workshop.start_with(shape)
   if strokes.is_noticeably_tilted(stroke) {

@@ -102,7 +102,9 @@ pub fn Door.gouges_in_turn(self) -> List<List<Point>> {
     }
 
     overrun = dig.surface.filter(point => point.x >= length)
-    if not overrun.is_empty() { gouges.push(overrun.map(point => point - Point { x: length })) }
+    if not overrun.is_empty() {
+      gouges.push(overrun.map(point => point - Point { x: length }))
+    }
   }
 
   gouges
@@ -113,6 +115,9 @@ pub fn Door.flags_in_turn(self) -> List<Point> {
   length = @track.repeat_length()
   @digs.flat_map(dig => {
     Point { x, y } = dig.middle()
-    List.filled_by(@wheel.repeats, repeat => Point { x: x.floor_mod(length) + F64(repeat) * length, y })
+    List.filled_by(@wheel.repeats, repeat => Point {
+      x: x.floor_mod(length) + F64(repeat) * length,
+      y,
+    })
   })
 }
