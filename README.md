@@ -12,6 +12,10 @@ It's written in Stet, whose pages are experimental. It has only been tried in Ch
 ## Using it
 
 - **Draw a loop** on the stone's board, and **drag the axle**. The track and the border follow.
+- **Add** and **Remove** touch the stone up with a loop, where **Draw** makes a new one. With 2 to 8
+  **Copies**, the loop is used that many times, turned by equal steps round the axle, or for Draw
+  round the board's middle. The page opens with Draw and 1 copy, and these choices are no part of a
+  link or of Undo.
 - **Draw a stretch of ground** on the track's board. It's sunk until a wheel closes over it. The
   **−** and **+** buttons keep the bumps, and find the stone that covers 1 to 8 of them in a turn.
 - **Tap the stone** to stick chalk on it. Drag a point past the rim to put it on a peg, which makes
@@ -50,16 +54,39 @@ test/colors.mjs looks at the built page's pixels in Chromium, to see that correc
 that digs are red, and that a door with neither shows neither color. It also looks at the triangle's
 plan. Nothing has been printed on paper.
 
+## Touching up, and copies
+
+- Each stroke is closed and smoothed as a stone's is, into a loop that covers all within its outer
+  boundary. The loop needs no room for an axle. Its copies act together, as one step to undo.
+- Draw with 2 or more copies makes a stone of all that they cover or surround, with its axle at the
+  board's middle. Add joins all that they cover to the stone, and Remove takes it away.
+- The stone is then the piece that holds the axle, with any hollow that it wholly surrounds filled
+  in. Any other piece is dropped, with no violet.
+- Add and Remove work on the whole outline of any door, violet parts included. A door made from
+  ground becomes a stone, and an older link's inner lines go. The axle and the chalk stay where they
+  are on the board, and nothing is rescaled.
+- Add never shrinks the outline, and Remove never grows it. Apart from the loops, filled hollows and
+  dropped pieces, it stays within 0.5 cm of where it began, however many touch-ups are made.
+- A stone drawn with N copies has at least N repeats, even with overhangs. So has one whose outline
+  had that symmetry about its axle before a touch-up with N copies.
+
+A stroke is refused, with a passing message that gives the first reason that applies, if:
+
+1. the axle would be left without its 10 cm of stone;
+2. the stone would reach past the board's edge;
+3. it's an Add or a Remove that would leave the outline as it was; or
+4. the stone would be too intricate for a link, which holds an outline of **up to 5,000 corners**.
+
 ## What the brief left open
 
 - Once a stroke is closed, the stone is everything inside its outer boundary, so a star keeps its
   points and a hollow that the line wholly surrounds is stone. A line inside it is no edge: it stops
   no spoke, hides nothing, isn't violet, and the axle may rest on it. A link from before this rule
   keeps its inner lines as edges, even when its axle is moved, so it opens the door that it always
-  did.
+  did. They go at its first touch-up.
 - A stone keeps just what its axle can see, so hidden parts are cut away. Where drawn ground doubles
   back, the hollow is filled in.
-- A stone's repeats come from its symmetry, so most hand-drawn ones have 1.
+- A stone's repeats come from its symmetry, so most that are drawn with 1 copy have 1.
 - Only the proportions of drawn ground matter. Its wheel always has a longest radius of 1.70 m,
   where a pixel of the stone's board is a centimeter.
 - If no depth closes the wheel without the bumps striking the axle, they're flattened, and the page
