@@ -98,12 +98,13 @@ pub fn first_hit(walls: [Edge], origin: Point, direction: Point) -> F64? {
   nearest
 }
 
-fn Edge.distance_to(self, point: Point) -> F64 {
+pub fn Edge.nearest_to(self, point: Point) -> Point {
   span = @to - @from
-  if span.dot(span) == 0.0 { return @from.distance_to(point) }
-  part = ((point - @from).dot(span) / span.dot(span)).clamp(0.0, 1.0)
-  @from.part_way_to(@to, part).distance_to(point)
+  if span.dot(span) == 0.0 { return @from }
+  @from.part_way_to(@to, ((point - @from).dot(span) / span.dot(span)).clamp(0.0, 1.0))
 }
+
+pub fn Edge.distance_to(self, point: Point) -> F64 { @nearest_to(point).distance_to(point) }
 
 // How far a point is from the nearest of the edges.
 pub fn clearance(walls: [Edge], point: Point) -> F64 {

@@ -4,7 +4,7 @@ import ./path
 import ./point { Point }
 import ./wheel { Repeats }
 
-const dots_per_pixel = 50.0
+pub const dots_per_pixel = 50.0
 const ground_size = 1000.0
 
 // The stone's board reaches this far from its middle, each way.
