@@ -8,7 +8,7 @@ import ./rules/chisel { chiseled_clear }
 import ./rules/design { Design, door_of }
 import ./rules/link
 import ./rules/point { Point }
-import ./rules/shape { Dot, Shape, mounted_stone, on_board }
+import ./rules/shape { Dot, Shape, on_board, remounted }
 import ./rules/wheel { Repeats }
 
 // The page starts from the design in its address, so there's no earlier one to undo back to.
@@ -40,7 +40,7 @@ pub fn drop_draft() { @draft = none }
 
 // The design with its axle moved, if the stone has room for it there.
 pub fn with_axle_at(axle: Point) -> Design? {
-  @design.reshaped(try mounted_stone(@door.outline, axle))
+  @design.reshaped(try remounted(@design.shape, @door.outline, axle))
 }
 
 pub fn with_chalk_at(color: Color, place: Point) -> Design {

@@ -38,15 +38,22 @@ pub fn Door.from_shape(shape: Shape) -> Door? {
     door.wheel.repeats == repeats and door.wheel.reach() == 170.0
   }
 
+  claim if result is some(door) and shape is :worked(corners, axle, symmetry) {
+    door.wheel == Outline(to_points(corners)).carve(axle.point(), symmetry.copies_about(axle))
+      and identical(door.axle, axle.point())
+  }
+
   match shape {
-    :stone(corners, axle) => from_stone(to_points(corners), axle.point())
+    :stone(corners, axle) => from_stone(to_points(corners), axle.point(), 1)
+    :worked(corners, axle, symmetry) =>
+      from_stone(to_points(corners), axle.point(), symmetry.copies_about(axle))
     :ground(line, repeats) => from_ground(to_points(line), repeats)
   }
 }
 
-fn from_stone(corners: [Point], axle: Point) -> Door? {
+fn from_stone(corners: [Point], axle: Point, copies: Repeats) -> Door? {
   outline = Outline(corners)
-  door = on_its_track(try outline.carve(axle), axle, corners)
+  door = on_its_track(try outline.carve(axle, copies), axle, corners)
   hidden_outline = outline.hidden_from(axle)
   cuts: List<Run> = if hidden_outline.is_empty() { [] } else { outline.cuts(axle, door.wheel) }
   Door { ..door, hidden_outline, cuts, outline_slivers: outline.slivers(axle, door.wheel) }
@@ -75,7 +82,8 @@ pub fn Door.turn_length(self) -> F64 { @track.repeat_length() * F64(@wheel.repea
 pub fn Door.with_repeats(self, drawn: Shape, repeats: Repeats) -> Shape {
   match drawn {
     :ground(line, _) => :ground(line, repeats)
-    :stone(_, _) => ground_shape(@track.surface(0, @track.spokes_per_repeat()), repeats)
+    :stone(_, _) | :worked(_, _, _) =>
+      ground_shape(@track.surface(0, @track.spokes_per_repeat()), repeats)
   }
 }
 

@@ -5,7 +5,7 @@ import ./chisel { chiseled_clear }
 import ./design { door_of }
 import ./point { Point }
 import ./presets { Preset, points }
-import ./shape { Dot, Shape, ground_shape, mounted_stone, on_board, stone_shape }
+import ./shape { Dot, Shape, Symmetry, ground_shape, on_board, remounted, stone_shape }
 import ./strokes
 import ./wheel { Repeats }
 
@@ -52,7 +52,7 @@ fn after(design: Design, step: Step) -> Design? {
     :draw_ground(stroke) =>
       design.with_shape(try strokes.ground_from(stroke.map(((x, y)) => place(x, y)), 880.0))
     :pick(preset) => design.with_shape(preset.shape())
-    :move_axle(x, y) => design.reshaped(try mounted_stone(door.outline, place(x, y)))
+    :move_axle(x, y) => design.reshaped(try remounted(design.shape, door.outline, place(x, y)))
     :set_repeats(repeats) => design.with_shape(door.with_repeats(design.shape, repeats))
     :chisel => design.reshaped(chiseled_clear(door) else panic("no cure"))
     :stick_chalk(color, x, y) => design.with_chalk(color, Dot.near(place(x, y)))
@@ -96,6 +96,15 @@ test "a link is refused if it's cut short, or if its stone can't be used" {
   expect not opens(stone_shape(List.filled_by(1_002, i => triangle[i / 334]), Point {}))
   expect opens(ground_shape(List.filled_by(1_000, i => Point { x: F64(i) }), 1))
   expect not opens(ground_shape(List.filled_by(1_001, i => Point { x: F64(i) }), 1))
+}
+
+test "a worked stone's link may have 5,000 corners, which have to be on the board" {
+  set_time_limit(120s)
+  (middle, circle) = (Dot.near(Point {}), List.filled_by(5_001, i => Point.toward(F64(i) / 796.0)))
+  symmetry = Symmetry { center: middle, copies: 7 }
+  expect opens(:worked(circle[1..].map(point => Dot.near(point * 200.0)), middle, symmetry))
+  expect not opens(:worked(circle[1..].map(point => Dot.near(point * 200.1)), middle, symmetry))
+  expect not opens(:worked(circle.map(point => Dot.near(point * 200.0)), middle, symmetry))
 }
 
 test "no text makes it panic" (text: Text, data: List<u8>) {

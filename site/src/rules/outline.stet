@@ -4,7 +4,10 @@ import ./path { Edge }
 import ./point { Point }
 import ./rounding { floored }
 import ./runs { Run, runs_around }
-import ./wheel { Radius, Wheel, blunting, grains_per_pixel, least_radius, spoke_angle, spoke_count }
+import ./wheel {
+  Radius, Repeats, shortest_of_copies, Wheel, blunting, grains_per_pixel, least_radius, spoke_angle,
+  spoke_count,
+}
 
 // The least distance from an axle to the outline, in pixels.
 pub const hub_radius: F64 = F64(least_radius) / grains_per_pixel
@@ -29,8 +32,11 @@ fn Outline.room_at(self, point: Point) -> F64 {
 
 pub fn Outline.holds_axle(self, axle: Point) -> Bool { @room_at(axle) >= hub_radius }
 
-// Each spoke runs from the axle to the first edge that it meets.
-pub fn Outline.carve(self, axle: Point) -> Wheel? {
+// Each spoke runs from the axle to the first edge that it meets. Where a spoke grazes an edge,
+// rounding can make it much longer in one copy than in another, so the copies share their shortest.
+pub fn Outline.carve(self, axle: Point, copies: Repeats = 1) -> Wheel? {
+  claim if result is some(carved) { carved.repeats >= copies }
+
   if not @holds_axle(axle) { return none }
   var spokes = List<Radius>()
   for spoke in 0..spoke_count {
@@ -38,7 +44,7 @@ pub fn Outline.carve(self, axle: Point) -> Wheel? {
     spokes.push(try Radius.of(try (distance * grains_per_pixel).round().to_int()))
   }
 
-  Wheel.with_spokes(spokes)
+  Wheel.with_spokes(shortest_of_copies(spokes, copies))
 }
 
 // The stretches of the outline that an overhang hides from the axle.

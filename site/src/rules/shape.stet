@@ -25,20 +25,36 @@ fn to_dots(pixels: F64) -> i16 {
 
 pub fn to_points(dots: [Dot]) -> List<Point> { dots.map(dot => dot.point()) }
 
-pub type Shape = stone(corners: List<Dot>, axle: Dot) | ground(line: List<Dot>, repeats: Repeats)
+// An outline is made of this many copies round a center, give or take the rounding of its corners.
+pub data Symmetry { center: Dot, copies: Repeats }
 
-// Nothing that the page makes has more points than this. A forged link with many more could keep it
-// busy for minutes.
+pub fn Symmetry.copies_about(self, axle: Dot) -> Repeats {
+  if axle == @center { @copies } else { 1 }
+}
+
+// A worked stone is one that was touched up, or drawn in copies.
+pub type Shape =
+  | stone(corners: List<Dot>, axle: Dot)
+  | ground(line: List<Dot>, repeats: Repeats)
+  | worked(corners: List<Dot>, axle: Dot, symmetry: Symmetry)
+
+// Nothing that the page makes has more points than these. A forged link with many more could keep
+// it busy for minutes.
 const most_points = 1_000
+pub const most_worked_corners = 5_000
 
 // Whether a link may hold this shape.
 pub fn Shape.is_within_limits(self) -> Bool {
   match self {
-    :stone(corners, _) => corners.size <= most_points
-      and corners.all(corner => max(corner.point().x.abs(), corner.point().y.abs()) <= board_reach)
+    :stone(corners, _) =>
+      corners.size <= most_points and corners.all(corner => is_within_board(corner.point()))
     :ground(line, _) => line.size <= most_points
+    :worked(corners, _, _) =>
+      corners.size <= most_worked_corners and corners.all(corner => is_within_board(corner.point()))
   }
 }
+
+pub fn is_within_board(point: Point) -> Bool { max(point.x.abs(), point.y.abs()) <= board_reach }
 
 pub fn stone_shape(corners: [Point], axle: Point) -> Shape {
   :stone(corners.map(Dot.near), Dot.near(axle))
@@ -52,6 +68,16 @@ pub fn mounted_stone(corners: [Point], axle: Point) -> Shape? {
   shape = stone_shape(corners, axle)
   has_room = Outline(to_points(corners.map(Dot.near))).holds_axle(Dot.near(axle).point())
   if has_room and shape.is_within_limits() { shape } else { none }
+}
+
+// A worked stone keeps its symmetry, which counts again if the axle comes back to its center.
+pub fn remounted(shape: Shape, outline: [Point], axle: Point) -> Shape? {
+  proved require shape.is_within_limits()
+  claim if result is some(moved) { moved.is_within_limits() }
+
+  :worked(corners, _, symmetry) = shape else return mounted_stone(outline, axle)
+  if not Outline(to_points(corners)).holds_axle(Dot.near(axle).point()) { return none }
+  :worked(corners, Dot.near(axle), symmetry)
 }
 
 // Only the ground's proportions matter, so it's centered and scaled to use the range of a Dot.

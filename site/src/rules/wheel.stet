@@ -62,6 +62,24 @@ pub fn Wheel.with_spokes(spokes: [Radius]) -> Wheel {
   Wheel { lobe: spokes, repeats: 1 }
 }
 
+// Gives every copy of a spoke the length of the shortest.
+pub fn shortest_of_copies(spokes: [Radius], copies: Repeats) -> List<Radius> {
+  require spokes.size == spoke_count
+  claim result.size == spoke_count and every i in 0..spoke_count {
+    result[i] <= spokes[i] and result[i] == result[i.floor_mod(spoke_count / copies)]
+  }
+
+  claim if copies == 1 { result == spokes }
+
+  size = lobe_size(copies)
+  var lobe: List<Radius> = spokes[..size]
+  for i, spoke in spokes {
+    lobe[i.floor_mod(size)] = min(lobe[i.floor_mod(size)], spoke)
+  }
+
+  List.filled_by(spoke_count, i => lobe[i.floor_mod(size)])
+}
+
 fn repeats_after(spokes: [Radius], size: Int) -> Bool {
   for i, spoke in spokes {
     if (spokes[i.floor_mod(size)] - spoke).abs() > symmetry_tolerance { return false }
