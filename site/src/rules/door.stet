@@ -15,6 +15,8 @@ pub type Door {
   // The axle and the outline are placed on the drawing board. The outline still has its overhangs.
   pub readonly axle: Point,
   pub readonly outline: List<Point>,
+  // The outline is known to be made of this many copies round the axle.
+  pub readonly copies: Repeats = 1,
   pub readonly hidden_outline: List<List<Point>> = [],
   pub readonly cuts: List<Run> = [],
   pub readonly hidden_ground: List<List<Point>> = [],
@@ -26,6 +28,7 @@ pub type Door {
   // The track and the digs are this wheel's own, and never left over from another.
   claim @track == Track.under(@wheel)
   claim identical(@digs, find_digs(@wheel, @track))
+  claim @wheel.repeats >= @copies
 
 // This is none if a stone has no room for its axle, or if the ground has no width.
 pub fn Door.from_shape(shape: Shape) -> Door? {
@@ -41,6 +44,7 @@ pub fn Door.from_shape(shape: Shape) -> Door? {
   claim if result is some(door) and shape is :worked(corners, axle, symmetry) {
     door.wheel == Outline(to_points(corners)).carve(axle.point(), symmetry.copies_about(axle))
       and identical(door.axle, axle.point())
+      and door.copies == symmetry.copies_about(axle)
   }
 
   match shape {
@@ -56,7 +60,7 @@ fn from_stone(corners: [Point], axle: Point, copies: Repeats) -> Door? {
   door = on_its_track(try outline.carve(axle, copies), axle, corners)
   hidden_outline = outline.hidden_from(axle)
   cuts: List<Run> = if hidden_outline.is_empty() { [] } else { outline.cuts(axle, door.wheel) }
-  Door { ..door, hidden_outline, cuts, outline_slivers: outline.slivers(axle, door.wheel) }
+  Door { ..door, copies, hidden_outline, cuts, outline_slivers: outline.slivers(axle, door.wheel) }
 }
 
 fn from_ground(line: [Point], repeats: Repeats) -> Door? {

@@ -113,6 +113,21 @@ pub fn clearance(walls: [Edge], point: Point) -> F64 {
   nearest
 }
 
+// Whether all of a path is within `distance` of another. It's quickest if they run the same way.
+pub fn runs_along(path: [Point], other: [Point], distance: F64) -> Bool {
+  walls = edges(other)
+  var at = 0
+  for point in subdivided(path, 2.0) {
+    start = at
+    while walls[at].distance_to(point) > distance {
+      at = (at + 1) % walls.size
+      if at == start { return false }
+    }
+  }
+
+  true
+}
+
 // Whether the edges of a loop wind around a point.
 pub fn surrounds(walls: [Edge], point: Point) -> Bool {
   var winding = 0

@@ -4,6 +4,7 @@ import math { tau }
 import random
 import ./path
 import ./point { Point }
+import ./presets { points }
 import ./wheel { Radius, Wheel, spoke_angle, spoke_count }
 
 // Takes the radius in pixels at each angle.
@@ -79,6 +80,15 @@ pub fn jagged(seed: u32) -> Wheel {
     for flaw in flaws { radius += flaw.height_at(angle, tau / F64(repeats)) }
     radius.clamp(10.0, 400.0)
   })
+}
+
+// A stroke round the rectangle that has these two corners.
+pub fn box_stroke(left: Int, top: Int, right: Int, bottom: Int) -> List<Point> {
+  path.closed(points([(left, top), (right, top), (right, bottom), (left, bottom)]))
+}
+
+pub fn circle_stroke(center: Point, radius: F64) -> List<Point> {
+  List.filled_by(49, i => center + Point.toward(tau * F64(i) / 48.0) * radius)
 }
 
 // Some points scattered over a box that's 300 across. Joined up, they nearly always overhang.

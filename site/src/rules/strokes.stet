@@ -23,9 +23,15 @@ const noticeable_slope = 0.049_999
 
 // Closes a stroke and gives it an axle. This is none if there's nowhere with room for one.
 pub fn stone_from(stroke: [Point]) -> Shape? {
+  corners = loop_from(stroke)
+  mounted_stone(corners, try Outline(corners).suggest_axle())
+}
+
+// The corners of a stroke, once it's closed and smoothed.
+pub fn loop_from(stroke: [Point]) -> List<Point> {
   var corners = smoothed(evened(enclosure_of(stroke)))
   _ = corners.pop()
-  mounted_stone(corners, try Outline(corners).suggest_axle())
+  corners
 }
 
 // The loop around all that a stroke encloses. It's found here, and not when a door is made from its
