@@ -12,9 +12,10 @@ const short_piece = 25.0
 
 pub fn whole(point: Point) -> Point { Point { x: point.x.round(), y: point.y.round() } }
 
-pub fn corners_of(boundary: [Stretch]) -> List<Point> {
+// Splinters and cracks that are no wider than `width` are left out.
+pub fn corners_of(boundary: [Stretch], width: F64 = hair) -> List<Point> {
   var corners = List<Point>()
-  for stretch in zipped(boundary) {
+  for stretch in zipped(boundary, width) {
     between: List<Point> = if stretch.is_stone { pins(stretch, 0.0, 1.0) } else { [] }
     for corner in ([stretch.from] + between + [stretch.to]).map(whole) {
       if corners.last() != corner { corners.push(corner) }
@@ -27,21 +28,21 @@ pub fn corners_of(boundary: [Stretch]) -> List<Point> {
 
 // A loop that runs along an earlier cut leaves a splinter or a crack that's only rounding. This
 // closes those up from their tips. The stone's own thorns stay, however thin they are.
-fn zipped(boundary: [Stretch]) -> List<Stretch> {
+fn zipped(boundary: [Stretch], width: F64) -> List<Stretch> {
   var kept = List<Stretch>()
-  for stretch in boundary { push_zipped(edit kept, stretch) }
-  while kept.size > 2 and folds_back(kept[kept.size - 1], kept[0]) {
+  for stretch in boundary { push_zipped(edit kept, stretch, width) }
+  while kept.size > 2 and folds_back(kept[kept.size - 1], kept[0], width) {
     first = kept.remove(0)
-    push_zipped(edit kept, first)
+    push_zipped(edit kept, first, width)
   }
 
   kept
 }
 
-fn push_zipped(edit kept: List<Stretch>, take next: Stretch) {
-  while not kept.is_empty() and folds_back(kept[kept.size - 1], next) {
+fn push_zipped(edit kept: List<Stretch>, take next: Stretch, width: F64) {
+  while not kept.is_empty() and folds_back(kept[kept.size - 1], next, width) {
     last = kept[kept.size - 1]
-    if span(last).distance_to(next.to) <= hair {
+    if span(last).distance_to(next.to) <= width {
       kept[kept.size - 1].to = span(last).nearest_to(next.to)
       return
     }
@@ -53,9 +54,9 @@ fn push_zipped(edit kept: List<Stretch>, take next: Stretch) {
   kept.push(next)
 }
 
-fn folds_back(last: Stretch, next: Stretch) -> Bool {
+fn folds_back(last: Stretch, next: Stretch, width: F64) -> Bool {
   not (last.is_stone and next.is_stone)
-    and min(span(last).distance_to(next.to), span(next).distance_to(last.from)) <= hair
+    and min(span(last).distance_to(next.to), span(next).distance_to(last.from)) <= width
 }
 
 fn span(stretch: Stretch) -> Edge { Edge { from: stretch.from, to: stretch.to } }

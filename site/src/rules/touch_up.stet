@@ -34,8 +34,11 @@ pub fn drawn_in_copies(stroke: [Point], copies: Repeats) -> Shape {
     door.axle == Point {} and door.wheel.repeats >= copies
   }
 
-  middle = Dot { x: 0, y: 0 }
-  outline = outline_of(overlaid([], stroke, middle, copies).surrounded())
+  (middle, corners) = (Dot { x: 0, y: 0 }, loop_from(stroke))
+  outline = evenly(Point {}, copies, nudge => {
+    overlaid([], copies_of(moved(corners, nudge), Point {}, copies), middle).surrounded()
+  })
+
   check_fit(outline, middle)
   worked(outline, middle, copies)
 }
@@ -48,39 +51,60 @@ pub fn touched_up(door: Door, touch_up: TouchUp, stroke: [Point], copies: Repeat
     touched.wheel.repeats >= copies
   }
 
-  axle = Dot.near(door.axle)
-  overlay = overlaid(door.outline, stroke, axle, copies)
-  before = outline_of(overlay.stone_alone())
-  after = outline_of(match touch_up {
-    :add => overlay.joined()
-    :remove => overlay.remainder()
+  (axle, corners) = (Dot.near(door.axle), loop_from(stroke))
+  before = outline_of(overlaid(door.outline, [], axle).stone_alone())
+  kept = shared_symmetry(before, door.axle, door.copies, copies)
+  after = evenly(door.axle, kept, nudge => {
+    overlay = overlaid(door.outline, copies_of(moved(corners, nudge), door.axle, copies), axle)
+    match touch_up {
+      :add => overlay.joined()
+      :remove => overlay.remainder()
+    }
   })
 
   check_fit(after, axle)
   if is_same(before, after) { fail Refusal.no_change }
-  for count in reverse 2..=copies {
-    if copies % count != 0 { continue }
+  worked(after, axle, shared_symmetry(after, door.axle, kept, copies))
+}
 
-    // Rounding can move the tip of a thin crack a long way, so what's known isn't measured again.
-    if door.copies % count == 0
-        or is_symmetric(before, door.axle, count)
-        or is_symmetric(after, door.axle, count) {
-      return worked(after, axle, count)
+// The most copies that both the outline and the loops are made of. The outline is `known` to have
+// so many, which isn't measured again, since rounding can move the tip of a thin thorn a long way.
+fn shared_symmetry(outline: [Point], center: Point, known: Repeats, copies: Repeats) -> Repeats {
+  claim if known % copies == 0 or is_symmetric(outline, center, copies) { result == copies }
+
+  for count in reverse 2..=copies {
+    if copies % count == 0 and (known % count == 0 or is_symmetric(outline, center, count)) {
+      return count
     }
   }
 
-  worked(after, axle, 1)
+  1
 }
 
-fn overlaid(outline: [Point], stroke: [Point], center: Dot, copies: Repeats) -> Overlay {
-  loops = copies_of(loop_from(stroke), center.point(), copies)
+// Rounding can join two lines in one copy and part them in the next, or leave a splinter in just
+// one. To break the tie, the loop is nudged out along a spiral, by no more than 0.18 pixels, and a
+// splinter may be a little wider.
+fn evenly(center: Point, copies: Repeats, boundary: fn(Point) -> List<Stretch>) -> List<Point> {
+  as_drawn = outline_of(boundary(Point {}))
+  if is_symmetric(as_drawn, center, copies) { return as_drawn }
+  for step in [1.0, 2.0, 3.0, 4.0, 5.0, 6.0] {
+    nudged = outline_of(boundary(Point.toward(2.4 * step) * (0.03 * step)), seams.hair + step / 3.0)
+    if is_symmetric(nudged, center, copies) { return nudged }
+  }
+
+  as_drawn
+}
+
+fn moved(corners: [Point], by: Point) -> List<Point> { corners.map(corner => corner + by) }
+
+fn overlaid(outline: [Point], loops: [List<Point>], center: Dot) -> Overlay {
   Overlay(outline.map(in_dots), loops.map(corners => corners.map(in_dots)), in_dots(center.point()))
 }
 
 fn in_dots(point: Point) -> Point { seams.whole(point * dots_per_pixel) }
 
-fn outline_of(boundary: [Stretch]) -> List<Point> {
-  seams.corners_of(boundary).map(corner => corner / dots_per_pixel)
+fn outline_of(boundary: [Stretch], splinter_width: F64 = seams.hair) -> List<Point> {
+  seams.corners_of(boundary, splinter_width).map(corner => corner / dots_per_pixel)
 }
 
 fn check_fit(outline: [Point], axle: Dot) {
@@ -101,6 +125,6 @@ fn is_same(outline: [Point], other: [Point]) -> Bool {
 
 fn is_symmetric(outline: [Point], center: Point, copies: Repeats) -> Bool {
   loop_points = path.closed(outline)
-  copies_of(loop_points, center, copies)
+  copies_of(loop_points, center, copies)[1..]
     .all(turned => path.runs_along(turned, loop_points, symmetry_tolerance))
 }
