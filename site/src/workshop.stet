@@ -24,7 +24,7 @@ pub live door = door_of(@shape)
 
 // Each chalk that's in use, and its place from the axle.
 pub live chalk_held =
-  Color.all.filter_map(color => { (color, chalk.offset(@door, try @design.chalk.get(color))) })
+  Color.all.filter_map(color => { (color, try @design.held(@door, color)) })
 
 pub live can_undo = @history.can_undo()
 pub live can_redo = @history.can_redo()

@@ -3,7 +3,7 @@ import ./door { Door }
 import ./journey { pose_after }
 import ./point { Point }
 import ./shape { Dot, on_board }
-import ./wheel { spoke_angle }
+import ./wheel { Radius, grains_per_pixel, spoke_angle }
 
 // Each color has a usual spot: an angle, and a part of the way to the rim.
 pub table Color | label: Str | paint: Literal | angle: F64 | part: F64 {
@@ -17,10 +17,11 @@ pub table Color | label: Str | paint: Literal | angle: F64 | part: F64 {
 // No chalk is further from the axle than this many times the stone's longest radius.
 const longest_peg = 1.25
 
-// Where a chalk that was put at `place` on the board is held, measured from the axle.
-pub fn offset(door: Door, place: Dot) -> Point {
+// Where a chalk that was put at `place` on the board is held, measured from the axle. Its peg may
+// go by a `reach` that the stone had earlier.
+pub fn offset(door: Door, place: Dot, reach: Radius? = none) -> Point {
   wanted = place.point() - door.axle
-  limit = door.wheel.reach() * longest_peg
+  limit = F64(reach else door.wheel.longest_radius()) / grains_per_pixel * longest_peg
   if wanted.length() > limit { wanted * (limit / wanted.length()) } else { wanted }
 }
 
@@ -33,8 +34,8 @@ fn spot(door: Door, angle: F64, part: F64) -> Dot {
 pub fn usual_spot(door: Door, color: Color) -> Dot { spot(door, color.angle, color.part) }
 
 // The matching place on another stone: in the same direction, and as far on the way to its rim.
-pub fn carried(place: Dot, from: Door, to: Door) -> Dot {
-  held = offset(from, place)
+pub fn carried(place: Dot, from: Door, to: Door, reach: Radius? = none) -> Dot {
+  held = offset(from, place, reach)
   spot(to, held.angle(), held.length() / radius_toward(from, held.angle()))
 }
 

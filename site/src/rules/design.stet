@@ -1,12 +1,20 @@
 // All that a person has made, which is what Undo goes back through.
 import bytes { Bytes }
-import ./chalk { Color, carried, usual_spot }
+import ./chalk { Color, carried, offset, usual_spot }
 import ./door { Door }
+import ./point { Point }
 import ./presets { Preset }
 import ./shape { Dot, Shape }
+import ./wheel { Radius }
 
 // The chalk is placed on the board, so it stays where it's stuck when the axle is moved.
-pub type Design { pub readonly shape: Shape, pub readonly chalk: Map<Color, Dot> }
+pub type Design {
+  pub readonly shape: Shape,
+  pub readonly chalk: Map<Color, Dot>,
+  // A peg is limited by the stone's longest radius. If a change in that would have moved a chalk
+  // during a touch-up, this has the radius that its peg still goes by.
+  pub readonly peg_reach: Map<Color, Radius> = Map(),
+}
   // Every design can be shared. A link is tested against this as it's read.
   claim @shape.is_within_limits()
 
@@ -18,11 +26,17 @@ pub fn Design.first() -> Design {
   Design {
     shape,
     chalk: Map.of([Color.pink, Color.blue, Color.white], color => (color, usual_spot(door, color))),
+    peg_reach: Map(),
   }
 }
 
 pub fn door_of(shape: Shape) -> Door {
   Door.from_shape(shape) else panic("a shape is only kept if it makes a door")
+}
+
+// Where a chalk is held on this design's door, measured from the axle.
+pub fn Design.held(self, door: Door, color: Color) -> Point? {
+  offset(door, try @chalk.get(color), @peg_reach.get(color))
 }
 
 // Changes to another shape, and takes the chalk along.
@@ -32,8 +46,11 @@ pub fn Design.with_shape(self, shape: Shape) -> Design {
   if shape == @shape { return self }
   (from, to) = (door_of(@shape), door_of(shape))
   var chalk = @chalk
-  for color, place in @chalk { chalk[color] = carried(place, from, to) }
-  Design { shape, chalk }
+  for color, place in @chalk {
+    chalk[color] = carried(place, from, to, @peg_reach.get(color))
+  }
+
+  Design { shape, chalk, peg_reach: Map() }
 }
 
 // Changes the shape, and leaves the chalk where it is on the board.
@@ -43,15 +60,31 @@ pub fn Design.reshaped(self, shape: Shape) -> Design {
   Design { ..self, shape }
 }
 
+// The same, for a shape on the same axle. Not even a chalk at the end of its peg moves.
+pub fn Design.touched_up(self, shape: Shape) -> Design {
+  proved require shape.is_within_limits()
+
+  (from, to) = (door_of(@shape), door_of(shape))
+  var peg_reach = Map<Color, Radius>()
+  for color, place in @chalk {
+    reach = @peg_reach.get(color) else from.wheel.longest_radius()
+    if offset(to, place) != offset(to, place, reach) { peg_reach[color] = reach }
+  }
+
+  Design { shape, chalk: @chalk, peg_reach }
+}
+
 pub fn Design.with_chalk(self, color: Color, place: Dot) -> Design {
   var next = self
   next.chalk[color] = place
+  _ = next.peg_reach.swap_remove(color)
   next
 }
 
 pub fn Design.without_chalk(self, color: Color) -> Design {
   var next = self
   _ = next.chalk.swap_remove(color)
+  _ = next.peg_reach.swap_remove(color)
   next
 }
 

@@ -7,6 +7,7 @@ import ./point { Point }
 import ./presets { Preset, points }
 import ./shape { Dot, Shape, Symmetry, ground_shape, on_board, remounted, stone_shape }
 import ./strokes
+import ./touch_up { TouchUp, drawn_in_copies, touched_up }
 import ./wheel { Repeats }
 
 // A design's twin, which can break the limits.
@@ -31,6 +32,8 @@ type Stroke = List<(i8, i8)> where it.size <= 12
 // What a person can do to a design.
 type Step =
   | draw_stone(Stroke)
+  | draw_copies(Stroke, Repeats)
+  | touch_up(TouchUp, Stroke, Repeats)
   | draw_ground(Stroke)
   | pick(Preset)
   | move_axle(i8, i8)
@@ -49,6 +52,12 @@ fn after(design: Design, step: Step) -> Design? {
   match step {
     :draw_stone(stroke) =>
       design.with_shape(try strokes.stone_from(stroke.map(((x, y)) => place(x, y))))
+    :draw_copies(stroke, copies) => design.with_shape(
+      drawn_in_copies(stroke.map(((x, y)) => place(x, y)), copies) catch _ { return none }
+    )
+    :touch_up(tool, stroke, copies) => design.touched_up(
+      touched_up(door, tool, stroke.map(((x, y)) => place(x, y)), copies) catch _ { return none }
+    )
     :draw_ground(stroke) =>
       design.with_shape(try strokes.ground_from(stroke.map(((x, y)) => place(x, y)), 880.0))
     :pick(preset) => design.with_shape(preset.shape())

@@ -109,8 +109,10 @@ pub fn Wheel.longest_spoke(self) -> Int {
   longest
 }
 
+pub fn Wheel.longest_radius(self) -> Radius { @radius(@longest_spoke()) }
+
 // The longest radius, in pixels.
-pub fn Wheel.reach(self) -> F64 { F64(@radius(@longest_spoke())) / grains_per_pixel }
+pub fn Wheel.reach(self) -> F64 { F64(@longest_radius()) / grains_per_pixel }
 
 pub fn Wheel.shortest_radius(self) -> F64 {
   F64(@lobe.min() else panic("a lobe has spokes")) / grains_per_pixel
