@@ -11,6 +11,7 @@ import ./views/roll_controls { RollControls }
 import ./views/scene { Scene }
 import ./views/shelf { Shelf }
 import ./views/stone_board { StoneBoard }
+import ./views/tool_picker { ToolPicker }
 import ./views/toolbar { Toolbar }
 import ./views/track_board { RepeatsStepper, TrackBoard }
 import ./workshop
@@ -64,6 +65,7 @@ view StonePanel() {
       <h2>"The stone"</h2>
       <p>"Draw a loop, or drag the axle."</p>
     </header>
+    <ToolPicker/>
     <StoneBoard/>
     <footer>
       <Shelf label="Stones to start from" presets={presets.stones}/>

@@ -1,35 +1,17 @@
 // Strokes that cross themselves, as they're drawn on the page.
 import math { tau }
-import test_tabs { BrowserTab, css, open_tab }
-import ./reading { corners, drag_axle, draw, numbers }
+import test_tabs { css, open_tab }
+import ./reading {
+  corners, drag_axle, draw, expect_radii, expect_turn, numbers, radii, violet_marks,
+}
 import ./rules/path
 
 with test_tabs
 
 const board = "#stone-board"
-const violet_marks = ".correction, .hidden-outline, .sliver, .cut, .corrected"
 
 // This was made when a line across a stone still counted as an edge.
 const old_star_link: [u8] = embed "old_star.link"
-
-// These are in meters. Smoothing may change a radius by 0.03, and a turn by 0.08.
-fn expect_radii(tab: BrowserTab, shortest: F64, longest: F64) {
-  (low, high) = radii(tab)
-  expect low.is_near(shortest, 0.03) and high.is_near(longest, 0.03)
-}
-
-fn expect_turn(tab: BrowserTab, length: F64) {
-  expect meters(tab.texts(css("dd"))[0]).is_near(length, 0.08)
-}
-
-fn radii(tab: BrowserTab) -> (F64, F64) {
-  (low, high) = tab.texts(css("dd"))[2].cut_text("–")
-  (meters(low), meters(high else panic("no range")))
-}
-
-fn meters(figure: Str) -> F64 {
-  figure.replace(" m", "").to_float() else panic("not a length")
-}
 
 // Takes the point at each part of the way along a curve.
 fn curve(place: fn(F64) -> (F64, F64)) -> List<(Int, Int)> {

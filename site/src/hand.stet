@@ -3,6 +3,8 @@ import widgets/toasts
 import ./rules/chalk { Color }
 import ./rules/point { Point }
 import ./rules/strokes
+import ./rules/touch_up { Refusal, drawn_in_copies, touched_up }
+import ./tools { Tool }
 import ./workshop
 
 // A press that strays no further than this is a tap.
@@ -82,6 +84,33 @@ fn stick_chalk(place: Point) {
 }
 
 fn finish_outline(stroke: [Point]) {
+  (door, copies) = (workshop.door, tools.copies)
+  {
+    match tools.tool {
+      :draw if copies == 1 => draw_stone(stroke)
+      :draw => workshop.start_with(drawn_in_copies(stroke, copies))
+      :add => workshop.touch_up(touched_up(door, :add, stroke, copies))
+      :remove => workshop.touch_up(touched_up(door, :remove, stroke, copies))
+    }
+  } catch refusal {
+    toasts.show(advice(refusal, tools.tool), kind: :warning)
+  }
+}
+
+fn advice(refusal: Refusal, tool: Tool) -> Str {
+  match refusal {
+    :no_room if tool == :draw =>
+      "That has no room for an axle. Draw so that the copies cover or surround the middle."
+    :no_room => "That leaves no room for the axle. Keep 10 cm clear of it, or move it first."
+    :off_board => "The stone would reach past the board's edge. Draw nearer the center."
+    :no_change if tool == :remove =>
+      "That would change nothing. Draw a loop that cuts in from the stone's edge."
+    :no_change => "That would change nothing. Draw a loop that's partly on the stone and partly off."
+    :too_intricate => "That's too intricate for a link. Try a simpler loop, or fewer copies."
+  }
+}
+
+fn draw_stone(stroke: [Point]) {
   match strokes.stone_from(stroke) {
     some(shape) => workshop.start_with(shape)
     none => toasts.show("That has no room for an axle. Draw a wider loop.", kind: :warning)

@@ -3,6 +3,8 @@ import test_tabs { BrowserTab, css }
 import ./rules/path
 import ./rules/point { Point }
 
+pub const violet_marks = ".correction, .hidden-outline, .sliver, .cut, .corrected"
+
 pub fn numbers_in(text: Str) -> List<F64> {
   var spaced = ""
   for c in text.chars {
@@ -66,4 +68,23 @@ pub fn drag_axle(tab: BrowserTab, x: Int, y: Int) {
   tab.point_at(css("#stone-board"), from_x + 10.0, from_y)
   tab.point_at(css("#stone-board"), F64(x), F64(y))
   tab.pointer_up()
+}
+
+// These are in meters. Smoothing may change a radius by 0.03, and a turn by 0.08.
+pub fn expect_radii(tab: BrowserTab, shortest: F64, longest: F64) {
+  (low, high) = radii(tab)
+  expect low.is_near(shortest, 0.03) and high.is_near(longest, 0.03)
+}
+
+pub fn expect_turn(tab: BrowserTab, length: F64) {
+  expect meters(tab.texts(css("dd"))[0]).is_near(length, 0.08)
+}
+
+pub fn radii(tab: BrowserTab) -> (F64, F64) {
+  (low, high) = tab.texts(css("dd"))[2].cut_text("–")
+  (meters(low), meters(high else panic("no range")))
+}
+
+fn meters(figure: Str) -> F64 {
+  figure.replace(" m", "").to_float() else panic("not a length")
 }

@@ -23,8 +23,7 @@ pub live shape = @design.shape
 pub live door = door_of(@shape)
 
 // Each chalk that's in use, and its place from the axle.
-pub live chalk_held =
-  Color.all.filter_map(color => { (color, try @design.held(@door, color)) })
+pub live chalk_held = Color.all.filter_map(color => { (color, try @design.held(@door, color)) })
 
 pub live can_undo = @history.can_undo()
 pub live can_redo = @history.can_redo()
@@ -57,6 +56,14 @@ pub fn start_with(shape: Shape) {
   proved require shape.is_within_limits()
 
   change(@kept.with_shape(shape))
+  rolling.replay()
+}
+
+// Changes the stone on the same axle, and rolls it open.
+pub fn touch_up(shape: Shape) {
+  proved require shape.is_within_limits()
+
+  change(@kept.touched_up(shape))
   rolling.replay()
 }
 

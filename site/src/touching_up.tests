@@ -1,0 +1,219 @@
+// Add, Remove and Copies, as they're used on the page.
+import math { tau }
+import test_tabs { BrowserTab, css, open_tab, wait }
+import ./reading {
+  drag_axle, draw, expect_radii, expect_turn, numbers, stone_extent, trace_path, violet_marks,
+}
+import ./rules/design { Design }
+import ./rules/link
+import ./rules/point { Point }
+import ./rules/shape { Dot, Shape, Symmetry }
+
+with test_tabs
+
+const board = "#stone-board"
+const square_extent: List<Int> = [-124, 124, -124, 124]
+const rolls_clear = "Rolls clear, with its axle level."
+
+fn box(left: Int, top: Int, right: Int, bottom: Int) -> List<(Int, Int)> {
+  [(left, top), (right, top), (right, bottom), (left, bottom), (left, top)]
+}
+
+// It starts at the bottom.
+fn circle(x: Int, y: Int, radius: F64) -> List<(Int, Int)> {
+  List.filled_by(25, i => {
+    offset = Point.toward(tau * F64(i) / 24.0) * radius
+    (x + offset.x.round().to_int_clamped(), y + offset.y.round().to_int_clamped())
+  })
+}
+
+fn open_bare(preset: Str) -> BrowserTab {
+  tab = open_tab("/")
+  tab.set_frame_rate(1)
+  for label in [preset, "Pause", "Pink chalk", "Blue chalk", "White chalk"] { tab.click(label) }
+  tab
+}
+
+fn pick(tab: BrowserTab, tool: Str, copies: Int) {
+  tab.click(tool)
+  tab.type("Copies", "{copies}")
+}
+
+fn choices(tab: BrowserTab) -> Text {
+  "{tab.texts(css(".tools [aria-pressed=true]")).join(" ")} {tab.value("Copies")}"
+}
+
+fn repeats(tab: BrowserTab) -> Text { tab.texts(css("output"))[0].cut(' ').0 }
+
+fn is_flawless(tab: BrowserTab) -> Bool {
+  tab.is_visible(rolls_clear) and tab.count(css(violet_marks)) == 0
+}
+
+test "five copies of a circle draw a flower, whose axle is at the board's middle" {
+  set_time_limit(120s)
+  tab = open_bare("Egg")
+  expect choices(tab) == "Draw 1"
+  pick(tab, "Draw", 5)
+  draw(tab, board, circle(0, -90, 70.0))
+  expect numbers(tab, ".axle-handle", "transform") == [0.0, 0.0]
+  expect repeats(tab) == "5" and is_flawless(tab)
+  expect_radii(tab, 1.18, 1.60)
+  expect_turn(tab, 9.18)
+}
+
+test "seven hooks keep their repeats through a reload, and when the axle comes back" {
+  set_time_limit(120s)
+  tab = open_bare("Square")
+  pick(tab, "Draw", 7)
+  draw(tab, board, [(-20, 20), (-20, -170), (70, -150), (20, -110), (20, 20), (-20, 20)])
+  wait(1s)
+  tab.reload()
+  expect repeats(tab) == "7" and tab.count(css(".note.digs")) == 1
+  expect tab.texts(css(".correction")) == ["Cut away 7 parts that the axle can't see."]
+  tab.press_in(css(".axle-handle"), "right")
+  expect repeats(tab) == "1"
+  tab.press_in(css(".axle-handle"), "left")
+  expect repeats(tab) == "7"
+}
+
+test "the copies of an Add are one step to undo, which leaves the choices alone" {
+  set_time_limit(120s)
+  tab = open_bare("Square")
+  for (copies, expected, turn) in [(1, "1", 8.97), (2, "2", 9.22), (3, "1", 9.25), (4, "4", 9.72)] {
+    pick(tab, "Add", copies)
+    draw(tab, board, box(-40, -170, 40, -100))
+    expect repeats(tab) == expected and is_flawless(tab)
+    expect_turn(tab, turn)
+    tab.click("Undo")
+    expect tab.attribute(css("[aria-label=Square]"), "aria-pressed") == "true"
+    expect choices(tab) == "Add {copies}"
+  }
+
+  for label in ["Redo", "Moon", "Chisel it clear", "Waves", "More repeats"] { tab.click(label) }
+  expect choices(tab) == "Add 4"
+}
+
+test "the triangle's plan has no flags once its tips are removed" {
+  set_time_limit(120s)
+  tab = open_bare("Triangle")
+  tab.click("Cutting plan")
+  pick(tab, "Remove", 3)
+  draw(tab, board, box(-60, -185, 60, -130))
+  expect repeats(tab) == "3" and is_flawless(tab)
+  expect_radii(tab, 0.88, 1.32)
+  tab.click("Cutting plan")
+  expect tab.downloads().map(plan => plan.text().contains(`id="flags"`)) == [true, false]
+}
+
+test "a slot's violet goes when it's bridged" {
+  set_time_limit(120s)
+  tab = open_bare("Square")
+  tab.click("Remove")
+  draw(tab, board, box(40, -160, 60, -40))
+  expect tab.count(css(".hidden-outline")) == 1 and tab.count(css(".note.digs")) == 1
+  expect_turn(tab, 8.25)
+  tab.click("Add")
+  draw(tab, board, box(-20, -140, 80, -110))
+  expect is_flawless(tab)
+  expect_turn(tab, 8.84)
+}
+
+test "a refusal says why, and leaves the door, its link and Undo as they were" {
+  set_time_limit(120s)
+  (tool, copies, stroke, reason) = each(
+    ("Remove", 1, box(5, -30, 160, 30), "That leaves no room for the axle. Keep"),
+    ("Draw", 3, circle(0, -120, 40.0), "That has no room for an axle. Draw so that the copies"),
+    ("Add", 8, box(60, 60, 180, 180), "The stone would reach past the board's edge. Draw"),
+    ("Add", 1, box(140, -30, 180, 30), "That would change nothing. Draw a loop that's partly"),
+    ("Remove", 1, box(50, 50, 90, 90), "That would change nothing. Draw a loop that cuts in"),
+  )
+  tab = open_bare("Square")
+  for label in ["Egg", "Undo"] { tab.click(label) }
+  wait(1s)
+  address = tab.address()
+  pick(tab, tool, copies)
+  draw(tab, board, stroke)
+  wait(1s)
+  expect tab.count(css(".toast")) == 1 and tab.has_text(css(".toast"), reason)
+  expect stone_extent(tab) == square_extent and tab.address() == address and tab.is_enabled("Redo")
+  tab.click("Undo")
+  expect tab.count(css(".chalk.white")) == 2
+}
+
+test "a stone that would be too intricate for a link is refused" {
+  set_time_limit(120s)
+  middle = Dot { x: 0, y: 0 }
+  circle = List.filled_by(5_000, i => Dot.near(Point.toward(tau * F64(i) / 5_000.0) * 100.0))
+  shape = Shape.worked(circle, middle, Symmetry { center: middle, copies: 1 })
+  if not shape.is_within_limits() { panic("too large for a link") }
+  tab = open_tab("/#{link.write(Design.first().reshaped(shape))}")
+  tab.click("Pause")
+  tab.click("Add")
+  draw(tab, board, box(-3, 90, 3, 190))
+  expect tab.is_visible("That's too intricate for a link. Try a simpler loop, or fewer copies.")
+  expect tab.is_disabled("Undo")
+}
+
+fn pieces(tab: BrowserTab) -> List<List<F64>> {
+  [".axle-handle", "{board} .chalk.pink", "{board} .chalk.blue", "{board} .chalk.white"].map(
+    selector => numbers(tab, selector, "transform")
+  )
+}
+
+test "a touch-up of Waves moves neither axle nor chalk, and its link has no tool" {
+  set_time_limit(120s)
+  tab = open_tab("/")
+  for label in ["Waves", "Pause"] { tab.click(label) }
+  before = pieces(tab)
+  pick(tab, "Add", 3)
+  draw(tab, board, circle(0, -150, 35.0))
+  expect repeats(tab) == "3" and pieces(tab) == before
+  expect_radii(tab, 1.25, 1.85)
+  expect_turn(tab, 9.29)
+  wait(1s)
+  (_, fragment) = tab.address().cut('#')
+  friend = open_tab("/#{fragment else panic("no design")}", browser: "friend")
+  expect numbers(friend, "{board} .stone", "d") == numbers(tab, "{board} .stone", "d")
+  expect pieces(friend) == before and choices(friend) == "Draw 1"
+}
+
+test "chalk stays where it is, even if most of the stone goes" {
+  set_time_limit(120s)
+  tab = open_tab("/")
+  tab.click("Pause")
+  before = pieces(tab)
+  pick(tab, "Remove", 4)
+  draw(tab, board, box(-100, -100, 100, -40))
+  expect stone_extent(tab) == [-40, 40, -40, 40] and pieces(tab) == before
+}
+
+test "the axle, the chalk, a tap and Escape work with any tool" {
+  set_time_limit(120s)
+  tab = open_bare("Square")
+  pick(tab, each("Draw", "Add", "Remove"), 3)
+  trace_path(tab, board, box(-40, -170, 40, -100))
+  tab.press("escape")
+  tab.pointer_up()
+  draw(tab, board, [(70, 0)])
+  draw(tab, board, [(70, 0), (160, 20)])
+  drag_axle(tab, -30, 40)
+  expect stone_extent(tab) == [-94, 154, -164, 84] and tab.count(css(".toast")) == 0
+  expect numbers(tab, "{board} .chalk.pink", "transform").map(n => n.round()) == [190.0, -20.0]
+}
+
+test "the choices can be made by keyboard, and fit a phone" {
+  tab = open_tab("/")
+  tab.resize(320, 640)
+  tab.focus("Draw")
+  for key in ["tab", "tab", "space", "tab", "down", "down"] { tab.press(key) }
+  expect choices(tab) == "Remove 3" and tab.is_disabled("Undo")
+  expect not tab.overflows_horizontally(css("html"))
+    and not tab.overflows_horizontally(css(".tools"))
+}
+
+test "Ctrl+Z works while Copies has the focus" {
+  tab = open_tab("/")
+  tab.click("Square")
+  tab.press_in("Copies", "ctrl+z")
+  expect tab.is_disabled("Undo")
+}
