@@ -90,8 +90,8 @@ svg { stroke-linejoin: round; stroke-linecap: round }
 
   .work { transition: opacity 150ms }
   .faded { opacity: 0.18 }
-  .pencil { fill: none; stroke: #fff; stroke-width: 3 }
-  .closing { fill: #ffffff14; stroke: #fff8; stroke-width: 1.5; stroke-dasharray: 3 6 }
+  .pencil { fill: none; stroke: var(--ink, #fff); stroke-width: 3 }
+  .closing { fill: var(--wash, #ffffff14); stroke: var(--ink, #fff8); stroke-width: 1.5; stroke-dasharray: 3 6 }
 }
 
 @media (width < 56rem) {

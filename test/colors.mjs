@@ -160,6 +160,25 @@ async function checkColors(send, port) {
     assert.deepEqual(await run(sharesInPage, png, drawing, "box"), { violet: 0, red: 0 }, drawing);
   }
 
+  // Nor has a touch-up that's being drawn. Each tool has an ink of its own, and the stone isn't faded.
+  const inks = new Set();
+  for (const tool of ["Add", "Remove"]) {
+    await press(tool);
+    const { x, y } = await run(() => document.querySelector(".axle-handle").getBoundingClientRect().toJSON());
+    const mouse = (type, right, up) => tab("Input.dispatchMouseEvent", { type, button: "left", x: x + right, y: y - up });
+    await mouse("mousePressed", 0, 60);
+    for (const [right, up] of [[0, 150], [70, 150], [70, 60]]) await mouse("mouseMoved", right, up);
+    await run(waitInPage, ".doing");
+    await press();
+    assert.deepEqual(await run(sharesInPage, png, "#stone-board", "box"), { violet: 0, red: 0 }, tool);
+    inks.add(await run(() => getComputedStyle(document.querySelector(".pencil")).stroke));
+    assert.equal(await run(() => getComputedStyle(document.querySelector("#stone-board .work")).opacity), "1");
+    await mouse("mouseReleased", 70, 60);
+    await press("Square");
+  }
+
+  assert.equal(inks.size, 2);
+
   await press("Moon");
   await expectColor("violet", 0.9, "#stone-board .hidden-outline", "line");
   await expectColor("violet", 0.9, "#stone-board .cut", "line");

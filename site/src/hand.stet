@@ -105,7 +105,8 @@ fn advice(refusal: Refusal, tool: Tool) -> Str {
     :off_board => "The stone would reach past the board's edge. Draw nearer the center."
     :no_change if tool == :remove =>
       "That would change nothing. Draw a loop that cuts in from the stone's edge."
-    :no_change => "That would change nothing. Draw a loop that's partly on the stone and partly off."
+    :no_change =>
+      "That would change nothing. Draw a loop that's partly on the stone and partly off."
     :too_intricate => "That's too intricate for a link. Try a simpler loop, or fewer copies."
   }
 }

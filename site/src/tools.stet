@@ -2,9 +2,9 @@
 import ./rules/wheel { Repeats }
 
 pub table Tool | label: Str {
-  draw | "Draw"
-  add | "Add"
-  remove | "Remove"
+  draw         | "Draw"
+  add          | "Add"
+  remove       | "Remove"
 }
 
 pub var tool = Tool.draw

@@ -2,7 +2,8 @@
 import math { tau }
 import test_tabs { BrowserTab, css, open_tab, wait }
 import ./reading {
-  drag_axle, draw, expect_radii, expect_turn, numbers, stone_extent, trace_path, violet_marks,
+  corners, drag_axle, draw, expect_radii, expect_turn, numbers, stone_extent, trace_path,
+  violet_marks,
 }
 import ./rules/design { Design }
 import ./rules/link
@@ -199,6 +200,32 @@ test "the axle, the chalk, a tap and Escape work with any tool" {
   drag_axle(tab, -30, 40)
   expect stone_extent(tab) == [-94, 154, -164, 84] and tab.count(css(".toast")) == 0
   expect numbers(tab, "{board} .chalk.pink", "transform").map(n => n.round()) == [190.0, -20.0]
+}
+
+test "a stroke shows its copies, their center and what it does" {
+  set_time_limit(120s)
+  tab = open_bare("Square")
+  expect tab.count(css(".center")) == 0
+  drag_axle(tab, 40, 20)
+  for (tool, center, doing) in [
+    ("Draw", Point {}, ""),
+    ("Add", Point { x: 40.0, y: 20.0 }, "+ Adding"),
+    ("Remove", Point { x: 40.0, y: 20.0 }, "− Removing"),
+  ] {
+    pick(tab, tool, 4)
+    trace_path(tab, board, [(0, -100), (60, -150)])
+    expect numbers(tab, ".center", "transform") == [center.x, center.y]
+    expect tab.texts(css(".doing")).join("") == doing
+    expect tab.count(css("{board} .faded")) == if tool == "Draw" { 1 } else { 0 }
+
+    // The last copy is three quarters of a turn on, clockwise.
+    expect tab.count(css(".pencil")) == 4
+    tip = corners(tab, ".pencil:last-of-type")[1] - center
+    expect tip.distance_to(Point { x: -150.0 - center.y, y: center.x - 60.0 }) < 0.1
+    tab.press("escape")
+    tab.pointer_up()
+    expect tab.count(css(".pencil, .doing")) == 0
+  }
 }
 
 test "the choices can be made by keyboard, and fit a phone" {

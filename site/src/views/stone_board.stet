@@ -3,8 +3,10 @@ import ../hand
 import ../rules/chalk { Color }
 import ../rules/point { Point }
 import ../rules/shape { board_reach, on_board }
+import ../tools
 import ../workshop
 import ./chalk_marks { ChalkPoint }
+import ./sketch { Sketch }
 import ./stone { Axle, Stone }
 import ./svg
 
@@ -56,7 +58,7 @@ pub view StoneBoard() {
     on.pointerup={hand.release(event)}
     on.pointercancel={hand.cancel(event)}
   >
-    <g class="work" class.faded={not @stroke.is_empty()}>
+    <g class="work" class.faded={tools.tool == :draw and not @stroke.is_empty()}>
       if not workshop.door.hidden_outline.is_empty() { <Offcuts/> }
       <g transform={svg.move_to(workshop.door.axle)}>
         <Stone door={workshop.door}/>
@@ -71,10 +73,7 @@ pub view StoneBoard() {
     </g>
     <path class="ruler" d="M -186 182 v 5 h 100 v -5"/>
     <text class="ruler-label" x="-136" y="180">"1 m"</text>
-    if not @stroke.is_empty() {
-      <path class="closing" d={svg.polygon(@stroke)}/>
-      <path class="pencil" d={svg.line(@stroke)}/>
-    }
+    <Sketch stroke={@stroke}/>
   </svg>
 }
 

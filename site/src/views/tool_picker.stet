@@ -5,7 +5,9 @@ pub view ToolPicker() {
   <div class="tools">
     <div class="segmented" role="group" aria-label="Tool">
       for tool in Tool.all key tool.name {
-        <button aria-pressed={tools.tool == tool} on.click={tools.choose(tool)}>{tool.label}</button>
+        <button aria-pressed={tools.tool == tool} on.click={tools.choose(tool)}>
+          {tool.label}
+        </button>
       }
     </div>
     <label>
