@@ -63,16 +63,38 @@ pub fn Design.reshaped(self, shape: Shape) -> Design {
 // The same, for a shape on the same axle. Not even a chalk at the end of its peg moves.
 pub fn Design.touched_up(self, shape: Shape) -> Design {
   proved require shape.is_within_limits()
+  claim result.shape == shape and result.chalk == @chalk
+  claim if Door.from_shape(@shape) is some(before)
+      and Door.from_shape(shape) is some(after)
+      and identical(before.axle, after.axle) {
+    every color, place in @chalk {
+      is_same(
+        offset(after, place, result.peg_reach.get(color)),
+        offset(before, place, @peg_reach.get(color)),
+      )
+    }
+  }
 
   (from, to) = (door_of(@shape), door_of(shape))
   var peg_reach = Map<Color, Radius>()
   for color, place in @chalk {
+    invariant every done, spot in @chalk {
+      if _rest.has(done) {
+        not peg_reach.has(done)
+      } else if identical(from.axle, to.axle) {
+        is_same(offset(to, spot, peg_reach.get(done)), offset(from, spot, @peg_reach.get(done)))
+      }
+    }
+
     reach = @peg_reach.get(color) else from.wheel.longest_radius()
     if offset(to, place) != offset(to, place, reach) { peg_reach[color] = reach }
   }
 
   Design { shape, chalk: @chalk, peg_reach }
 }
+
+// `==` alone would also need a proof that no offset is NaN.
+spec fn is_same(a: Point, b: Point) -> Bool { a == b or identical(a, b) }
 
 pub fn Design.with_chalk(self, color: Color, place: Dot) -> Design {
   var next = self

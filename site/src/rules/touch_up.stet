@@ -46,6 +46,11 @@ pub fn drawn_in_copies(stroke: [Point], copies: Repeats) -> Shape {
 pub fn touched_up(door: Door, touch_up: TouchUp, stroke: [Point], copies: Repeats) -> Shape {
   claim if succeeds { result.is_within_limits() }
 
+  // The axle stays on its dot.
+  claim if succeeds {
+    result is :worked(_, axle, _) and axle == Dot.near(door.axle)
+  }
+
   // A stone that's made of so many copies keeps its repeats.
   claim if succeeds and door.copies % copies == 0 and Door.from_shape(result) is some(touched) {
     touched.wheel.repeats >= copies
