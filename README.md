@@ -45,14 +45,16 @@ they'd allow any drawing to be refused. It's only tested that one with room for 
 | What an overhang hides is corrected, and shown in violet. | The search along a ray returns the nearest of the crossings that it finds. | Finding the crossings, making spokes of them, and finding the hidden parts, the slivers and the cuts. On generated scribbles, every hidden stretch of 2.5 pixels has to be reported, and nothing that's in view. With generated thorns and spikes, every point has to be within 5 pixels of the rim or the track, or else be violet. A stroke that closes has to keep all but short tails. |
 | Any place where the stone would dig in is flagged. | A door's digs are always what the search finds for its own wheel and track. Grouping marked points into stretches drops none and adds none, even across two repeats. | The search itself. On generated stones with thorns, notches and cliffs, a plain search poses the rim as a polygon. Each overlap deeper than 1/170 of the longest radius has to be flagged, and a sample of the flagged points have to be inside the stone at some moment. |
 | Chiseling only takes stone away. | Trimming lengthens no spoke. The redrawn stone is **checked on every call**, and it's proved that the button gets none that fails: it has no digs, the same axle and no fewer repeats, and no spoke is more than 0.3 pixels longer. | That a cure is always found, and that it takes off little. If there were none, the page would say so and keep the stone. No test has found such a stone, so none has seen that message. |
-| A link gives back its design. | Every design is within the limits on links. If it makes a door, as any that the page shows does, its link opens as that same design. A link that opens makes a door. | A stone is **checked** against those limits as it's made, and it's only tested that this refuses nothing that a person can draw. So are refusing links that are cut short, and keeping the address up to date. |
+| A touch-up changes only what was drawn over. | The new stone has its axle at the old one's place, rounded to 0.2 mm as every stone's is. On the same axle, every chalk is held just where it was. | All about the outline, and the refusals. On squared paper, where nearly all lines touch or overlap, the piece that's kept has to be exactly a model's. On generated doors and strokes, it has to agree with a model on 4 cm tiles, Add may lose and Remove may gain no corner by 1 mm, and every edge has to lie on the old outline or a loop. An edge that's cut 289 times has to stay within 1 mm. |
+| N copies give at least N repeats. | A stone that's drawn with N copies has at least N repeats, and its axle at the board's middle. One that's known to be made of N copies round its axle, or a multiple of N, has at least N after a touch-up with N. | Recognizing the symmetry of any other outline, such as a preset's. The repeats come from giving each spoke the length of its shortest copy, so it's also only tested that the outline's copies are alike. |
+| A link gives back its design. | Every design is within the limits on links. If it makes a door, as any that the page shows does, its link opens as that same design. A link that opens makes a door. | A stone is **checked** against those limits as it's made, and it's only tested that this refuses nothing that's drawn with Draw and 1 copy, and that 30 small touch-ups of each preset fit. So are refusing links that are cut short, and keeping the address up to date. |
 
 The chalk's curves, the border, the cutting plan, the message about tilting and all the controls are
 only tested. The page tests read the drawings and figures back, and compare them with answers worked
 out by hand. On generated stones, the plan's marks and flags have to be just those of the page.
 test/colors.mjs looks at the built page's pixels in Chromium, to see that corrections are violet,
-that digs are red, and that a door with neither shows neither color. It also looks at the triangle's
-plan. Nothing has been printed on paper.
+that digs are red, and that a door with neither shows neither color, even while it's touched up. It
+also looks at the triangle's plan. Nothing has been printed on paper.
 
 ## Touching up, and copies
 
@@ -76,6 +78,24 @@ A stroke is refused, with a passing message that gives the first reason that app
 2. the stone would reach past the board's edge;
 3. it's an Add or a Remove that would leave the outline as it was; or
 4. the stone would be too intricate for a link, which holds an outline of **up to 5,000 corners**.
+   That makes a link of about 40,000 characters. Thirty small touch-ups of a preset, with 8 copies
+   each, haven't been seen to leave more than 1,500.
+
+Where the ticket was silent:
+
+- Parts that meet at just a point are one piece, so a figure eight keeps its far lobe.
+- A Remove that covers the axle is refused for the axle's room, even if it would only make a hollow.
+- An outline that moves by less than 0.6 mm is as it was. A stroke that would only take away an
+  older link's inner lines is refused too, and they stay.
+- A splinter or a crack along a loop that's thinner than 0.6 mm is closed up, so a straight line
+  adds and removes nothing. The stone's own thorns stay.
+- An outline has a symmetry if no turn moves it by more than 4 mm. It keeps whatever symmetry it
+  shares with the copies, so 6 copies on the Square give 2 repeats. The repeats go while the axle is
+  off center, and come back with it.
+- Where rounding would make the copies differ, the loop is moved by up to 1.8 mm. If they still
+  differ, the stone has what they all share, and the rest is violet.
+- A peg is at most 1.25 times the stone's longest radius, but a touch-up never changes its length.
+  The limit applies again once that chalk is moved, or goes to another door.
 
 ## What the brief left open
 
@@ -122,15 +142,18 @@ A stroke is refused, with a passing message that gives the first reason that app
 - **Drawing needs a pointer.** A keyboard moves the axle and the chalk in steps of 5 cm, and can do
   everything else.
 - **Links have no checksum.** One that's cut short is refused, but a changed character may open
-  another design, as it did at 33 of the 118 in the square's link.
+  another design, as it did at 33 of the 118 in one link to the square.
+- **An intricate stone is slow.** In Chromium, an ordinary touch-up takes under a tenth of a second.
+  At 4,300 corners it takes a second, and each move of the axle up to 0.7.
 
 ## The code
 
 - site/src/rules/ has the geometry, with no vars or views. Start with wheel.stet and track.stet.
-  Its tests share the stones in samples.tests, and the slow searches in plain_search.tests and
+  touch_up.stet has Add, Remove and Copies, on top of overlay.stet and seams.stet.
+  The tests share the stones in samples.tests, and the slow searches in plain_search.tests and
   flood.tests.
-- site/src/ has the state, in workshop.stet, hand.stet, rolling.stet and sharing.stet, and the page
-  tests. old_star.link is a link from an earlier page, so never make it afresh.
+- site/src/ has the state, in workshop.stet, hand.stet, tools.stet, rolling.stet and sharing.stet,
+  and the page tests. old_star.link is a link from an earlier page, so never make it afresh.
 - site/src/views/ has the drawings and controls, each with its own styles.
 
 The page uses Stet's look, icons, toasts, tooltips, shortcuts and undo. It leaves out extra/gestures

@@ -53,6 +53,8 @@ test "tabs on the square keep the symmetry that it shares with their copies" {
   expect is_flawless(tabbed)
 }
 
+expect door_of(added(square, box_stroke(-20, -170, 20, -100), 6)).wheel.repeats == 2
+
 test "the triangle rolls clear without its tips" {
   blunted = removed(Preset.triangle.shape(), box_stroke(-60, -185, 60, -130), 3)
   expect_door(blunted, 3, 88.0, 132.0, 667.0)
