@@ -87,15 +87,16 @@ Where the ticket was silent:
 - A Remove that covers the axle is refused for the axle's room, even if it would only make a hollow.
 - An outline that moves by less than 0.6 mm is as it was. A stroke that would only take away an
   older link's inner lines is refused too, and they stay.
-- A splinter or a crack along a loop that's thinner than 0.6 mm is closed up, so a straight line
-  adds and removes nothing. The stone's own thorns stay.
+- A splinter or a crack along a loop that's thinner than 0.6 mm is closed up, so cutting the same
+  place twice leaves none. The stone's own thorns stay.
 - An outline has a symmetry if no turn moves it by more than 4 mm. It keeps whatever symmetry it
   shares with the copies, so 6 copies on the Square give 2 repeats. The repeats go while the axle is
   off center, and come back with it.
 - Where rounding would make the copies differ, the loop is moved by up to 1.8 mm. If they still
   differ, the stone has what they all share, and the rest is violet.
-- A peg is at most 1.25 times the stone's longest radius, but a touch-up never changes its length.
-  The limit applies again once that chalk is moved, or goes to another door.
+- Chalk is held within 1.25 times the stone's longest radius of the axle, but a touch-up never moves
+  it, even if that leaves it further out. The limit applies again once that chalk is moved, or goes
+  to another door.
 
 ## What the brief left open
 
