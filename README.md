@@ -12,6 +12,8 @@ It's written in Stet, whose pages are experimental. It has only been tried in Ch
 ## Using it
 
 - **Draw a loop** on the stone's board, and **drag the axle**. The track and the border follow.
+- **Balance** moves the axle to the stone's center of gravity, so that the door is easy to push and
+  stays where it's left.
 - **Add** and **Remove** touch the stone up with a loop, where **Draw** makes a new one. With 2 to 8
   **Copies**, the loop is used that many times, turned by equal steps round the axle, or for Draw
   round the board's middle. The page opens with Draw and 1 copy, and these choices are no part of a
@@ -97,6 +99,16 @@ Where the ticket was silent:
 - Chalk is held within 1.25 times the stone's longest radius of the axle, but a touch-up never moves
   it, even if that leaves it further out. The limit applies again once that chalk is moved, or goes
   to another door.
+
+## Balancing
+
+- Balance moves the axle to the stone's center of gravity. The stone is equally thick all over, and
+  its axle, chalk and pegs weigh nothing. Nothing is balanced unless the button is pressed.
+- It's a move of the axle like a drag, and one step to undo. It leaves the tool and the copies alone.
+  A door made from ground becomes a stone.
+- Whenever it moves the axle, the stone that results balances on it, to within 0.5 cm.
+- It never changes the outline.
+- If the axle is already within 0.1 cm of that point, nothing changes, and a passing message says so.
 
 ## What the brief left open
 
