@@ -1,5 +1,5 @@
-// Slow searches for overlaps and for hidden parts, to check the real ones against. They work on
-// plain polygons, and so share none of those ones' arithmetic.
+// Slow searches for overlaps, hidden parts and centers of gravity, to check the real ones against.
+// They work on plain polygons, and so share none of those ones' arithmetic.
 import ./path { Edge }
 import ./point { Point }
 import ./track { Track }
@@ -73,4 +73,20 @@ pub fn is_blocked(walls: [Edge], eye: Point, place: Point, margin: F64) -> Bool 
 fn straddles(edge: Edge, line: Edge) -> Bool {
   along = line.to - line.from
   along.cross(edge.from - line.from) * along.cross(edge.to - line.from) <= 0.0
+}
+
+// A polygon's center of gravity, from the upright strips between its edges and the line y = 0.
+pub fn weighed_in_strips(corners: [Point]) -> Point {
+  var area = 0.0, moment = Point {}
+  for edge in path.edges(path.closed(corners)) {
+    // Simpson's rule is exact here.
+    for (part, share) in [(0.0, 1.0), (0.5, 4.0), (1.0, 1.0)] {
+      Point { x, y } = edge.from.part_way_to(edge.to, part)
+      strip = y * (edge.to.x - edge.from.x) * share / 6.0
+      area += strip
+      moment += Point { x, y: y / 2.0 } * strip
+    }
+  }
+
+  moment / area
 }

@@ -124,3 +124,17 @@ pub fn Wheel.tip(self, spoke: Int) -> Point {
 }
 
 pub fn Wheel.rim(self) -> List<Point> { List.filled_by(spoke_count, spoke => @tip(spoke)) }
+
+// Measured from the axle. The stone is a fan of triangles, one between each spoke and the next.
+pub fn Wheel.center_of_gravity(self) -> Point {
+  var moment = Point {}, weight = 0.0, from = @tip(0)
+  for spoke in 1..=spoke_count {
+    to = @tip(spoke)
+    part = to.cross(from)
+    moment += (from + to) * (part / 3.0)
+    weight += part
+    from = to
+  }
+
+  moment / weight
+}

@@ -1,4 +1,5 @@
-import ./samples { ellipse, polygon, wheel_of }
+import ./plain_search { weighed_in_strips }
+import ./samples { ellipse, jagged, polygon, wheel_of }
 
 test "a regular polygon has a repeat for each side" {
   sides = each(3..=8)
@@ -21,4 +22,14 @@ test "the rim starts below the axle and goes round by the right" {
   expect rim[0].distance_to(Point { y: 50.0 }) < 0.01
   expect rim[210].distance_to(Point { x: 75.0 }) < 0.01
   expect rim[420].distance_to(Point { y: -150.0 }) < 0.01
+}
+
+test "an ellipse's center of gravity is halfway between its ends, and a polygon's is its axle" {
+  expect ellipse().center_of_gravity().distance_to(Point { y: -50.0 }) < 0.01
+  expect polygon(each(3..=8)).center_of_gravity().length() < 1e-9
+}
+
+test "the center of gravity is where weighing the rim in strips puts it" (seed: u32) {
+  wheel = jagged(seed)
+  expect wheel.center_of_gravity().distance_to(weighed_in_strips(wheel.rim())) < 1e-6
 }
