@@ -39,12 +39,30 @@ pub fn Outline.carve(self, axle: Point, copies: Repeats = 1) -> Wheel? {
 
   if not @holds_axle(axle) { return none }
   var spokes = List<Radius>()
-  for spoke in 0..spoke_count {
-    distance = try path.first_hit(@walls, axle, Point.toward(F64(spoke) * spoke_angle))
+  for spoke, walls in @walls_by_spoke(axle) {
+    distance = try path.first_hit(walls, axle, Point.toward(F64(spoke) * spoke_angle))
     spokes.push(try Radius.of(try (distance * grains_per_pixel).round().to_int()))
   }
 
   Wheel.with_spokes(shortest_of_copies(spokes, copies))
+}
+
+// The few walls that each spoke might meet. A wall is given to the spokes on either side of it too,
+// so rounding can't keep it from one that passes through its end.
+fn Outline.walls_by_spoke(self, axle: Point) -> List<List<Edge>> {
+  claim result.size == spoke_count
+
+  var found = List.filled(spoke_count, List<Edge>())
+  for wall in @walls {
+    (from, to) = (wall.from - axle, wall.to - axle)
+    start = from.angle() / spoke_angle
+    end = start + to.cross(from).atan2(to.dot(from)) / spoke_angle
+    for spoke in floored(min(start, end))..=floored(max(start, end)) + 1 {
+      found[spoke.floor_mod(spoke_count)].push(wall)
+    }
+  }
+
+  found
 }
 
 // The stretches of the outline that an overhang hides from the axle.

@@ -2,7 +2,7 @@ import math { tau }
 import ./door { Door }
 import ./plain_search { is_blocked }
 import ./presets { points }
-import ./samples { scribble }
+import ./samples { scribble, tangle }
 import ./shape { mounted_stone, stone_shape }
 
 fn outline_of(corners: [(Int, Int)]) -> Outline {
@@ -33,6 +33,19 @@ test "moving the axle changes the spokes and the repeats" {
   expect carved.repeats == 1
   expect [0, 210, 420, 630].map(spoke => Int(carved.radius(spoke)))
     == [11_000, 7_000, 9_000, 13_000]
+}
+
+// A tangle's corners are often right on a spoke, and its lines often run along one.
+test "a spoke meets the same wall among its own few as among them all" (seed: u32, x: i8, y: i8) {
+  outline = Outline(tangle(seed))
+  for axle in [Point {}, Point { x: 25.0, y: -25.0 }, Point { x: F64(x), y: F64(y) }] {
+    if not outline.holds_axle(axle) { continue }
+    for spoke, walls in outline.walls_by_spoke(axle) {
+      direction = Point.toward(F64(spoke) * spoke_angle)
+      expect path.first_hit(walls, axle, direction)
+        == path.first_hit(outline.walls, axle, direction)
+    }
+  }
 }
 
 test "an axle needs stone around it" {
