@@ -1,0 +1,139 @@
+// Finds where a stone balances. It keeps just what its axle can see, so moving the axle to its
+// center of gravity can make another stone, whose center is somewhere else. What's wanted is a
+// place that's the center of the very stone that's carved about it.
+import math { tau }
+import ./door { Door }
+import ./outline { Outline }
+import ./point { Point }
+import ./rounding { floored }
+import ./shape { Dot, Shape, Symmetry, dots_per_pixel, remounted, to_points }
+import ./wheel { Repeats }
+
+pub type Refusal = already_balanced | no_room
+
+// An axle that's within this many pixels of the center of gravity is left where it is.
+const near_enough = 0.1
+
+// Where an overhang's edge passes a spoke, the center jumps. So this may be the best there is.
+const greatest_error = 0.5
+
+// The axle goes to the center of a symmetry from this near, since a dot away may have no repeats.
+const snapping_distance = 3.0
+
+// Takes a shape and its door, and gives the shape with its axle moved.
+pub fn balanced(shape: Shape, door: Door) -> Shape {
+  proved require shape.is_within_limits()
+  claim if succeeds { result.is_within_limits() }
+
+  if door.wheel.center_of_gravity().length() <= near_enough { fail Refusal.already_balanced }
+  axle = Blank(shape, door).balance_point(door.axle) else fail Refusal.no_room
+  moved = remounted(shape, door.outline, axle.point()) else panic("a wheel was carved there")
+  if moved == shape { fail Refusal.already_balanced }
+  moved
+}
+
+// What the stones are carved from. A door made from ground is rounded to dots, as a drag rounds it.
+type Blank { outline: Outline, symmetry: Symmetry }
+
+fn Blank.new(shape: Shape, door: Door) -> Blank {
+  match shape {
+    :worked(corners, _, symmetry) => Blank { outline: Outline(to_points(corners)), symmetry }
+    :stone(_, _) | :ground(_, _) => Blank {
+      outline: Outline(to_points(door.outline.map(Dot.near))),
+      symmetry: Symmetry { center: Dot { x: 0, y: 0 }, copies: 1 },
+    }
+  }
+}
+
+// The stone that's carved about an axle. `lean` leads from there to its center of gravity.
+data Trial { axle: Dot, lean: Point, repeats: Repeats }
+
+fn Trial.error(self) -> F64 { @lean.length() }
+fn Trial.is_balanced(self) -> Bool { @error() <= greatest_error }
+
+// A smaller gain than this isn't worth a step, which also limits how many there can be.
+fn Trial.beats(self, other: Trial) -> Bool { @error() < other.error() * 0.98 }
+
+// This is none if there's no room for an axle.
+fn Blank.tried_at(self, place: Point) -> Trial? {
+  axle = Dot.near(place)
+  wheel = try @outline.carve(axle.point(), @symmetry.copies_about(axle))
+  Trial { axle, lean: wheel.center_of_gravity(), repeats: wheel.repeats }
+}
+
+// The place that the center of gravity leads to, or else the nearest other that's found.
+fn Blank.balance_point(self, from: Point) -> Dot? {
+  found = @settled(try @tried_at(from))
+  if found.is_balanced() { return found.axle }
+  others = @likely_starts().map(start => @settled(start)).filter(other => other.is_balanced())
+  others.min_by(other => in_dots(other.axle.point().distance_to(from)))?.axle
+}
+
+// The places on a grid over the board that come nearest to balancing.
+fn Blank.likely_starts(self) -> List<Trial> {
+  var trials = List<Trial>()
+  for y in -190..=190 by 10 {
+    for x in -190..=190 by 10 {
+      if @tried_at(Point { x: F64(x), y: F64(y) }) is some(trial) { trials.push(trial) }
+    }
+  }
+
+  trials.sort_by(trial => in_dots(trial.error()))
+  trials.truncate(8)
+  trials
+}
+
+fn in_dots(pixels: F64) -> Int { floored(pixels * dots_per_pixel) }
+
+// It stops where starting afresh gains nothing, so a second press leaves the axle there.
+fn Blank.settled(self, take best: Trial) -> Trial {
+  while best.error() > near_enough {
+    next = @polished(@followed(best))
+    if not next.beats(best) { break }
+    best = next
+  }
+
+  if @tried_at(@symmetry.center.point()) is some(centered)
+      and centered.repeats >= max(best.repeats, 2)
+      and centered.axle.point().distance_to(best.axle.point()) <= snapping_distance {
+    return centered
+  }
+
+  best
+}
+
+// Chases the center of gravity, and gives the best place on the way. That may get worse before it
+// gets better, as more of the outline comes into view.
+fn Blank.followed(self, start: Trial) -> Trial {
+  var best = start, at = start, stride = 1.0
+  for _ in 0..60 {
+    place = at.axle.point() + at.lean * stride
+    if Dot.near(place) == at.axle { break }
+    next = @tried_at(place) else {
+      stride /= 2.0
+      continue
+    }
+
+    stride *= if next.lean.dot(at.lean) < 0.0 { 0.5 } else { 1.2 }
+    at = next
+    if at.error() < best.error() { best = at }
+  }
+
+  best
+}
+
+// Feels round for a better place, in ever smaller steps.
+fn Blank.polished(self, take best: Trial) -> Trial {
+  var step = 8.0
+  while best.error() > near_enough and step >= 1.0 / dots_per_pixel {
+    center = best.axle
+    for i in 0..12 {
+      next = @tried_at(center.point() + Point.toward(tau * F64(i) / 12.0) * step) else continue
+      if next.beats(best) { best = next }
+    }
+
+    if best.axle == center { step /= 2.0 }
+  }
+
+  best
+}
