@@ -75,6 +75,7 @@ svg { stroke-linejoin: round; stroke-linecap: round }
   p { margin: 0; color: var(--muted-foreground); font-size: 0.85rem }
 }
 
+.stone-panel > header p { flex: 1; line-height: 1.2 }
 .panel > footer > * { flex: 1 1 100% }
 
 .panel button.small { background: var(--rule); &:hover:enabled { background: #454e78 } }

@@ -10,7 +10,7 @@ import ./views/findings { Findings }
 import ./views/roll_controls { RollControls }
 import ./views/scene { Scene }
 import ./views/shelf { Shelf }
-import ./views/stone_board { StoneBoard }
+import ./views/stone_board { BalanceButton, StoneBoard }
 import ./views/tool_picker { ToolPicker }
 import ./views/toolbar { Toolbar }
 import ./views/track_board { RepeatsStepper, TrackBoard }
@@ -64,6 +64,7 @@ view StonePanel() {
     <header>
       <h2>"The stone"</h2>
       <p>"Draw a loop, or drag the axle."</p>
+      <BalanceButton/>
     </header>
     <ToolPicker/>
     <StoneBoard/>

@@ -1,5 +1,5 @@
 // Draws on the page and reads its drawings back, for the page tests.
-import test_tabs { BrowserTab, css }
+import test_tabs { BrowserTab, css, open_tab }
 import ./rules/path
 import ./rules/point { Point }
 
@@ -85,6 +85,38 @@ pub fn radii(tab: BrowserTab) -> (F64, F64) {
   (meters(low), meters(high else panic("no range")))
 }
 
-fn meters(figure: Str) -> F64 {
+pub fn meters(figure: Str) -> F64 {
   figure.replace(" m", "").to_float() else panic("not a length")
+}
+
+pub fn box(left: Int, top: Int, right: Int, bottom: Int) -> List<(Int, Int)> {
+  [(left, top), (right, top), (right, bottom), (left, bottom), (left, top)]
+}
+
+pub fn open_bare(preset: Str) -> BrowserTab {
+  tab = open_tab("/")
+  tab.set_frame_rate(1)
+  for label in [preset, "Pause", "Pink chalk", "Blue chalk", "White chalk"] { tab.click(label) }
+  tab
+}
+
+pub fn pick(tab: BrowserTab, tool: Str, copies: Int) {
+  tab.click(tool)
+  tab.type("Copies", "{copies}")
+}
+
+pub fn choices(tab: BrowserTab) -> Text {
+  "{tab.texts(css(".tools [aria-pressed=true]")).join(" ")} {tab.value("Copies")}"
+}
+
+pub fn repeats(tab: BrowserTab) -> Text { tab.texts(css("output"))[0].cut(' ').0 }
+
+pub fn is_flawless(tab: BrowserTab) -> Bool {
+  tab.is_visible("Rolls clear, with its axle level.") and tab.count(css(violet_marks)) == 0
+}
+
+pub fn pieces(tab: BrowserTab) -> List<List<F64>> {
+  [".axle-handle", "#stone-board .chalk.pink", "#stone-board .chalk.blue", "#stone-board .chalk.white"].map(
+    selector => numbers(tab, selector, "transform")
+  )
 }

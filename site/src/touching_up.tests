@@ -1,9 +1,9 @@
 // Add, Remove and Copies, as they're used on the page.
 import math { tau }
-import test_tabs { BrowserTab, css, open_tab, wait }
+import test_tabs { css, open_tab, wait }
 import ./reading {
-  corners, drag_axle, draw, expect_radii, expect_turn, numbers, stone_extent, trace_path,
-  violet_marks,
+  box, choices, corners, drag_axle, draw, expect_radii, expect_turn, is_flawless, numbers,
+  open_bare, pick, pieces, repeats, stone_extent, trace_path,
 }
 import ./rules/design { Design }
 import ./rules/link
@@ -14,11 +14,6 @@ with test_tabs
 
 const board = "#stone-board"
 const square_extent: List<Int> = [-124, 124, -124, 124]
-const rolls_clear = "Rolls clear, with its axle level."
-
-fn box(left: Int, top: Int, right: Int, bottom: Int) -> List<(Int, Int)> {
-  [(left, top), (right, top), (right, bottom), (left, bottom), (left, top)]
-}
 
 // It starts at the bottom.
 fn circle(x: Int, y: Int, radius: F64) -> List<(Int, Int)> {
@@ -26,28 +21,6 @@ fn circle(x: Int, y: Int, radius: F64) -> List<(Int, Int)> {
     offset = Point.toward(tau * F64(i) / 24.0) * radius
     (x + offset.x.round().to_int_clamped(), y + offset.y.round().to_int_clamped())
   })
-}
-
-fn open_bare(preset: Str) -> BrowserTab {
-  tab = open_tab("/")
-  tab.set_frame_rate(1)
-  for label in [preset, "Pause", "Pink chalk", "Blue chalk", "White chalk"] { tab.click(label) }
-  tab
-}
-
-fn pick(tab: BrowserTab, tool: Str, copies: Int) {
-  tab.click(tool)
-  tab.type("Copies", "{copies}")
-}
-
-fn choices(tab: BrowserTab) -> Text {
-  "{tab.texts(css(".tools [aria-pressed=true]")).join(" ")} {tab.value("Copies")}"
-}
-
-fn repeats(tab: BrowserTab) -> Text { tab.texts(css("output"))[0].cut(' ').0 }
-
-fn is_flawless(tab: BrowserTab) -> Bool {
-  tab.is_visible(rolls_clear) and tab.count(css(violet_marks)) == 0
 }
 
 test "five copies of a circle draw a flower, whose axle is at the board's middle" {
@@ -153,12 +126,6 @@ test "a stone that would be too intricate for a link is refused" {
   draw(tab, board, box(-3, 90, 3, 190))
   expect tab.is_visible("That's too intricate for a link. Try a simpler loop, or fewer copies.")
   expect tab.is_disabled("Undo")
-}
-
-fn pieces(tab: BrowserTab) -> List<List<F64>> {
-  [".axle-handle", "{board} .chalk.pink", "{board} .chalk.blue", "{board} .chalk.white"].map(
-    selector => numbers(tab, selector, "transform")
-  )
 }
 
 test "a touch-up of Waves moves neither axle nor chalk, and its link has no tool" {

@@ -3,6 +3,7 @@ import router
 import extra/undo
 import widgets/toasts
 import ./rolling
+import ./rules/balance { balanced }
 import ./rules/chalk { Color }
 import ./rules/chisel { chiseled_clear }
 import ./rules/design { Design, door_of }
@@ -81,6 +82,20 @@ pub fn chisel() {
 
   change(@design.reshaped(cured))
   rolling.replay()
+}
+
+pub fn balance_stone() {
+  moved = balanced(@design.shape, @door) catch refusal {
+    return match refusal {
+      :already_balanced => toasts.show("The stone already balances on its axle.")
+      :no_room => toasts.show(
+        "There's no room for the axle where this stone would balance. Try making it thicker.",
+        kind: :warning,
+      )
+    }
+  }
+
+  change(@design.reshaped(moved))
 }
 
 pub fn step_back() {

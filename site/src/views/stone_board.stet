@@ -77,6 +77,22 @@ pub view StoneBoard() {
   </svg>
 }
 
+pub view BalanceButton() {
+  // A key or a second finger can press it during a drag, which would then put the axle back.
+  fn balance() {
+    hand.drop_all()
+    workshop.balance_stone()
+  }
+
+  <button
+    class="small"
+    data-tip="Move the axle to the stone's center of gravity"
+    on.click={balance()}
+  >
+    "Balance"
+  </button>
+}
+
 // The whole outline as it was drawn. The stone covers all of it but the parts that were cut away.
 view Offcuts() {
   <defs>
