@@ -116,7 +116,10 @@ pub fn is_flawless(tab: BrowserTab) -> Bool {
 }
 
 pub fn pieces(tab: BrowserTab) -> List<List<F64>> {
-  [".axle-handle", "#stone-board .chalk.pink", "#stone-board .chalk.blue", "#stone-board .chalk.white"].map(
-    selector => numbers(tab, selector, "transform")
-  )
+  [
+    ".axle-handle",
+    "#stone-board .chalk.pink",
+    "#stone-board .chalk.blue",
+    "#stone-board .chalk.white",
+  ].map(selector => numbers(tab, selector, "transform"))
 }

@@ -6,7 +6,9 @@ import ./door { Door }
 import ./outline { Outline }
 import ./point { Point }
 import ./rounding { floored }
-import ./shape { Dot, Shape, Symmetry, dots_per_pixel, remounted, to_points }
+import ./shape {
+  Dot, Shape, Symmetry, dots_per_pixel, remounted, round_to_themselves, rounds_to_itself, to_points,
+}
 import ./wheel { Repeats }
 
 pub type Refusal = already_balanced | no_room
@@ -24,10 +26,40 @@ const snapping_distance = 3.0
 pub fn balanced(shape: Shape, door: Door) -> Shape {
   proved require shape.is_within_limits()
   claim if succeeds { result.is_within_limits() }
+  claim if door.wheel.center_of_gravity().length() <= 0.1 { fails }
+
+  // The stone that's carved about the new axle balances on it.
+  claim if succeeds and Door.from_shape(result) is some(after) {
+    after.wheel.center_of_gravity().length() <= 0.5
+  }
+
+  // The outline is as it was. Only one that's made from ground has to be rounded to dots.
+  claim if succeeds and Door.from_shape(result) is some(after) {
+    if shape is :ground(_, _) {
+      identical(after.outline, to_points(door.outline.map(Dot.near)))
+    } else if Door.from_shape(shape) is some(before) and identical(before.outline, door.outline) {
+      identical(after.outline, before.outline)
+    }
+  }
 
   if door.wheel.center_of_gravity().length() <= near_enough { fail Refusal.already_balanced }
-  axle = Blank(shape, door).balance_point(door.axle) else fail Refusal.no_room
+  blank = Blank(shape, door)
+  axle = blank.balance_point(door.axle) else fail Refusal.no_room
+  proof rounds_to_itself(axle)
+  proof if shape is :stone(corners, _) { round_to_themselves(corners) }
   moved = remounted(shape, door.outline, axle.point()) else panic("a wheel was carved there")
+  prove match shape {
+    :worked(corners, _, symmetry) => identical(moved, Shape.worked(corners, axle, symmetry))
+    else => identical(moved, Shape.stone(door.outline.map(Dot.near), axle))
+  }
+
+  prove if Door.from_shape(moved) is some(after) {
+    identical(
+      blank.outline.carve(axle.point(), blank.symmetry.copies_about(axle)),
+      some(after.wheel),
+    )
+  }
+
   if moved == shape { fail Refusal.already_balanced }
   moved
 }
@@ -56,13 +88,25 @@ fn Trial.beats(self, other: Trial) -> Bool { @error() < other.error() * 0.98 }
 
 // This is none if there's no room for an axle.
 fn Blank.tried_at(self, place: Point) -> Trial? {
+  claim if result is some(trial) { @gives(trial) }
+
   axle = Dot.near(place)
   wheel = try @outline.carve(axle.point(), @symmetry.copies_about(axle))
   Trial { axle, lean: wheel.center_of_gravity(), repeats: wheel.repeats }
 }
 
+spec fn Blank.gives(self, trial: Trial) -> Bool {
+  @outline.carve(trial.axle.point(), @symmetry.copies_about(trial.axle)) is some(wheel)
+    and identical(wheel.center_of_gravity(), trial.lean)
+}
+
 // The place that the center of gravity leads to, or else the nearest other that's found.
 fn Blank.balance_point(self, from: Point) -> Dot? {
+  claim if result is some(axle) {
+    @outline.carve(axle.point(), @symmetry.copies_about(axle)) is some(wheel)
+      and wheel.center_of_gravity().length() <= 0.5
+  }
+
   found = @settled(try @tried_at(from))
   if found.is_balanced() { return found.axle }
   others = @likely_starts().map(start => @settled(start)).filter(other => other.is_balanced())
@@ -71,9 +115,15 @@ fn Blank.balance_point(self, from: Point) -> Dot? {
 
 // The places on a grid over the board that come nearest to balancing.
 fn Blank.likely_starts(self) -> List<Trial> {
+  claim every trial in result { @gives(trial) }
+
   var trials = List<Trial>()
   for y in -190..=190 by 10 {
+    invariant every trial in trials { @gives(trial) }
+
     for x in -190..=190 by 10 {
+      invariant every trial in trials { @gives(trial) }
+
       if @tried_at(Point { x: F64(x), y: F64(y) }) is some(trial) { trials.push(trial) }
     }
   }
@@ -87,6 +137,8 @@ fn in_dots(pixels: F64) -> Int { floored(pixels * dots_per_pixel) }
 
 // It stops where starting afresh gains nothing, so a second press leaves the axle there.
 fn Blank.settled(self, take best: Trial) -> Trial {
+  claim if @gives(old best) { @gives(result) }
+
   while best.error() > near_enough {
     next = @polished(@followed(best))
     if not next.beats(best) { break }
@@ -105,6 +157,8 @@ fn Blank.settled(self, take best: Trial) -> Trial {
 // Chases the center of gravity, and gives the best place on the way. That may get worse before it
 // gets better, as more of the outline comes into view.
 fn Blank.followed(self, start: Trial) -> Trial {
+  claim if @gives(start) { @gives(result) }
+
   var best = start, at = start, stride = 1.0
   for _ in 0..60 {
     place = at.axle.point() + at.lean * stride
@@ -124,6 +178,8 @@ fn Blank.followed(self, start: Trial) -> Trial {
 
 // Feels round for a better place, in ever smaller steps.
 fn Blank.polished(self, take best: Trial) -> Trial {
+  claim if @gives(old best) { @gives(result) }
+
   var step = 8.0
   while best.error() > near_enough and step >= 1.0 / dots_per_pixel {
     center = best.axle

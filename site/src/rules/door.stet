@@ -35,6 +35,7 @@ pub fn Door.from_shape(shape: Shape) -> Door? {
   claim if result is some(door) and shape is :stone(corners, axle) {
     door.wheel == Outline(to_points(corners)).carve(axle.point())
       and identical(door.axle, axle.point())
+      and identical(door.outline, to_points(corners))
   }
 
   claim if result is some(door) and shape is :ground(_, repeats) {
@@ -44,6 +45,7 @@ pub fn Door.from_shape(shape: Shape) -> Door? {
   claim if result is some(door) and shape is :worked(corners, axle, symmetry) {
     door.wheel == Outline(to_points(corners)).carve(axle.point(), symmetry.copies_about(axle))
       and identical(door.axle, axle.point())
+      and identical(door.outline, to_points(corners))
       and door.copies == symmetry.copies_about(axle)
   }
 

@@ -19,11 +19,30 @@ pub data Dot { x: i16, y: i16 }
 pub fn Dot.near(point: Point) -> Dot { Dot { x: to_dots(point.x), y: to_dots(point.y) } }
 pub fn Dot.point(self) -> Point { Point { x: F64(@x), y: F64(@y) } / dots_per_pixel }
 
+pub proof fn rounds_to_itself(dot: Dot) {
+  claim Dot.near(dot.point()) == dot
+
+  rounds_back(dot.x)
+  rounds_back(dot.y)
+}
+
+proof fn rounds_back(dots: i16) {
+  claim to_dots(F64(dots) / dots_per_pixel) == dots
+
+  prove (F64(dots) / dots_per_pixel * dots_per_pixel - F64(dots)).abs() <= 0.001
+}
+
 fn to_dots(pixels: F64) -> i16 {
   i16((pixels * dots_per_pixel).round().to_int_clamped(-32_768, 32_767))
 }
 
 pub fn to_points(dots: [Dot]) -> List<Point> { dots.map(dot => dot.point()) }
+
+pub proof fn round_to_themselves(dots: [Dot]) {
+  claim to_points(dots).map(Dot.near) == dots
+
+  prove every dot in dots { Dot.near(dot.point()) == dot } by { rounds_to_itself(dot) }
+}
 
 // An outline is made of this many copies round a center, give or take the rounding of its corners.
 pub data Symmetry { center: Dot, copies: Repeats }
