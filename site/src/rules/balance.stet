@@ -45,9 +45,11 @@ pub fn balanced(shape: Shape, door: Door) -> Shape {
   if door.wheel.center_of_gravity().length() <= near_enough { fail Refusal.already_balanced }
   blank = Blank(shape, door)
   axle = blank.balance_point(door.axle) else fail Refusal.no_room
+  moved = remounted(shape, door.outline, axle.point()) else panic("a wheel was carved there")
+
+  // Rounding the dots again moves none, so the new door's wheel is the one that was tried.
   proof rounds_to_itself(axle)
   proof if shape is :stone(corners, _) { round_to_themselves(corners) }
-  moved = remounted(shape, door.outline, axle.point()) else panic("a wheel was carved there")
   prove match shape {
     :worked(corners, _, symmetry) => identical(moved, Shape.worked(corners, axle, symmetry))
     else => identical(moved, Shape.stone(door.outline.map(Dot.near), axle))
@@ -110,6 +112,7 @@ fn Blank.balance_point(self, from: Point) -> Dot? {
   found = @settled(try @tried_at(from))
   if found.is_balanced() { return found.axle }
   others = @likely_starts().map(start => @settled(start)).filter(other => other.is_balanced())
+  prove every other in others { @gives(other) and other.is_balanced() }  // It's quicker with this.
   others.min_by(other => in_dots(other.axle.point().distance_to(from)))?.axle
 }
 
@@ -122,8 +125,6 @@ fn Blank.likely_starts(self) -> List<Trial> {
     invariant every trial in trials { @gives(trial) }
 
     for x in -190..=190 by 10 {
-      invariant every trial in trials { @gives(trial) }
-
       if @tried_at(Point { x: F64(x), y: F64(y) }) is some(trial) { trials.push(trial) }
     }
   }

@@ -64,6 +64,12 @@ test "a thin ring has no room where it would balance" {
   expect pressed(stone_shape(band(150.0, 30.0, 5.0), Point { x: 135.0 })) fails Refusal.no_room
 }
 
+test "if the center is just too near the edge, the axle goes as near as it has room to" {
+  after = expect_balanced(stone_shape(band(150.0, 70.0, 5.0), Point { x: 120.0 }))
+  expect imbalance(after) > 0.3 and after.axle.length().is_near(90.0, 0.1)
+  expect pressed(stone_shape(band(150.0, 69.0, 5.0), Point { x: 120.0 })) fails Refusal.no_room
+}
+
 test "from a thin ring that ends in a block, the axle finds the block" {
   outline = band(150.0, 30.0, 4.0) + points([(-10, 120), (-10, 50), (-110, 50), (-110, 150)])
   expect expect_balanced(stone_shape(outline, Point { y: -135.0 })).axle.y > 50.0

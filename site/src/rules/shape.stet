@@ -23,7 +23,7 @@ pub proof fn rounds_to_itself(dot: Dot) {
   claim Dot.near(dot.point()) == dot
 
   rounds_back(dot.x)
-  rounds_back(dot.y)
+  rounds_back(dot.y)  // The prover would find this one by itself.
 }
 
 proof fn rounds_back(dots: i16) {
