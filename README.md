@@ -49,6 +49,7 @@ they'd allow any drawing to be refused. It's only tested that one with room for 
 | Chiseling only takes stone away. | Trimming lengthens no spoke. The redrawn stone is **checked on every call**, and it's proved that the button gets none that fails: it has no digs, the same axle and no fewer repeats, and no spoke is more than 0.3 pixels longer. | That a cure is always found, and that it takes off little. If there were none, the page would say so and keep the stone. No test has found such a stone, so none has seen that message. |
 | A touch-up changes only what was drawn over. | The new stone has its axle at the old one's place, rounded to 0.2 mm as every stone's is. On the same axle, every chalk is held just where it was. | All about the outline, and the refusals. On squared paper, where nearly all lines touch or overlap, the piece that's kept has to be exactly a model's. On generated doors and strokes, it has to agree with a model on 4 cm tiles, Add may lose and Remove may gain no corner by 1 mm, and every edge has to lie on the old outline or a loop. An edge that's cut 289 times has to stay within 1 mm. |
 | N copies give at least N repeats. | A stone that's drawn with N copies has at least N repeats, and its axle at the board's middle. One that's known to be made of N copies round its axle, or a multiple of N, has at least N after a touch-up with N. | Recognizing the symmetry of any other outline, such as a preset's. The repeats come from giving each spoke the length of its shortest copy, so it's also only tested that the outline's copies are alike. |
+| Balance centers the weight, and keeps the outline. | Whenever it moves the axle, the center of gravity that's worked out for the new stone is within 0.5 cm of it. The outline's corners are the very same, though those of a door made from ground are rounded to 0.2 mm, as in a drag. An axle that's within 0.1 cm isn't moved. | Working out that center, which is compared with weighing the rim in strips. That a place is found, and that a second press leaves the axle there. On generated stones, one may only be refused if it balances nowhere on a grid of 3,600 places. |
 | A link gives back its design. | Every design is within the limits on links. If it makes a door, as any that the page shows does, its link opens as that same design. A link that opens makes a door. | A stone is **checked** against those limits as it's made, and it's only tested that this refuses nothing that's drawn with Draw and 1 copy, and that 30 small touch-ups of each preset fit. So are refusing links that are cut short, and keeping the address up to date. |
 
 The chalk's curves, the border, the cutting plan, the message about tilting and all the controls are
@@ -110,6 +111,20 @@ Where the ticket was silent:
 - It never changes the outline.
 - If the axle is already within 0.1 cm of that point, nothing changes, and a passing message says so.
 
+Where the ticket was silent:
+
+- What's weighed is the stone that rolls, without its violet parts. Those change as the axle moves,
+  so Balance follows the center of gravity to a place that's the center of the stone that's carved
+  about it. On the Moon, that's (−72.6, 0).
+- If that leads nowhere that balances and has the axle's 10 cm of stone, it searches the rest of the
+  outline, and takes the nearest place that it finds. The stone may then be another part of it.
+- If it finds none, nothing changes, and a passing message says that there's no room for the axle.
+  A thin ring or a C is like that.
+- An axle that's within 0.5 cm, and that the search can't better, is said to balance already.
+- If the axle would end within 3 cm of the center of a stone's copies, it goes to that very center,
+  so the repeats come back.
+- A press during a stroke or a drag abandons that first.
+
 ## What the brief left open
 
 - Once a stroke is closed, the stone is everything inside its outer boundary, so a star keeps its
@@ -157,12 +172,15 @@ Where the ticket was silent:
 - **Links have no checksum.** One that's cut short is refused, but a changed character may open
   another design, as it did at 33 of the 118 in one link to the square.
 - **An intricate stone is slow.** In Chromium, an ordinary touch-up takes under a tenth of a second.
-  At 4,300 corners it takes a second, and each move of the axle up to 0.7.
+  At 4,300 corners it takes a second, and each move of the axle up to 0.7. Balance takes about a
+  tenth of a second on an ordinary stone, and a third to refuse one. At 5,000 corners it takes about
+  a second, and the slowest that was tried, a ring with 1,250 teeth, took 5.
 
 ## The code
 
 - site/src/rules/ has the geometry, with no vars or views. Start with wheel.stet and track.stet.
   touch_up.stet has Add, Remove and Copies, on top of overlay.stet and seams.stet.
+  balance.stet has the search for where a stone balances.
   The tests share the stones in samples.tests, and the slow searches in plain_search.tests and
   flood.tests.
 - site/src/ has the state, in workshop.stet, hand.stet, tools.stet, rolling.stet and sharing.stet,
