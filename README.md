@@ -34,30 +34,50 @@ drag, and Ctrl+Z undoes up to 200 steps since the page was loaded.
 
 ## The rules
 
-A wheel is 840 spokes of whole-number lengths, so it can't have an overhang, and its track is worked
-out in exact integers. The proofs are about calls that return. They don't rule out a panic, and
-they'd allow any drawing to be refused. It's only tested that one with room for an axle makes a door.
+A stone is kept as 840 spokes round its axle, so it can't have an overhang. No proof rules out a
+panic, or a needless refusal of a drawing, a touch-up, the chisel or Balance. Those are only tested.
+So is all that's drawn on the screen, with the chalk's curves, the border, the cutting plan, the
+figures, the messages and the controls.
 
 | Rule | Proved | Only tested |
 |-|-|-|
-| The axle stays level, and the stone doesn't slip. | A door's track is always its own wheel's. In every pose, at a spoke or between two, the track is exactly as far below the axle as the rim is. From one spoke to the next, it moves forward in proportion to their mean length. A pose's axle is within 0.01 pixels of the distance that was asked for. These cover the first 100,000 pixels each way. | The scale of that forward step, the slip between two spokes, the angle that the stone is drawn at, and the SVG. They're compared with the square's catenaries and the ellipse's cosine wave. |
-| One turn covers a whole number of repeats. | The track repeats, and a turn from any spoke covers exactly the wheel's number of repeats. Given 840 spokes, the search for symmetry finds the largest number, up to 8, for which copying the first lobe changes no spoke by more than 0.2 pixels. | That a drawn stone's spokes go through that search, and the figures and rulings that show the repeats. |
-| Drawn ground is sunk until its wheel closes. | The wheel has the repeats that were asked for, and a longest radius of exactly 1.70 m. The search returns the shallowest allowed depth at which the summed turn is no more than its goal. | That the search gets the right goal, that this sum is the wheel's true turn, and that the wheel's track is the ground that was drawn. |
-| A stone is all that its stroke encloses. | Nothing. | On generated tangles, the boundary is compared with a flood from the outside. Whatever is dry and more than 7 pixels from the water has to be stone or violet, and no rim or violet may be that far from it. One old link, and the stones of three strokes that don't meet themselves, are checked to be as they were. |
-| What an overhang hides is corrected, and shown in violet. | The search along a ray returns the nearest of the crossings that it finds. | Finding the crossings, making spokes of them, and finding the hidden parts, the slivers and the cuts. On generated scribbles, every hidden stretch of 2.5 pixels has to be reported, and nothing that's in view. With generated thorns and spikes, every point has to be within 5 pixels of the rim or the track, or else be violet. A stroke that closes has to keep all but short tails. |
-| Any place where the stone would dig in is flagged. | A door's digs are always what the search finds for its own wheel and track. Grouping marked points into stretches drops none and adds none, even across two repeats. | The search itself. On generated stones with thorns, notches and cliffs, a plain search poses the rim as a polygon. Each overlap deeper than 1/170 of the longest radius has to be flagged, and a sample of the flagged points have to be inside the stone at some moment. |
-| Chiseling only takes stone away. | Trimming lengthens no spoke. The redrawn stone is **checked on every call**, and it's proved that the button gets none that fails: it has no digs, the same axle and no fewer repeats, and no spoke is more than 0.3 pixels longer. | That a cure is always found, and that it takes off little. If there were none, the page would say so and keep the stone. No test has found such a stone, so none has seen that message. |
-| A touch-up changes only what was drawn over. | The new stone has its axle at the old one's place, rounded to 0.2 mm as every stone's is. On the same axle, every chalk is held just where it was. | All about the outline, and the refusals. On squared paper, where nearly all lines touch or overlap, the piece that's kept has to be exactly a model's. On generated doors and strokes, it has to agree with a model on 4 cm tiles, Add may lose and Remove may gain no corner by 1 mm, and every edge has to lie on the old outline or a loop. An edge that's cut 289 times has to stay within 1 mm. |
-| N copies give at least N repeats. | A stone that's drawn with N copies has at least N repeats, and its axle at the board's middle. One that's known to be made of N copies round its axle, or a multiple of N, has at least N after a touch-up with N. | Recognizing the symmetry of any other outline, such as a preset's. The repeats come from giving each spoke the length of its shortest copy, so it's also only tested that the outline's copies are alike. |
-| Balance centers the weight, and keeps the outline. | Whenever it moves the axle, the center of gravity that's worked out for the new stone is within 0.5 cm of it. The outline's corners are the very same, though those of a door made from ground are rounded to 0.2 mm, as in a drag. An axle that's within 0.1 cm isn't moved. | Working out that center, which is compared with weighing the rim in strips. That a place is found, and that a second press leaves the axle there. On generated stones, one may only be refused if it balances nowhere on a grid of 3,600 places. |
-| A link gives back its design. | Every design is within the limits on links. If it makes a door, as any that the page shows does, its link opens as that same design. A link that opens makes a door. | A stone is **checked** against those limits as it's made, and it's only tested that this refuses nothing that's drawn with Draw and 1 copy, and that 30 small touch-ups of each preset fit. So are refusing links that are cut short, and keeping the address up to date. |
+| The axle stays level, and the stone doesn't slip. | Wherever the door has rolled to, the track is exactly as far below the axle as the rim is. From one spoke to the next, the door moves forward in proportion to their mean length. It stands within 0.1 mm of where it was rolled to. This covers 1 km each way. | That the forward step has the right scale, that nothing slips between two spokes, and the angle that the stone is drawn at. |
+| One turn covers a whole number of repeats. | The track repeats, and one turn covers exactly the stone's number of repeats. Given a stone's spokes, that's the largest number, up to 8, at which every lobe is within 2 mm of the first. | That a symmetric outline gives spokes that are so alike. It doesn't always: see the bug in REVIEWS.md. |
+| Drawn ground is sunk until its wheel closes. | The wheel has the repeats that were asked for, and a longest radius of exactly 1.70 m. The search for the depth stops just where its estimate of the turn first fits its goal. | That the estimate and the goal are right, and that the wheel's track is the ground that was drawn. |
+| A stone is all that its stroke encloses. | Nothing. | All of it. |
+| What an overhang hides is corrected, and shown in violet. | Of the edges that a spoke is found to cross, the nearest is taken. | Finding those edges, and all that's violet. |
+| Any place where the stone would dig in is flagged. | A door's digs are never left over from another door. Joining dug points into stretches drops none and adds none. | Finding the digs. |
+| Chiseling only takes stone away. | The result is **checked on every call**, and it's proved that none is used unless it passes: no digs are found, it has the same axle and no fewer repeats, and no spoke is more than 3 mm longer. | That a cure is found. Nothing limits how much comes off, which can be more than half of the stone. |
+| A touch-up changes only what was drawn over. | The axle stays where it was, to the nearest 0.2 mm. On the same axle, so does every chalk. | All about the outline. |
+| N copies give at least N repeats. | A stone that's drawn with N copies has at least N repeats, and its axle at the board's middle. If the page has a stone on record as N copies round its axle, or a multiple of N, it has at least N repeats after a touch-up with N. | That the page keeps that record, that it sees the symmetry of any other stone, such as a preset, and that the outline's copies are alike. |
+| Balance centers the weight, and keeps the outline. | Whenever it moves the axle, the new stone's center of gravity, as the page works it out, is within 0.5 cm of the axle. The outline is the same, though that of a door made from ground is rounded to 0.2 mm. An axle that's within 0.1 cm isn't moved. | Working out that center, and that a second press leaves the axle there. Violet parts aren't weighed, and Balance may turn more of the outline violet. |
+| A link gives back its design. | The link to any door that the page shows opens as that same design. A link that opens makes a door. | That the address is kept up to date, and that a link that's cut short is refused. A stone is **checked** as it's made, and refused if it wouldn't fit a link. |
 
-The chalk's curves, the border, the cutting plan, the message about tilting and all the controls are
-only tested. The page tests read the drawings and figures back, and compare them with answers worked
-out by hand. On generated stones, the plan's marks and flags have to be just those of the page.
-test/colors.mjs looks at the built page's pixels in Chromium, to see that corrections are violet,
-that digs are red, and that a door with neither shows neither color, even while it's touched up. It
-also looks at the triangle's plan. Nothing has been printed on paper.
+### How the rest is tested
+
+- **Rolling** is compared with the textbook tracks of a square and an ellipse.
+- **What a stroke encloses** is compared with a flood from the outside, on generated tangles, to
+  within 7 cm. One old link and three plain strokes have to give the stones that they always did.
+- **Violet** has to mark every hidden stretch of 2.5 cm on generated scribbles, and nothing that's
+  in view. Every point of a thorn or a spike has to be within 5 cm of the rim or the track, or else
+  be violet. A stroke that closes has to keep all but short tails.
+- **Digs** are compared with a slow, plain search, on generated stones with thorns, notches and
+  cliffs. Each overlap deeper than 1/170 of the longest radius has to be flagged, and a sample of
+  the flagged points have to be inside the stone at some moment.
+- **The chisel** has to cure generated stones. That it takes off little is tested only on the
+  Triangle and on one thorn. If it found no cure, the page would say so and keep the stone, but no
+  test has found such a stone.
+- **Touch-ups** have to match a model exactly on squared paper, and on 4 cm tiles for generated
+  doors. Add may lose and Remove may gain no corner by 1 mm, every edge has to lie on the old outline
+  or a loop, and an edge that's cut 289 times has to stay within 1 mm.
+- **The center of gravity** is compared with weighing the stone in strips. Balance may only refuse a
+  generated stone if it balances nowhere on a grid of 3,600 places.
+- **Links** have to hold whatever is drawn with Draw and 1 copy, and 30 small touch-ups of each preset.
+- **The page's drawings and figures** are read back, and compared with answers worked out by hand.
+  On generated stones, the plan's marks and flags have to be just those of the page. Nothing has been
+  printed on paper.
+- **Colors** are looked at in Chromium by test/colors.mjs. Corrections have to be violet and digs
+  red, on the Triangle's plan too, and a door with neither shows neither, even while it's touched up.
 
 ## Touching up, and copies
 
