@@ -43,3 +43,53 @@ README.md allows each of these.
    it back.
 4. **A mistyped link can open another door, with no warning.** Of 122 one-character changes to a link
    to the Square, 20 opened, and 10 of those had a different stone.
+
+## 2027-01-09, again, at d337c11
+
+The code is as it was for the review above, so that review's bug is still open. A box is a stroke
+round the rectangle with the two corners given. Rub the chalk off first.
+
+**Tried,** on the built page in Chromium, where the last review didn't look:
+
+- About 1,000 drawn grounds, each at three counts of repeats. The cutting plan's track was compared
+  with the drawn line, sunk by a separate sum. The plan's flags, the messages about tilting and
+  flattening, and the ends of the chalk's curves were checked too.
+- About 1,900 touch-ups in copies, of doors made from ground, chiseled or drawn in copies. None lost
+  a repeat, the chisel cured all 238 that it was given, and "Show me" always pointed into the stone.
+- 120 links made by three earlier versions of the page, which all opened as they did, and one link
+  cut short at every length.
+- Strokes at the board's edge, open strokes, ground that loops or doubles back, and a needle of a
+  stone that turns 30 times.
+- Touch on a phone-sized window, the pointer's aim from 320 to 3,840 wide, shortcuts after the focus
+  is lost, keys pressed as the address is written, and printing the plan to a PDF.
+
+No panic or lost work was seen. Other browsers, a real phone and paper are still untried.
+
+### Bug: Remove can't cut in from the edge of a stone that's within 8 cm of the board's edge
+
+- **Input:** With Draw and 8 copies, draw a circle of radius 57 about (100, −100). It's a flower
+  whose petals reach 1.98 m. With Remove and 1 copy, draw the box (120, −20), (210, 20), which starts
+  in the right petal and runs out past its tip.
+- **Right answer:** A slot 40 cm wide in that petal, with 1 repeat and 1.20–1.98 m. README.md says
+  that Remove takes away all that its loop covers, and none of its four refusals applies. The same
+  box, turned by 45° onto the next petal, gives just that.
+- **What it did:** It refused, with "That would change nothing. Draw a loop that cuts in from the
+  stone's edge.", which is what was drawn.
+- It can also give a wrong stone, with no message. On the same flower, Remove the box (150, −70),
+  (210, 0). A hook 25 cm long and 6 cm wide, which is inside the box, stays on the outline in violet.
+- It doesn't need copies. With 1 copy, Draw the box (−195, −195), (195, 195), and Remove the box
+  (100, −15), (210, 15). That's refused in the same way. A stone drawn at ±185 takes such a slot.
+
+### For the owner to decide
+
+1. **A narrow spike or notch is refused unless its stroke is closed.** On the Square, Add the stroke
+   (−12, −110), (0, −170), (12, −110). While it's drawn, it's shown as a shaded spike that stands in
+   the stone. It's then refused, with "Draw a loop that's partly on the stone and partly off."
+   Remove refuses the notch (−12, −135), (0, −75), (12, −135) too. Both work if the stroke goes back
+   to its start. README.md's rule for tails may allow this, though these ends are 24 cm apart, and
+   never cross. Should a touch-up be the loop that was shown?
+2. **On a phone, "Show me" seems to do nothing.** At 390 by 740, choose the Triangle, scroll down to
+   the button, and press it. The cave and its magnifier are off the top of the screen, and the page
+   neither scrolls nor says so.
+3. **The plan may not print at 1:40.** The Hills' plan is 222 mm wide, and Chromium shrinks it to
+   about 1:46 on upright A4. The stone still fits its track, but the sheet has no scale to check by.
