@@ -1,8 +1,8 @@
 // Balance, as it's used on the page.
 import test_tabs { BrowserTab, css, open_tab, role, wait }
 import ./reading {
-  box, choices, corners, drag_axle, draw, is_flawless, meters, numbers, open_bare, pick, pieces,
-  radii, repeats, trace_path,
+  box, choices, corners, drag_axle, draw, expect_figures, is_flawless, numbers, open_bare, pick,
+  pieces, repeats, trace_path,
 }
 import ./rules/plain_search { weighed_in_strips }
 import ./rules/point { Point }
@@ -28,12 +28,6 @@ fn expect_axle(tab: BrowserTab, x: F64, y: F64) {
 fn expect_balanced_at(tab: BrowserTab, x: F64, y: F64) {
   expect_axle(tab, x, y)
   expect weighed_in_strips(corners(tab, "{board} .stone")).length() <= 0.5
-}
-
-fn expect_figures(tab: BrowserTab, count: Int, shortest: F64, longest: F64, turn: F64) {
-  (low, high) = radii(tab)
-  expect repeats(tab) == "{count}" and low.is_near(shortest, 0.02) and high.is_near(longest, 0.02)
-  expect meters(tab.texts(css("dd"))[0]).is_near(turn, 0.03)
 }
 
 fn is_chosen(tab: BrowserTab, preset: Str) -> Bool {

@@ -1,4 +1,5 @@
 // Draws on the page and reads its drawings back, for the page tests.
+import math { tau }
 import test_tabs { BrowserTab, css, open_tab }
 import ./rules/path
 import ./rules/point { Point }
@@ -80,6 +81,13 @@ pub fn expect_turn(tab: BrowserTab, length: F64) {
   expect meters(tab.texts(css("dd"))[0]).is_near(length, 0.08)
 }
 
+// The repeats, the radii to 0.02 m, and the turn to 0.03 m.
+pub fn expect_figures(tab: BrowserTab, count: Int, shortest: F64, longest: F64, turn: F64) {
+  (low, high) = radii(tab)
+  expect repeats(tab) == "{count}" and low.is_near(shortest, 0.02) and high.is_near(longest, 0.02)
+  expect meters(tab.texts(css("dd"))[0]).is_near(turn, 0.03)
+}
+
 pub fn radii(tab: BrowserTab) -> (F64, F64) {
   (low, high) = tab.texts(css("dd"))[2].cut_text("–")
   (meters(low), meters(high else panic("no range")))
@@ -91,6 +99,14 @@ pub fn meters(figure: Str) -> F64 {
 
 pub fn box(left: Int, top: Int, right: Int, bottom: Int) -> List<(Int, Int)> {
   [(left, top), (right, top), (right, bottom), (left, bottom), (left, top)]
+}
+
+// It starts at the bottom.
+pub fn circle(x: Int, y: Int, radius: F64, sides: Int = 24) -> List<(Int, Int)> {
+  List.filled_by(sides + 1, i => {
+    offset = Point.toward(tau * F64(i) / F64(sides)) * radius
+    (x + offset.x.round().to_int_clamped(), y + offset.y.round().to_int_clamped())
+  })
 }
 
 pub fn open_bare(preset: Str) -> BrowserTab {

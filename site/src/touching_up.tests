@@ -2,7 +2,7 @@
 import math { tau }
 import test_tabs { css, open_tab, wait }
 import ./reading {
-  box, choices, corners, drag_axle, draw, expect_radii, expect_turn, is_flawless, numbers,
+  box, choices, circle, corners, drag_axle, draw, expect_radii, expect_turn, is_flawless, numbers,
   open_bare, pick, pieces, repeats, stone_extent, trace_path,
 }
 import ./rules/design { Design }
@@ -14,14 +14,6 @@ with test_tabs
 
 const board = "#stone-board"
 const square_extent: List<Int> = [-124, 124, -124, 124]
-
-// It starts at the bottom.
-fn circle(x: Int, y: Int, radius: F64) -> List<(Int, Int)> {
-  List.filled_by(25, i => {
-    offset = Point.toward(tau * F64(i) / 24.0) * radius
-    (x + offset.x.round().to_int_clamped(), y + offset.y.round().to_int_clamped())
-  })
-}
 
 test "five copies of a circle draw a flower, whose axle is at the board's middle" {
   set_time_limit(120s)

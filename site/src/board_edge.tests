@@ -1,0 +1,65 @@
+// Strokes that run out past the edge of the stone's board.
+import test_tabs { BrowserTab, css, wait }
+import ./reading { box, circle, draw, expect_figures, open_bare, pick, stone_extent }
+import ./rules/design { door_of }
+import ./rules/link
+import ./rules/path
+import ./rules/point { Point }
+
+with test_tabs
+
+const board = "#stone-board"
+
+fn open_flower() -> BrowserTab {
+  tab = open_bare("Square")
+  pick(tab, "Draw", 8)
+  draw(tab, board, circle(100, -100, 57.0, sides: 72))
+  expect_figures(tab, 8, 1.49, 1.98, 11.54)
+  tab
+}
+
+// Points all along the whole outline, violet or not, as the page's link has it.
+fn outline(tab: BrowserTab) -> List<Point> {
+  wait(1s)
+  (_, fragment) = tab.address().cut('#')
+  design = link.open(fragment else "") else panic("no design")
+  path.subdivided(path.closed(door_of(design.shape).outline), 1.0)
+}
+
+test "Remove cuts in from the tip of a petal that nearly reaches the board's edge" {
+  set_time_limit(120s)
+  tab = open_flower()
+  pick(tab, "Remove", 1)
+  draw(tab, board, box(120, -20, 210, 20))
+  expect_figures(tab, 1, 1.20, 1.98, 11.31)
+  tab.click("Undo")
+  draw(tab, board, box(150, -70, 210, 0))
+  expect not outline(tab).any(point => point.x > 153.0 and -67.0 < point.y < -3.0)
+  expect_figures(tab, 1, 1.49, 1.98, 11.43)
+}
+
+test "every petal can be cut off flat" {
+  set_time_limit(120s)
+  tab = open_flower()
+  pick(tab, "Remove", 8)
+  draw(tab, board, box(170, -60, 210, 60))
+  expect_figures(tab, 8, 1.49, 1.77, 10.69)
+}
+
+test "a stone that fills the board takes a slot" {
+  set_time_limit(120s)
+  tab = open_bare("Square")
+  draw(tab, board, box(-195, -195, 195, 195))
+  expect stone_extent(tab) == [-192, 192, -192, 192] and tab.texts(css("dd"))[0] == "13.54 m"
+  tab.click("Remove")
+  draw(tab, board, box(100, -15, 210, 15))
+  expect_figures(tab, 1, 1.00, 2.72, 13.28)
+}
+
+test "Add keeps to the board" {
+  set_time_limit(120s)
+  tab = open_bare("Square")
+  tab.click("Add")
+  draw(tab, board, box(100, -30, 260, 30))
+  expect stone_extent(tab) == [-124, 192, -124, 124]
+}
