@@ -1,10 +1,13 @@
 // Strokes that run out past the edge of the stone's board.
-import test_tabs { BrowserTab, css, wait }
+import random
+import test_tabs { BrowserTab, css, open_tab, wait }
 import ./reading { box, circle, draw, expect_figures, open_bare, pick, stone_extent }
-import ./rules/design { door_of }
+import ./rules/design { Design, door_of }
 import ./rules/link
 import ./rules/path
+import ./rules/plain_search { expect_cut_away }
 import ./rules/point { Point }
+import ./rules/samples { filling_the_board, past_the_edge }
 
 with test_tabs
 
@@ -54,6 +57,21 @@ test "a stone that fills the board takes a slot" {
   tab.click("Remove")
   draw(tab, board, box(100, -15, 210, 15))
   expect_figures(tab, 1, 1.00, 2.72, 13.28)
+}
+
+test "Remove leaves no stone inside a loop that's drawn past any edge of the board" {
+  set_time_limit(120s)
+  var rng = random.new(each(1..=10))
+  (shape, stroke) = (filling_the_board(edit rng), past_the_edge(edit rng, 40.0))
+  if not shape.is_within_limits() { panic("too large for a link") }
+  bare = Design.first().without_chalk(:pink).without_chalk(:blue).without_chalk(:white)
+  tab = open_tab("/#{link.write(bare.reshaped(shape))}")
+  tab.set_frame_rate(1)
+  tab.resize(2560, 1440)  // This leaves room for the pointer all round the board.
+  (door, copies) = (door_of(shape), max(1, rng.below(12) - 3))
+  pick(tab, "Remove", copies)
+  draw(tab, board, stroke.map(point => (point.x.to_int_clamped(), point.y.to_int_clamped())))
+  expect_cut_away(door.outline, outline(tab), stroke, door.axle, copies, 3.0)
 }
 
 test "Add keeps to the board" {

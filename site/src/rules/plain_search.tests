@@ -1,5 +1,6 @@
 // Slow searches for overlaps, hidden parts and centers of gravity, to check the real ones against.
 // They work on plain polygons, and so share none of those ones' arithmetic.
+import math { tau }
 import ./path { Edge }
 import ./point { Point }
 import ./track { Track }
@@ -89,4 +90,29 @@ pub fn weighed_in_strips(corners: [Point]) -> Point {
   }
 
   moment / area
+}
+
+// Takes the outlines before and after a Remove, and its stroke, which doesn't cross itself. No edge
+// is left inside a copy of the stroke, and no edge is made but along one, give or take `rounding`.
+pub fn expect_cut_away(
+  before: [Point],
+  after: [Point],
+  stroke: [Point],
+  axle: Point,
+  copies: Int,
+  rounding: F64,
+) {
+  loops = List.filled_by(copies, i => {
+    turned = stroke.map(point => axle + (point - axle).turned(tau * F64(i) / F64(copies)))
+    path.edges(path.closed(turned))
+  })
+
+  lines = loops.flatten() + path.edges(path.closed(before))
+  for point in path.subdivided(path.closed(after), 2.0) {
+    expect loops.all(walls => {
+      not path.surrounds(walls, point) or path.clearance(walls, point) < rounding
+    })
+
+    expect path.clearance(lines, point) < rounding
+  }
 }

@@ -5,6 +5,7 @@ import random
 import ./path
 import ./point { Point }
 import ./presets { points }
+import ./shape { Shape, stone_shape }
 import ./wheel { Radius, Wheel, spoke_angle, spoke_count }
 
 // Takes the radius in pixels at each angle.
@@ -108,4 +109,24 @@ pub fn tangle(seed: u32) -> List<Point> {
   path.closed(scribble(seed).map(point => {
     Point { x: (point.x / step).round(), y: (point.y / step).round() } * step
   }))
+}
+
+// A stone that runs along the board's edges, or within 8 pixels of them.
+pub fn filling_the_board(edit rng: random.Rng) -> Shape {
+  half = 200 - rng.below(2) * rng.below(9)
+  corners = box_stroke(-half, -half, half, half)[..4]
+  stone_shape(corners, Point.toward(tau * rng.float()) * (60.0 * rng.float()))
+}
+
+// A closed stroke with straight sides. It starts on the board, away from its middle, and runs out
+// past its edge, to about 300 from its middle and up to `overshoot` more.
+pub fn past_the_edge(edit rng: random.Rng, overshoot: F64) -> List<Point> {
+  outward = Point.toward(tau * rng.float())
+  start = outward * (100.0 + 80.0 * rng.float())
+  far = List.filled_by(2 + rng.below(3), i => {
+    way = outward.turned(0.25 * (F64(i) + 0.5 * rng.float()) - 0.5)
+    start + way * (300.0 - start.length() + overshoot * rng.float().powi(2))
+  })
+
+  path.closed(([start] + far).map(point => Point { x: point.x.round(), y: point.y.round() }))
 }

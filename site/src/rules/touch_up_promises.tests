@@ -5,9 +5,10 @@ import ./design { Design, door_of }
 import ./door { Door }
 import ./link
 import ./path
+import ./plain_search { expect_cut_away }
 import ./point { Point }
 import ./presets { Preset }
-import ./samples { box_stroke, circle_stroke, scribble, tangle }
+import ./samples { box_stroke, circle_stroke, filling_the_board, past_the_edge, scribble, tangle }
 import ./shape { Shape, is_within_board, on_board, stone_shape }
 import ./strokes { loop_from, stone_from }
 import ./touch_up { Refusal, TouchUp, drawn_in_copies, touched_up }
@@ -193,6 +194,16 @@ fn expect_like_model(seed: u32) {
     expect_touched_rightly(door, after, touch_up, loops)
     door = after
   }
+}
+
+// A pointer can be far off the board, on a wide screen. Such a long loop has rounder corners.
+test "Remove takes all that its loop covers, however far off the board that goes" (seed: u32) {
+  set_time_limit(240s)
+  var rng = random.new(seed)
+  (door, copies) = (door_of(filling_the_board(edit rng)), Repeats(max(1, rng.below(12) - 3)))
+  stroke = past_the_edge(edit rng, 20_000.0)
+  after = door_of(touched_up(door, :remove, stroke, copies))
+  expect_cut_away(door.outline, after.outline, stroke, door.axle, copies, 4.0)
 }
 
 // A wheel with repeats would hide a lopsided outline, so the outline is looked at too.
