@@ -83,6 +83,8 @@ figures, the messages and the controls.
 
 - Each stroke is closed and smoothed as a stone's is, into a loop that covers all within its outer
   boundary. The loop needs no room for an axle. Its copies act together, as one step to undo.
+- Remove follows the pointer off the board, and takes all that its loop covers, right to the board's
+  edge. A stroke with Draw or Add is held 8 cm inside that edge.
 - Draw with 2 or more copies makes a stone of all that they cover or surround, with its axle at the
   board's middle. Add joins all that they cover to the stone, and Remove takes it away.
 - The stone is then the piece that holds the axle, with any hollow that it wholly surrounds filled

@@ -2,6 +2,7 @@
 import widgets/toasts
 import ./rules/chalk { Color }
 import ./rules/point { Point }
+import ./rules/shape { on_board }
 import ./rules/strokes
 import ./rules/touch_up { Refusal, drawn_in_copies, touched_up }
 import ./tools { Tool }
@@ -19,11 +20,20 @@ pub type Gesture = outline | ground | axle(from: Point) | chalk(color: Color, fr
 // Only the pointer that began a gesture can go on with it, so a second finger does nothing.
 data Hold { pointer: Int, gesture: Gesture, trail: List<Point>, is_tap: Bool = true }
 
+// Where the pointer counts as being. On the stone's board, that's a little way inside the edges,
+// except for a Remove, which has to get past a stone that reaches them.
+fn Hold.aim(self, place: Point) -> Point {
+  is_free = @gesture == :ground or (@gesture == :outline and tools.tool == :remove)
+  if is_free { place } else { on_board(place) }
+}
+
+fn Hold.stroke(self) -> List<Point> { @trail.map(place => @aim(place)) }
+
 var hold: Hold? = none
 
 // What has been drawn so far, if this is the gesture that's under way.
 pub fn stroke_of(gesture: Gesture) -> List<Point> {
-  if @hold is some(held) and held.gesture == gesture and not held.is_tap { held.trail } else { [] }
+  if @hold is some(held) and held.gesture == gesture and not held.is_tap { held.stroke() } else { [] }
 }
 
 pub fn begin(event: PointerEvent, gesture: Gesture, at: Point) {
@@ -35,7 +45,7 @@ pub fn begin(event: PointerEvent, gesture: Gesture, at: Point) {
 pub fn move(event: PointerEvent, to: Point) {
   held = @hold else return
   if held.pointer != event.id { return }
-  shift = to - held.trail[0]
+  shift = held.aim(to) - held.aim(held.trail[0])
   if held.is_tap and shift.length() <= tap_distance { return }
   @hold = Hold { ..held, trail: held.trail + [to], is_tap: false }
   match held.gesture {
@@ -50,8 +60,8 @@ pub fn release(event: PointerEvent) {
   if held.pointer != event.id { return }
   match held.gesture {
     :outline if held.is_tap => stick_chalk(held.trail[0])
-    :outline => finish_outline(held.trail)
-    :ground => finish_ground(held.trail)
+    :outline => finish_outline(held.stroke())
+    :ground => finish_ground(held.stroke())
     :chalk(color, _) if held.is_tap => workshop.toggle_chalk(color)
     :axle(_) | :chalk(_, _) => workshop.keep_draft()
   }

@@ -58,12 +58,34 @@ pub fn bounds(points: [Point]) -> Bounds {
   box
 }
 
+pub fn Bounds.around(center: Point, reach: F64) -> Bounds {
+  Point { x, y } = center
+  Bounds { left: x - reach, right: x + reach, top: y - reach, bottom: y + reach }
+}
+
 pub fn Bounds.width(self) -> F64 { @right - @left }
 pub fn Bounds.height(self) -> F64 { @bottom - @top }
 
 // Takes the part of the way across, and the part of the way down.
 pub fn Bounds.at(self, across: F64, down: F64) -> Point {
   Point { x: @left + @width() * across, y: @top + @height() * down }
+}
+
+// Presses whatever lies outside a box flat against its sides. What's inside stays just as it was.
+pub fn cropped(path: [Point], box: Bounds) -> List<Point> {
+  var points: List<Point> = path[..min(path.size, 1)]
+  for edge in edges(path) {
+    (from, span) = (edge.from, edge.to - edge.from)
+    var crossings = ([box.left, box.right].map(x => (x - from.x) / span.x)
+      + [box.top, box.bottom].map(y => (y - from.y) / span.y)).filter(part => 0.0 < part < 1.0)
+    crossings.sort_with((a, b) => a < b)
+    points.extend(crossings.map(part => from.part_way_to(edge.to, part)))
+    points.push(edge.to)
+  }
+
+  points.map(point => {
+    Point { x: point.x.clamp(box.left, box.right), y: point.y.clamp(box.top, box.bottom) }
+  })
 }
 
 // How far a ray goes before it crosses this edge, if it does. `direction` has a length of 1.

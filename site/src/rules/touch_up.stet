@@ -3,7 +3,7 @@ import math { tau }
 import ./door { Door }
 import ./outline { Outline }
 import ./overlay { Overlay, Stretch }
-import ./path
+import ./path { Bounds }
 import ./point { Point }
 import ./seams
 import ./shape { Dot, Shape, Symmetry, dots_per_pixel, is_within_board }
@@ -18,6 +18,10 @@ pub type Refusal = no_room | off_board | no_change | too_intricate
 // An outline is symmetric if no turn moves it by more pixels than this. That's as far apart as two
 // lobes can be on a wheel that counts as symmetric.
 const symmetry_tolerance = 0.4
+
+// No stone is this far from its axle. A stroke is cropped here, so that however far off the board
+// it goes, its copies stay within what an overlay can work with.
+const stroke_reach = 560.0
 
 // The first copy is the line itself.
 pub fn copies_of(line: [Point], center: Point, copies: Repeats) -> List<List<Point>> {
@@ -56,7 +60,8 @@ pub fn touched_up(door: Door, touch_up: TouchUp, stroke: [Point], copies: Repeat
     touched.wheel.repeats >= copies
   }
 
-  (axle, corners) = (Dot.near(door.axle), loop_from(stroke))
+  axle = Dot.near(door.axle)
+  corners = loop_from(path.cropped(stroke, Bounds.around(door.axle, stroke_reach)))
   before = outline_of(overlaid(door.outline, [], axle).stone_alone())
   kept = shared_symmetry(before, door.axle, door.copies, copies)
   after = evenly(door.axle, kept, nudge => {

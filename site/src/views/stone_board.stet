@@ -12,14 +12,15 @@ import ./svg
 
 const grip_radius = 16.0
 
+// This is off the board if a drag has left it.
 fn place_of(event: PointerEvent) -> Point {
   across_and_down = Point { x: event.x / event.width, y: event.y / event.height }
-  on_board((across_and_down * 2.0 - Point { x: 1.0, y: 1.0 }) * board_reach)
+  (across_and_down * 2.0 - Point { x: 1.0, y: 1.0 }) * board_reach
 }
 
 // A press takes hold of the nearest piece, if there's one in reach, and otherwise starts a stroke.
 fn press(event: PointerEvent) {
-  (at, axle) = (place_of(event), workshop.door.axle)
+  (at, axle) = (on_board(place_of(event)), workshop.door.axle)
   var gesture = hand.Gesture.outline, nearest = grip_radius
   if at.distance_to(axle) <= nearest { (gesture, nearest) = (:axle(axle), at.distance_to(axle)) }
   for (color, held) in workshop.chalk_held {
@@ -27,7 +28,7 @@ fn press(event: PointerEvent) {
     if distance <= nearest { (gesture, nearest) = (:chalk(color, axle + held), distance) }
   }
 
-  hand.begin(event, gesture, at)
+  hand.begin(event, gesture, place_of(event))
 }
 
 // How far an arrow key moves a piece. It's none for any other key.
