@@ -206,6 +206,52 @@ test "Remove takes all that its loop covers, however far off the board that goes
   expect_cut_away(door.outline, after.outline, stroke, door.axle, copies, 4.0)
 }
 
+// The outline that a stroke leaves on a round stone, whose rim is 100 from the board's middle.
+fn outline_after(touch_up: TouchUp, stroke: [Point]) -> List<Point> {
+  door = door_of(stone_shape(circle_stroke(Point {}, 100.0), Point {}))
+  shape = touched_up(door, touch_up, stroke, 1) catch :no_change { return door.outline }
+  door_of(shape).outline
+}
+
+// Smoothing treats the corner where a loop starts a little differently from the rest.
+fn expect_same_effect(stroke: [Point], closed_loop: [Point], angle: F64) {
+  for touch_up in TouchUp.all {
+    [actual, expected] = [stroke, closed_loop].map(line => {
+      path.closed(outline_after(touch_up, line.map(point => point.turned(angle))))
+    }) else panic("not two outlines")
+
+    expect path.runs_along(actual, expected, 3.0) and path.runs_along(expected, actual, 3.0)
+  }
+}
+
+test "a stroke whose ends never meet is closed by a straight line, however near they pass" (
+  seed: u32,
+) {
+  set_time_limit(240s)
+  var rng = random.new(seed)
+
+  // Its sides are from 1 to 60 apart, and it points either into the stone or out of it.
+  (start, step) = [(60.0, 20.0), (140.0, -20.0)][rng.below(2)]
+  side =
+    List.filled_by(5, i => Point { x: 0.5 * F64(60.0).pow(rng.float()), y: start + step * F64(i) })
+  stroke = side + side[rng.below(2)..].reversed().map(point => Point { ..point, x: -point.x })
+  expect_same_effect(stroke, path.closed(stroke), tau * rng.float())
+}
+
+test "a stroke whose ends cross or touch loses its tails, at any angle" (seed: u32) {
+  set_time_limit(240s)
+  var rng = random.new(seed)
+  (knot, half) = (Point { y: 85.0 + 30.0 * rng.float() }, 5.0 + 40.0 * rng.float())
+  ahead = [-60.0, 60.0][rng.below(2)]
+  (left, right) = (knot + Point { x: -half, y: ahead }, knot + Point { x: half, y: ahead })
+
+  // Each tail carries its side on past the knot. The second may stop right on it.
+  start = knot.part_way_to(left, -0.2 - 0.3 * rng.float())
+  end = knot.part_way_to(right, -0.5 * rng.float() * F64(rng.below(2)))
+  stroke = [start, left, right, end]
+  expect_same_effect(stroke, [knot, left, right, knot], tau * rng.float())
+}
+
 // A wheel with repeats would hide a lopsided outline, so the outline is looked at too.
 fn expect_repeats(door: Door, copies: Int) {
   expect door.wheel.repeats >= copies
