@@ -81,8 +81,10 @@ figures, the messages and the controls.
 
 ## Touching up, and copies
 
-- Each stroke is closed and smoothed as a stone's is, into a loop that covers all within its outer
-  boundary. The loop needs no room for an axle. Its copies act together, as one step to undo.
+- Each stroke is closed and smoothed into a loop that covers all within its outer boundary. The loop
+  needs no room for an axle. Its copies act together, as one step to undo.
+- With Add and Remove, tails come off only where the stroke's two ends cross or touch each other.
+  Otherwise it keeps its whole length, and is closed by a straight line from its end to its start.
 - Remove follows the pointer off the board, and takes all that its loop covers, right to the board's
   edge. A stroke with Draw or Add is held 8 cm inside that edge.
 - Draw with 2 or more copies makes a stone of all that they cover or surround, with its axle at the
@@ -108,6 +110,9 @@ A stroke is refused, with a passing message that gives the first reason that app
 
 Where the ticket was silent:
 
+- A stroke's ends are its first and last quarters, and they touch if they're within 1/16 cm. If they
+  meet more than once, the shortest tails come off. Ends that cross and then come back to within
+  half of their widest gap are a lobe and not tails, so a figure eight needn't be quite closed.
 - Parts that meet at just a point are one piece, so a figure eight keeps its far lobe.
 - A Remove that covers the axle is refused for the axle's room, even if it would only make a hollow.
 - An outline that moves by less than 0.6 mm is as it was. A stroke that would only take away an
@@ -179,8 +184,9 @@ Where the ticket was silent:
   cm off a point. It takes more from an outline that's over 24 m long. Before that, a stroke is
   rounded to 1/16 cm to see where it touches itself, and a hollow that's open by any more than that
   isn't stone.
-- Where a stroke's two ends pass within 14 cm of each other, it's joined there, and the tails come
-  off with no violet. Ends that hook back or come together again are kept as a part of the outline.
+- With Draw, where a stroke's two ends pass within 14 cm of each other, it's joined there, and the
+  tails come off with no violet. Ends that hook back or come together again are kept as a part of
+  the outline.
 - An axle needs 10 cm of stone around it. A stone with less than 2 mm to spare may be refused.
 
 ## Limits

@@ -33,7 +33,11 @@ var hold: Hold? = none
 
 // What has been drawn so far, if this is the gesture that's under way.
 pub fn stroke_of(gesture: Gesture) -> List<Point> {
-  if @hold is some(held) and held.gesture == gesture and not held.is_tap { held.stroke() } else { [] }
+  if @hold is some(held) and held.gesture == gesture and not held.is_tap {
+    held.stroke()
+  } else {
+    []
+  }
 }
 
 pub fn begin(event: PointerEvent, gesture: Gesture, at: Point) {

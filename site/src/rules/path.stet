@@ -76,8 +76,10 @@ pub fn cropped(path: [Point], box: Bounds) -> List<Point> {
   var points: List<Point> = path[..min(path.size, 1)]
   for edge in edges(path) {
     (from, span) = (edge.from, edge.to - edge.from)
-    var crossings = ([box.left, box.right].map(x => (x - from.x) / span.x)
-      + [box.top, box.bottom].map(y => (y - from.y) / span.y)).filter(part => 0.0 < part < 1.0)
+    var crossings = (
+      [box.left, box.right].map(x => (x - from.x) / span.x)
+        + [box.top, box.bottom].map(y => (y - from.y) / span.y)
+    ).filter(part => 0.0 < part < 1.0)
     crossings.sort_with((a, b) => a < b)
     points.extend(crossings.map(part => from.part_way_to(edge.to, part)))
     points.push(edge.to)

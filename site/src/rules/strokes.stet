@@ -1,12 +1,13 @@
 // Turns what a hand drew into a shape.
 import ./boundary { outer_boundary }
 import ./outline { Outline }
-import ./path
+import ./path { Bounds }
 import ./point { Point }
 import ./shape { Shape, ground_shape, mounted_stone }
+import ./tails { without_tails }
 import ./wheel { Repeats, most_repeats }
 
-// A stroke that ends this near to an earlier part of itself was meant to join it there.
+// A new stone's stroke that ends this near to an earlier part of itself was meant to join it there.
 const joining_distance = 14.0
 
 // Two tails end at least this part of their combined length apart. They do if they cross at 40
@@ -28,8 +29,16 @@ pub fn stone_from(stroke: [Point]) -> Shape? {
 }
 
 // The corners of a stroke, once it's closed and smoothed.
-pub fn loop_from(stroke: [Point]) -> List<Point> {
-  var corners = smoothed(evened(enclosure_of(stroke)))
+pub fn loop_from(stroke: [Point]) -> List<Point> { smoothed_corners(enclosure_of(stroke)) }
+
+// The same for Add and Remove, which have their own rule for tails. Only what's in `box` is kept.
+pub fn touch_up_loop(stroke: [Point], box: Bounds) -> List<Point> {
+  line = path.cropped(path.closed(without_tails(stroke)), box)
+  smoothed_corners(outer_boundary(line) else evened(line))
+}
+
+fn smoothed_corners(loop_points: [Point]) -> List<Point> {
+  var corners = smoothed(evened(loop_points))
   _ = corners.pop()
   corners
 }

@@ -7,7 +7,7 @@ import ./path { Bounds }
 import ./point { Point }
 import ./seams
 import ./shape { Dot, Shape, Symmetry, dots_per_pixel, is_within_board }
-import ./strokes { loop_from }
+import ./strokes { loop_from, touch_up_loop }
 import ./wheel { Repeats }
 
 pub type TouchUp = add | remove
@@ -61,7 +61,7 @@ pub fn touched_up(door: Door, touch_up: TouchUp, stroke: [Point], copies: Repeat
   }
 
   axle = Dot.near(door.axle)
-  corners = loop_from(path.cropped(stroke, Bounds.around(door.axle, stroke_reach)))
+  corners = touch_up_loop(stroke, Bounds.around(door.axle, stroke_reach))
   before = outline_of(overlaid(door.outline, [], axle).stone_alone())
   kept = shared_symmetry(before, door.axle, door.copies, copies)
   after = evenly(door.axle, kept, nudge => {

@@ -10,7 +10,7 @@ import ./point { Point }
 import ./presets { Preset }
 import ./samples { box_stroke, circle_stroke, filling_the_board, past_the_edge, scribble, tangle }
 import ./shape { Shape, is_within_board, on_board, stone_shape }
-import ./strokes { loop_from, stone_from }
+import ./strokes { loop_from, stone_from, touch_up_loop }
 import ./touch_up { Refusal, TouchUp, drawn_in_copies, touched_up }
 import ./wheel { Repeats }
 
@@ -88,8 +88,7 @@ fn cover_of(outlines: [List<Point>]) -> Cover {
   Cover { least, most }
 }
 
-fn loops_of(stroke: [Point], center: Point, copies: Int) -> List<List<Point>> {
-  corners = loop_from(stroke)
+fn loops_of(corners: [Point], center: Point, copies: Int) -> List<List<Point>> {
   List.filled_by(copies, i => {
     corners.map(corner => center + (corner - center).turned(-tau * F64(i) / F64(copies)))
   })
@@ -184,7 +183,7 @@ fn expect_like_model(seed: u32) {
   for _ in 0..2 {
     (touch_up, copies) = (TouchUp.all[rng.below(2)], Repeats(max(1, rng.below(12) - 3)))
     stroke = any_stroke(edit rng, on_rim(edit rng, door))
-    loops = loops_of(stroke, door.axle, copies)
+    loops = loops_of(touch_up_loop(stroke, path.Bounds.around(Point {}, 200.0)), door.axle, copies)
     shape = touched_up(door, touch_up, stroke, copies) catch refusal {
       expect_refused_rightly(door, refusal, touch_up, loops)
       continue
@@ -201,7 +200,10 @@ test "Remove takes all that its loop covers, however far off the board that goes
   set_time_limit(240s)
   var rng = random.new(seed)
   (door, copies) = (door_of(filling_the_board(edit rng)), Repeats(max(1, rng.below(12) - 3)))
-  stroke = past_the_edge(edit rng, 20_000.0)
+  closed_stroke = past_the_edge(edit rng, 20_000.0)
+
+  // Half of the strokes are let go far away, and closed from there.
+  stroke = closed_stroke[..closed_stroke.size - rng.below(2)]
   after = door_of(touched_up(door, :remove, stroke, copies))
   expect_cut_away(door.outline, after.outline, stroke, door.axle, copies, 4.0)
 }
@@ -274,7 +276,7 @@ test "copies come out alike, though lines all but touch or a thorn is all but a 
 fn expect_copies_alike(seed: u32) {
   var rng = random.new(seed)
   (stroke, copies) = (tangle(seed), Repeats(2 + rng.below(7)))
-  cover = cover_of(loops_of(stroke, Point {}, copies))
+  cover = cover_of(loops_of(loop_from(stroke), Point {}, copies))
   shape = drawn_in_copies(stroke, copies) catch refusal {
     sure = filled_in(cover.least)
     match refusal {

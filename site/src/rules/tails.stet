@@ -1,0 +1,75 @@
+// Takes the tails off a touch-up's stroke. The sides of a spike or a notch may pass very close, so
+// unlike a new stone's, these only come off where the stroke's two ends cross or touch.
+import ./path { Edge }
+import ./point { Point }
+
+// Lines that are this close touch. It only allows for the rounding of a pointer's place.
+const touching_distance = 0.0625
+
+// A point that both ends pass through, and how far along each it is from its tip.
+data Knot { point: Point, from_start: F64, from_end: F64 }
+
+pub fn without_tails(stroke: [Point]) -> List<Point> {
+  (backward, length) = (stroke.reversed(), path.length(stroke))
+  knot = outermost_knot(stroke, backward, length / 4.0) else return stroke
+  first_tail = [stroke[0]] + path.corners_between(stroke, 0.0, knot.from_start) + [knot.point]
+  last_tail = [backward[0]] + path.corners_between(backward, 0.0, knot.from_end) + [knot.point]
+
+  // Ends that part and then come together again are a lobe, as in a figure eight.
+  widest = max(furthest(first_tail, last_tail), furthest(last_tail, first_tail))
+  if stroke[0].distance_to(backward[0]) <= widest / 2.0 { return stroke }
+  [knot.point]
+    + path.corners_between(stroke, knot.from_start, length - knot.from_end)
+    + [knot.point]
+}
+
+// The knot that leaves the shortest tails, if there's one that leaves neither longer than
+// `longest`.
+fn outermost_knot(forward: [Point], backward: [Point], longest: F64) -> Knot? {
+  var best: Knot? = none
+  last_edges = leading_edges(backward, longest)
+  for (edge, before) in leading_edges(forward, longest) {
+    for (other, after) in last_edges {
+      point = meeting(edge, other) else continue
+      (from_start, from_end) =
+        (before + edge.from.distance_to(point), after + other.from.distance_to(point))
+      if max(from_start, from_end) > longest { continue }
+      if best is some(knot) and knot.from_start + knot.from_end <= from_start + from_end {
+        continue
+      }
+
+      best = Knot { point, from_start, from_end }
+    }
+  }
+
+  best
+}
+
+// The edges that start within `length` along a line, each with how far along that is.
+fn leading_edges(line: [Point], length: F64) -> List<(Edge, F64)> {
+  var found = List<(Edge, F64)>(), along = 0.0
+  for edge in path.edges(line) {
+    if along > length { break }
+    found.push((edge, along))
+    along += edge.from.distance_to(edge.to)
+  }
+
+  found
+}
+
+// An edge's far end isn't tried for a touch, since the next edge starts there.
+fn meeting(edge: Edge, other: Edge) -> Point? {
+  if other.distance_to(edge.from) <= touching_distance { return edge.from }
+  if edge.distance_to(other.from) <= touching_distance { return other.from }
+  length = other.from.distance_to(other.to)
+  distance = try edge.hit(other.from, (other.to - other.from) / length)
+  if distance <= length { other.from.part_way_to(other.to, distance / length) } else { none }
+}
+
+// How far one line's corners stray from another line.
+fn furthest(line: [Point], other: [Point]) -> F64 {
+  walls = path.edges(other)
+  var found = 0.0
+  for point in line { found = max(found, path.clearance(walls, point)) }
+  found
+}
