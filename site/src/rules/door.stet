@@ -4,7 +4,7 @@ import ./ground { Ground }
 import ./outline { Outline }
 import ./point { Point }
 import ./runs { Run }
-import ./shape { Shape, ground_shape, to_points }
+import ./shape { Shape, ground_shape, remounted, to_points }
 import ./track { Track }
 import ./wheel { Repeats, Wheel }
 
@@ -54,6 +54,26 @@ pub fn Door.from_shape(shape: Shape) -> Door? {
     :worked(corners, axle, symmetry) =>
       from_stone(to_points(corners), axle.point(), symmetry.copies_about(axle))
     :ground(line, repeats) => from_ground(to_points(line), repeats)
+  }
+}
+
+// Moving the axle away and back never costs a door its repeats. By this lemma, a move to where the
+// axle is costs none. By the next, any number of moves on the way there makes no difference.
+pub proof fn keeps_repeats(shape: Shape) {
+  require shape.is_within_limits()
+  claim if Door.from_shape(shape) is some(door)
+      and remounted(shape, door.outline, door.axle) is some(back)
+      and Door.from_shape(back) is some(after) {
+    after.wheel.repeats >= door.wheel.repeats
+  }
+}
+
+pub proof fn detour_changes_nothing(shape: Shape, away: Point, axle: Point) {
+  require shape.is_within_limits()
+  claim if Door.from_shape(shape) is some(door)
+      and remounted(shape, door.outline, away) is some(moved)
+      and Door.from_shape(moved) is some(aside) {
+    remounted(moved, aside.outline, axle) == remounted(shape, door.outline, axle)
   }
 }
 
