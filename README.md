@@ -42,7 +42,8 @@ figures, the messages and the controls.
 | Rule | Proved | Only tested |
 |-|-|-|
 | The axle stays level, and the stone doesn't slip. | Wherever the door has rolled to, the track is exactly as far below the axle as the rim is. From one spoke to the next, the door moves forward in proportion to their mean length. It stands within 0.1 mm of where it was rolled to. This covers 1 km each way. | That the forward step has the right scale, that nothing slips between two spokes, and the angle that the stone is drawn at. |
-| One turn covers a whole number of repeats. | The track repeats, and one turn covers exactly the stone's number of repeats. Given a stone's spokes, that's the largest number, up to 8, at which every lobe is within 2 mm of the first. | That a symmetric outline gives spokes that are so alike. It doesn't always: see the bug in REVIEWS.md. |
+| One turn covers a whole number of repeats. | The track repeats, and one turn covers exactly the stone's number of repeats. Given a stone's spokes, that's the largest number, up to 8, at which every lobe is within 2 mm of the first. | That a symmetric outline gives spokes that are so alike. At a cliff it may not, unless the page has the stone's copies on record. |
+| Moving the axle away and back never costs a door its repeats. | After any number of moves, an axle that's put back just where it was gives at least the repeats that the door had. | That the move back is allowed, that a key or Balance lands on that very place, and that a door from ground gets its repeats back if an older link has its axle away. |
 | Drawn ground is sunk until its wheel closes. | The wheel has the repeats that were asked for, and a longest radius of exactly 1.70 m. The search for the depth stops just where its estimate of the turn first fits its goal. | That the estimate and the goal are right, and that the wheel's track is the ground that was drawn. |
 | A stone is all that its stroke encloses. | Nothing. | All of it. |
 | What an overhang hides is corrected, and shown in violet. | Of the edges that a spoke is found to cross, the nearest is taken. | Finding those edges, and all that's violet. |
@@ -162,6 +163,10 @@ Where the ticket was silent:
 - A stone keeps just what its axle can see, so hidden parts are cut away. Where drawn ground doubles
   back, the hollow is filled in.
 - A stone's repeats come from its symmetry, so most that are drawn with 1 copy have 1.
+- A door made from ground becomes a stone when its axle is moved, and it and its link keep a record
+  of its repeats. It has at least that many whenever the axle is back on its very center. An older
+  link has no such record, so it opens as it did, and the repeats are read from its outline when its
+  axle is next moved.
 - Only the proportions of drawn ground matter. Its wheel always has a longest radius of 1.70 m,
   where a pixel of the stone's board is a centimeter.
 - If no depth closes the wheel without the bumps striking the axle, they're flattened, and the page

@@ -49,12 +49,7 @@ pub fn balanced(shape: Shape, door: Door) -> Shape {
 
   // Rounding the dots again moves none, so the new door's wheel is the one that was tried.
   proof rounds_to_itself(axle)
-  proof if shape is :stone(corners, _) { round_to_themselves(corners) }
-  prove match shape {
-    :worked(corners, _, symmetry) => identical(moved, Shape.worked(corners, axle, symmetry))
-    else => identical(moved, Shape.stone(door.outline.map(Dot.near), axle))
-  }
-
+  proof if shape is :stone(corners, _) | :worked(corners, _, _) { round_to_themselves(corners) }
   prove if Door.from_shape(moved) is some(after) {
     identical(
       blank.outline.carve(axle.point(), blank.symmetry.copies_about(axle)),
@@ -70,13 +65,7 @@ pub fn balanced(shape: Shape, door: Door) -> Shape {
 type Blank { outline: Outline, symmetry: Symmetry }
 
 fn Blank.new(shape: Shape, door: Door) -> Blank {
-  match shape {
-    :worked(corners, _, symmetry) => Blank { outline: Outline(to_points(corners)), symmetry }
-    :stone(_, _) | :ground(_, _) => Blank {
-      outline: Outline(to_points(door.outline.map(Dot.near))),
-      symmetry: Symmetry { center: Dot { x: 0, y: 0 }, copies: 1 },
-    }
-  }
+  Blank { outline: Outline(to_points(door.outline.map(Dot.near))), symmetry: shape.symmetry() }
 }
 
 // The stone that's carved about an axle. `lean` leads from there to its center of gravity.

@@ -4,7 +4,9 @@ import ./ground { Ground }
 import ./outline { Outline }
 import ./point { Point }
 import ./runs { Run }
-import ./shape { Shape, ground_shape, remounted, to_points }
+import ./shape {
+  Dot, Shape, ground_shape, remounted, round_to_themselves, rounds_to_itself, to_points,
+}
 import ./track { Track }
 import ./wheel { Repeats, Wheel }
 
@@ -39,7 +41,7 @@ pub fn Door.from_shape(shape: Shape) -> Door? {
   }
 
   claim if result is some(door) and shape is :ground(_, repeats) {
-    door.wheel.repeats == repeats and door.wheel.reach() == 170.0
+    door.wheel.repeats == repeats and door.wheel.reach() == 170.0 and identical(door.axle, Point {})
   }
 
   claim if result is some(door) and shape is :worked(corners, axle, symmetry) {
@@ -60,21 +62,29 @@ pub fn Door.from_shape(shape: Shape) -> Door? {
 // Moving the axle away and back never costs a door its repeats. By this lemma, a move to where the
 // axle is costs none. By the next, any number of moves on the way there makes no difference.
 pub proof fn keeps_repeats(shape: Shape) {
-  require shape.is_within_limits()
   claim if Door.from_shape(shape) is some(door)
       and remounted(shape, door.outline, door.axle) is some(back)
       and Door.from_shape(back) is some(after) {
     after.wheel.repeats >= door.wheel.repeats
   }
+
+  if shape is :stone(corners, axle) | :worked(corners, axle, _) {
+    round_to_themselves(corners)
+    rounds_to_itself(axle)
+  }
+
+  prove Dot.near(Point {}) == Dot { x: 0, y: 0 }
 }
 
 pub proof fn detour_changes_nothing(shape: Shape, away: Point, axle: Point) {
-  require shape.is_within_limits()
   claim if Door.from_shape(shape) is some(door)
       and remounted(shape, door.outline, away) is some(moved)
       and Door.from_shape(moved) is some(aside) {
     remounted(moved, aside.outline, axle) == remounted(shape, door.outline, axle)
   }
+
+  if shape is :stone(corners, _) | :worked(corners, _, _) { round_to_themselves(corners) }
+  if Door.from_shape(shape) is some(door) { round_to_themselves(door.outline.map(Dot.near)) }
 }
 
 fn from_stone(corners: [Point], axle: Point, copies: Repeats) -> Door? {

@@ -2,7 +2,7 @@
 import ./outline { Outline }
 import ./path
 import ./point { Point }
-import ./wheel { Repeats }
+import ./wheel { Radius, Repeats, Wheel, grains_per_pixel, spoke_count }
 
 pub const dots_per_pixel = 50.0
 const ground_size = 1000.0
@@ -51,7 +51,8 @@ pub fn Symmetry.copies_about(self, axle: Dot) -> Repeats {
   if axle == @center { @copies } else { 1 }
 }
 
-// A worked stone is one that was touched up, or drawn in copies.
+// A worked stone is one that was touched up or drawn in copies, or a door from ground whose axle
+// was moved.
 pub type Shape =
   | stone(corners: List<Dot>, axle: Dot)
   | ground(line: List<Dot>, repeats: Repeats)
@@ -89,14 +90,40 @@ pub fn mounted_stone(corners: [Point], axle: Point) -> Shape? {
   if has_room and shape.is_within_limits() { shape } else { none }
 }
 
-// A worked stone keeps its symmetry, which counts again if the axle comes back to its center.
+// Takes a shape and its door's outline, and moves the axle. The stone keeps the shape's symmetry,
+// which counts again if the axle comes back to its center.
 pub fn remounted(shape: Shape, outline: [Point], axle: Point) -> Shape? {
-  proved require shape.is_within_limits()
   claim if result is some(moved) { moved.is_within_limits() }
 
-  :worked(corners, _, symmetry) = shape else return mounted_stone(outline, axle)
-  if not Outline(to_points(corners)).holds_axle(Dot.near(axle).point()) { return none }
-  :worked(corners, Dot.near(axle), symmetry)
+  (corners, dot, symmetry) = (outline.map(Dot.near), Dot.near(axle), shape.symmetry())
+  is_plain = shape is :stone(_, _) and symmetry.copies == 1
+  moved: Shape = if is_plain { :stone(corners, dot) } else { :worked(corners, dot, symmetry) }
+  has_room = Outline(to_points(corners)).holds_axle(dot.point())
+  if has_room and moved.is_within_limits() { moved } else { none }
+}
+
+pub fn Shape.symmetry(self) -> Symmetry {
+  middle = Dot { x: 0, y: 0 }
+  match self {
+    :stone(corners, _) => Symmetry { center: middle, copies: lost_repeats(corners) }
+    :ground(_, repeats) => Symmetry { center: middle, copies: repeats }
+    :worked(_, _, symmetry) => symmetry
+  }
+}
+
+// An older link may hold a door from ground as a plain stone, whose corners are the tips of that
+// door's spokes. This gives their repeats if carving the stone again would lose them, and else 1.
+fn lost_repeats(corners: [Dot]) -> Repeats {
+  if corners.size != spoke_count { return 1 }
+  var spokes = List<Radius>()
+  for corner in corners {
+    grains = (corner.point().length() * grains_per_pixel).round().to_int_clamped()
+    spokes.push(Radius.of(grains) else return 1)
+  }
+
+  repeats = Wheel.with_spokes(spokes).repeats
+  carved = Outline(to_points(corners)).carve(Point {}) else return 1
+  if repeats > carved.repeats { repeats } else { 1 }
 }
 
 // Only the ground's proportions matter, so it's centered and scaled to use the range of a Dot.
