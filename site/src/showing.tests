@@ -1,0 +1,52 @@
+// "Show me", when the scene is out of view.
+import test_tabs { BrowserTab, css, open_tab, wait }
+
+with test_tabs
+
+fn open_at(width: Int, height: Int, preset: Str) -> BrowserTab {
+  tab = open_tab("/")
+  tab.set_frame_rate(1)
+  tab.resize(width, height)
+  tab.click(preset)
+  tab
+}
+
+// Scrolls as near as the page goes to having the button's middle this far down the window.
+fn scroll_button_to(tab: BrowserTab, y: F64) {
+  tab.focus("Show me")
+  button = tab.bounding_box("Show me")
+  tab.scroll_by("Show me", 0.0, button.y + button.height / 2.0 - y)
+  wait(1s)
+}
+
+// A window scrolls by whole pixels.
+fn is_in_view(tab: BrowserTab, selector: Str, width: Int, height: Int) -> Bool {
+  box = tab.bounding_box(css(selector))
+  box.x >= 0.0
+    and box.x + box.width <= F64(width)
+    and box.y > -1.0
+    and box.y + box.height < F64(height + 1)
+}
+
+fn expect_shown(tab: BrowserTab, width: Int, height: Int) {
+  expect is_in_view(tab, "#scene", width, height) and is_in_view(tab, ".lens .glass", width, height)
+  expect tab.is_focused("Show me")
+}
+
+test "Show me brings the scene and its magnifier into view" {
+  set_time_limit(120s)
+  (width, height) = each((390, 740), (844, 390), (1366, 650))
+  tab = open_at(width, height, "Triangle")
+  scroll_button_to(tab, F64(height) / 2.0)
+  expect not is_in_view(tab, "#scene", width, height)
+  tab.click("Show me")
+  expect_shown(tab, width, height)
+}
+
+test "the page stays still if the scene is in view" {
+  tab = open_at(1400, 900, "Triangle")
+  before = tab.bounding_box(css("#scene"))
+  tab.click("Show me")
+  expect_shown(tab, 1400, 900)
+  expect tab.bounding_box(css("#scene")) == before and tab.bounding_box(css(".page")).y == 0.0
+}
