@@ -1,4 +1,5 @@
 // "Show me", when the scene is out of view.
+import random
 import test_tabs { BrowserTab, css, open_tab, wait }
 
 with test_tabs
@@ -49,4 +50,21 @@ test "the page stays still if the scene is in view" {
   tab.click("Show me")
   expect_shown(tab, 1400, 900)
   expect tab.bounding_box(css("#scene")) == before and tab.bounding_box(css(".page")).y == 0.0
+}
+
+// The scene is tallest for its window where that's wide and short, as on a phone that's on its
+// side.
+test "in any window, the scene ends up in view, and only moves if it has to" {
+  set_time_limit(120s)
+  (width, height) = (each(320, 568, 639, 895, 1280, 2560), each(300, 900))
+  var rng = random.new(width + height)
+  tab = open_at(width, height, ["Triangle", "Moon"][rng.below(2)])
+  for _ in 0..2 {
+    scroll_button_to(tab, F64(30 + rng.below(height - 60)))
+    (before, was_in_view) =
+      (tab.bounding_box(css("#scene")), is_in_view(tab, "#scene", width, height))
+    tab.press("enter")
+    expect_shown(tab, width, height)
+    if was_in_view { expect tab.bounding_box(css("#scene")) == before }
+  }
 }
