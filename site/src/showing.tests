@@ -20,13 +20,12 @@ fn scroll_button_to(tab: BrowserTab, y: F64) {
   wait(1s)
 }
 
-// A window scrolls by whole pixels.
 fn is_in_view(tab: BrowserTab, selector: Str, width: Int, height: Int) -> Bool {
   box = tab.bounding_box(css(selector))
   box.x >= 0.0
     and box.x + box.width <= F64(width)
-    and box.y > -1.0
-    and box.y + box.height < F64(height + 1)
+    and box.y >= 0.0
+    and box.y + box.height <= F64(height)
 }
 
 fn expect_shown(tab: BrowserTab, width: Int, height: Int) {
@@ -67,4 +66,14 @@ test "in any window, the scene ends up in view, and only moves if it has to" {
     expect_shown(tab, width, height)
     if was_in_view { expect tab.bounding_box(css("#scene")) == before }
   }
+}
+
+test "the page stays still if the scene is only just in view" {
+  tab = open_at(1366, 900, "Triangle")
+  tab.focus("Show me")
+  tab.scroll_by("Show me", 0.0, tab.bounding_box(css("#scene")).y.floor())
+  wait(1s)
+  before = tab.bounding_box(css("#scene"))
+  tab.press("enter")
+  expect 0.0 <= before.y < 1.0 and tab.bounding_box(css("#scene")) == before
 }

@@ -18,6 +18,11 @@ pub view Findings() {
   </div>
 }
 
+fn show_dig(openness: F64) {
+  rolling.stop_at(openness)
+  Window.scroll_into_view("scene")
+}
+
 view Digs() {
   if journey.worst_dig(workshop.door) is some(openness) {
     <p class="note digs">
@@ -27,7 +32,7 @@ view Digs() {
       </span>
     </p>
     <div class="row remedies">
-      <button class="small" on.click={rolling.stop_at(openness)}>"Show me"</button>
+      <button class="small" on.click={show_dig(openness)}>"Show me"</button>
       <button class="small" on.click={workshop.chisel()}>"Chisel it clear"</button>
     </div>
   } else {

@@ -22,6 +22,9 @@ const drawn_reach = 108.0
 // A phone shows part of the scene, and follows the door.
 live shown_width = if screen.is_narrow { 520.0 } else { right - left }
 
+// As a percentage of the window's height. Any wider, and the scene couldn't all be in view at once.
+live widest = 99.0 * @shown_width / (bottom - top)
+
 live scale = drawn_reach / workshop.door.wheel.reach()
 live from = left / @scale
 live to = right / @scale
@@ -41,6 +44,7 @@ pub view Scene() {
   <svg
     id="scene"
     viewBox="{@shown_left.round_to(2)} {top} {@shown_width} {bottom - top}"
+    style.max-width="{@widest}svh"
     role="img"
     aria-label="The door, on its track outside a cave"
     on.pointerdown={if event.button == 0 { @pushing_pointer = event.id }}
