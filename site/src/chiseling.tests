@@ -1,6 +1,11 @@
 // What the page says of how much the chisel took.
-import test_tabs { css, wait }
+import test_tabs { BrowserTab, css, open_tab, wait }
 import ./reading { corners, drag_axle, draw, open_bare }
+import ./rules/design { Design, door_of }
+import ./rules/link
+import ./rules/path
+import ./rules/samples { scribble }
+import ./rules/strokes { stone_from }
 
 with test_tabs
 
@@ -33,4 +38,28 @@ test "a thin spike is less than 1% of its stone" {
   draw(tab, "#stone-board", [(-4, -110), (0, -170), (4, -110)])
   tab.click("Chisel it clear")
   expect tab.is_visible("Chiseled away less than 1% of the stone.")
+}
+
+// From the upright strips between the drawn stone's edges and the level of its axle.
+fn area_shown(tab: BrowserTab) -> F64 {
+  var area = 0.0
+  for edge in path.edges(path.closed(corners(tab, stone))) {
+    area += (edge.to.x - edge.from.x) * (edge.from.y + edge.to.y) / 2.0
+  }
+
+  area.abs()
+}
+
+// Nearly all of these have violet parts, which mustn't count.
+test "after any cure, the page says how much of the stone that it showed is gone" {
+  set_time_limit(120s)
+  shape = stone_from(scribble(u32(each(1..=24)))) else return
+  if door_of(shape).digs.is_empty() { return }
+  tab = open_tab("/#{link.write(Design.first().with_shape(shape))}")
+  tab.set_frame_rate(1)
+  before = area_shown(tab)
+  tab.click("Chisel it clear")
+  percent = (100.0 * (before - area_shown(tab)) / before).round().to_int_clamped()
+  amount = if percent < 1 { "less than 1" } else { "{percent}" }
+  expect tab.is_visible("Chiseled away {amount}% of the stone.") and tab.count(css(".toast")) == 1
 }
