@@ -25,7 +25,9 @@ It's written in Stet, whose pages are experimental. It has only been tried in Ch
 - **Roll the door** with the button or the slider, or push it.
 - **Violet** is what was corrected, and a **red flag** is a dig. "Show me" magnifies the thickest
   overlap, and scrolls the scene wholly into view if it isn't. The scene is never taller than the
-  window. "Chisel it clear" trims the stone until there are no digs.
+  window. "Chisel it clear" trims the stone until there are no digs, and a passing message says how
+  much that took. It goes by the area of the stone that rolls, without its violet parts, to the
+  nearest whole percent, and says "less than 1%" in place of 0.
 - The design is kept in the page's address, a fifth of a second after its last change, so **Copy
   link** shares it. **Cutting plan** downloads the stone and its track as an SVG, with any digs
   flagged.

@@ -80,8 +80,12 @@ pub fn chisel() {
     kind: :warning,
   )
 
+  area_before = @door.wheel.area()
   change(@design.reshaped(cured))
   rolling.replay()
+  percent = (100.0 * (1.0 - @door.wheel.area() / area_before)).round().to_int_clamped()
+  amount = if percent < 1 { "less than 1%" } else { "{percent}%" }
+  toasts.show("Chiseled away {amount} of the stone.")
 }
 
 pub fn balance_stone() {

@@ -125,7 +125,14 @@ pub fn Wheel.tip(self, spoke: Int) -> Point {
 
 pub fn Wheel.rim(self) -> List<Point> { List.filled_by(spoke_count, spoke => @tip(spoke)) }
 
-// Measured from the axle. The stone is a fan of triangles, one between each spoke and the next.
+// In square pixels. The stone is a fan of triangles, one between each spoke and the next.
+pub fn Wheel.area(self) -> F64 {
+  var total = 0.0
+  for spoke in 0..spoke_count { total += @tip(spoke + 1).cross(@tip(spoke)) / 2.0 }
+  total
+}
+
+// Measured from the axle, by weighing each of those triangles.
 pub fn Wheel.center_of_gravity(self) -> Point {
   var moment = Point {}, weight = 0.0, from = @tip(0)
   for spoke in 1..=spoke_count {

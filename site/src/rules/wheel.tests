@@ -29,6 +29,8 @@ test "an ellipse's center of gravity is halfway between its ends, and a polygon'
   expect polygon(each(3..=8)).center_of_gravity().length() < 1e-9
 }
 
+expect polygon(4).area().is_near(200.0 * 200.0, 1.0)
+
 test "the center of gravity is where weighing the rim in strips puts it" (seed: u32) {
   wheel = jagged(seed)
   expect wheel.center_of_gravity().distance_to(weighed_in_strips(wheel.rim())) < 1e-6
