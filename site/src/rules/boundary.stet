@@ -1,7 +1,7 @@
 // Finds the outer boundary of a loop that crosses or touches itself, by walking round it with one
 // hand on the outside.
 import math { pi }
-import ./path { Bounds, Edge }
+import ./path { Edge }
 import ./point { Point }
 
 // Corners are rounded to this part of a pixel. On the stone's board, the products below are then
@@ -67,7 +67,7 @@ fn next_ways(place: Place, edges: [Edge]) -> List<Place> {
   var ways = List<Place>(), stop = Place { edge: place.edge, along: 1.0 }
   box = path.bounds([place.edge.from, place.edge.to])
   for other in edges {
-    if is_clear_of(box, other) { continue }
+    if box.is_clear_of(other) { continue }
     (here, way) = meeting(place.edge, other) else continue
     if here.part() <= place.part() or here.part() > stop.part() { continue }
     if here.part() < stop.part() { ways.clear() }
@@ -77,14 +77,6 @@ fn next_ways(place: Place, edges: [Edge]) -> List<Place> {
 
   if stop.part() < 1.0 { ways.extend([stop, stop.turned_back()]) }
   ways
-}
-
-// Nearly every edge is ruled out by this, which is much quicker than looking for a meeting.
-fn is_clear_of(box: Bounds, edge: Edge) -> Bool {
-  (edge.from.x < box.left and edge.to.x < box.left)
-    or (edge.from.x > box.right and edge.to.x > box.right)
-    or (edge.from.y < box.top and edge.to.y < box.top)
-    or (edge.from.y > box.bottom and edge.to.y > box.bottom)
 }
 
 // Where `other` leads off from the line of `edge`, as a place on each. One that runs along that

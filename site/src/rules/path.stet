@@ -71,6 +71,14 @@ pub fn Bounds.at(self, across: F64, down: F64) -> Point {
   Point { x: @left + @width() * across, y: @top + @height() * down }
 }
 
+// Whether an edge is wholly to one side. That rules out most, far quicker than seeking a meeting.
+pub fn Bounds.is_clear_of(self, edge: Edge) -> Bool {
+  (edge.from.x < @left and edge.to.x < @left)
+    or (edge.from.x > @right and edge.to.x > @right)
+    or (edge.from.y < @top and edge.to.y < @top)
+    or (edge.from.y > @bottom and edge.to.y > @bottom)
+}
+
 // Presses whatever lies outside a box flat against its sides. What's inside stays just as it was.
 pub fn cropped(path: [Point], box: Bounds) -> List<Point> {
   var points: List<Point> = path[..min(path.size, 1)]

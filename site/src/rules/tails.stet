@@ -1,6 +1,6 @@
 // Takes the tails off a touch-up's stroke. The sides of a spike or a notch may pass very close, so
 // unlike a new stone's, these only come off where the stroke's two ends cross or touch.
-import ./path { Edge }
+import ./path { Bounds, Edge }
 import ./point { Point }
 
 // Lines that are this close touch. It only allows for the rounding of a pointer's place.
@@ -29,7 +29,9 @@ fn outermost_knot(forward: [Point], backward: [Point], longest: F64) -> Knot? {
   var best: Knot? = none
   last_edges = leading_edges(backward, longest)
   for (edge, before) in leading_edges(forward, longest) {
+    nearby = Bounds.around(edge.from, edge.from.distance_to(edge.to) + touching_distance)
     for (other, after) in last_edges {
+      if nearby.is_clear_of(other) { continue }
       point = meeting(edge, other) else continue
       (from_start, from_end) =
         (before + edge.from.distance_to(point), after + other.from.distance_to(point))
