@@ -51,8 +51,9 @@ figures, the messages and the controls.
 | A stone is all that its stroke encloses. | Nothing. | All of it. |
 | What an overhang hides is corrected, and shown in violet. | Of the edges that a spoke is found to cross, the nearest is taken. | Finding those edges, and all that's violet. |
 | Any place where the stone would dig in is flagged. | A door's digs are never left over from another door. Joining dug points into stretches drops none and adds none. | Finding the digs. |
-| Chiseling only takes stone away. | The result is **checked on every call**, and it's proved that none is used unless it passes: no digs are found, it has the same axle and no fewer repeats, and no spoke is more than 3 mm longer. | That a cure is found. Nothing limits how much comes off, which can be more than half of the stone. |
+| Chiseling only takes stone away. | The result is **checked on every call**, and it's proved that none is used unless it passes: no digs are found, it has the same axle and no fewer repeats, and no spoke is more than 3 mm longer. | That a cure is found. Nothing limits how much comes off, which can be more than half of the stone. The message that says how much is only tested too. |
 | A touch-up changes only what was drawn over. | The axle stays where it was, to the nearest 0.2 mm. On the same axle, so does every chalk. | All about the outline. |
+| Remove leaves no stone inside its loop, anywhere on the board, apart from rounded corners and filled hollows. | Nothing. | All of it. |
 | N copies give at least N repeats. | A stone that's drawn with N copies has at least N repeats, and its axle at the board's middle. If the page has a stone on record as N copies round its axle, or a multiple of N, it has at least N repeats after a touch-up with N. | That the page keeps that record, that it sees the symmetry of any other stone, such as a preset, and that the outline's copies are alike. |
 | Balance centers the weight, and keeps the outline. | Whenever it moves the axle, the new stone's center of gravity, as the page works it out, is within 0.5 cm of the axle. The outline is the same, though that of a door made from ground is rounded to 0.2 mm. An axle that's within 0.1 cm isn't moved. | Working out that center, and that a second press leaves the axle there. Violet parts aren't weighed, and Balance may turn more of the outline violet. |
 | A link gives back its design. | The link to any door that the page shows opens as that same design. A link that opens makes a door. | That the address is kept up to date, and that a link that's cut short is refused. A stone is **checked** as it's made, and refused if it wouldn't fit a link. |
@@ -69,11 +70,17 @@ figures, the messages and the controls.
   cliffs. Each overlap deeper than 1/170 of the longest radius has to be flagged, and a sample of
   the flagged points have to be inside the stone at some moment.
 - **The chisel** has to cure generated stones. That it takes off little is tested only on the
-  Triangle and on one thorn. If it found no cure, the page would say so and keep the stone, but no
-  test has found such a stone.
+  Triangle and on one thorn. Its message has to match the area that the drawn stone lost, on
+  scribbles. If it found no cure, the page would say so and keep the stone, but no test has found
+  such a stone.
 - **Touch-ups** have to match a model exactly on squared paper, and on 4 cm tiles for generated
   doors. Add may lose and Remove may gain no corner by 1 mm, every edge has to lie on the old outline
   or a loop, and an edge that's cut 289 times has to stay within 1 mm.
+- **Remove** may leave no edge 4 cm inside its stroke, on stones that fill the board and loops that go
+  up to 200 m past it. **Open strokes** have to do what the plain closed loop does, to within 3 cm.
+- **Doors from generated ground** have to get their repeats back, by a move and by Balance, from a
+  new link and from an older one.
+- **Show me** is pressed in Chromium, in windows from 320 to 2,560 wide and 300 to 900 high.
 - **The center of gravity** is compared with weighing the stone in strips. Balance may only refuse a
   generated stone if it balances nowhere on a grid of 3,600 places.
 - **Links** have to hold whatever is drawn with Draw and 1 copy, and 30 small touch-ups of each preset.
@@ -117,6 +124,7 @@ Where the ticket was silent:
 - A stroke's ends are its first and last quarters, and they touch if they're within 1/16 cm. If they
   meet more than once, the shortest tails come off. Ends that cross and then come back to within
   half of their widest gap are a lobe and not tails, so a figure eight needn't be quite closed.
+- A Remove's stroke is cropped 5.6 m each way from the axle, which no stone reaches.
 - Parts that meet at just a point are one piece, so a figure eight keeps its far lobe.
 - A Remove that covers the axle is refused for the axle's room, even if it would only make a hollow.
 - An outline that moves by less than 0.6 mm is as it was. A stroke that would only take away an
@@ -207,6 +215,9 @@ Where the ticket was silent:
   everything else.
 - **Links have no checksum.** One that's cut short is refused, but a changed character may open
   another design, as it did at 33 of the 118 in one link to the square.
+- **Balance can miss a place** that only just has room for the axle.
+- **A plan that's wider than its paper** may print smaller than 1:40.
+- **A forged link** with thousands of crossing edges can stall the page at its first touch-up.
 - **An intricate stone is slow.** In Chromium, an ordinary touch-up takes under a tenth of a second.
   At 4,300 corners it takes a second, and each move of the axle up to 0.7. Balance takes about a
   tenth of a second on an ordinary stone, and a third to refuse one. At 5,000 corners it takes about
@@ -215,7 +226,7 @@ Where the ticket was silent:
 ## The code
 
 - site/src/rules/ has the geometry, with no vars or views. Start with wheel.stet and track.stet.
-  touch_up.stet has Add, Remove and Copies, on top of overlay.stet and seams.stet.
+  touch_up.stet has Add, Remove and Copies, on top of tails.stet, overlay.stet and seams.stet.
   balance.stet has the search for where a stone balances.
   The tests share the stones in samples.tests, and the slow searches in plain_search.tests and
   flood.tests.
