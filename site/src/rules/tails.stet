@@ -59,13 +59,15 @@ fn leading_edges(line: [Point], length: F64) -> List<(Edge, F64)> {
   found
 }
 
-// An edge's far end isn't tried for a touch, since the next edge starts there.
+// Where two edges cross, or else where one starts on the other. The next edge tries its far end.
 fn meeting(edge: Edge, other: Edge) -> Point? {
-  if other.distance_to(edge.from) <= touching_distance { return edge.from }
-  if edge.distance_to(other.from) <= touching_distance { return other.from }
   length = other.from.distance_to(other.to)
-  distance = try edge.hit(other.from, (other.to - other.from) / length)
-  if distance <= length { other.from.part_way_to(other.to, distance / length) } else { none }
+  if edge.hit(other.from, (other.to - other.from) / length) is some(along) and along <= length {
+    return other.from.part_way_to(other.to, along / length)
+  }
+
+  if other.distance_to(edge.from) <= touching_distance { return edge.from }
+  if edge.distance_to(other.from) <= touching_distance { other.from } else { none }
 }
 
 // How far one line's corners stray from another line.

@@ -242,6 +242,14 @@ test "a stroke whose ends never meet is closed by a straight line, however near 
 
 test "a stroke whose ends cross or touch loses its tails, at any angle" (seed: u32) {
   set_time_limit(240s)
+  expect_tails_lost(seed)
+}
+
+test "a tail of a millimeter comes off too, so a loop that's just off the stone isn't added" {
+  expect_tails_lost(2_615_039_869)
+}
+
+fn expect_tails_lost(seed: u32) {
   var rng = random.new(seed)
   (knot, half) = (Point { y: 85.0 + 30.0 * rng.float() }, 5.0 + 40.0 * rng.float())
   ahead = [-60.0, 60.0][rng.below(2)]
