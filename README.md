@@ -216,6 +216,10 @@ Where the ticket was silent:
 - **Links have no checksum.** One that's cut short is refused, but a changed character may open
   another design, as it did at 33 of the 118 in one link to the square.
 - **Balance can miss a place** that only just has room for the axle.
+- **A drag that ends within 0.1 cm of a stone's center,** but not on it, may not bring its repeats
+  back.
+- **When a door made from ground with cliffs becomes a stone,** rounding may shorten its longest
+  radius or change its digs.
 - **A plan that's wider than its paper** may print smaller than 1:40.
 - **A forged link** with thousands of crossing edges can stall the page at its first touch-up.
 - **An intricate stone is slow.** In Chromium, an ordinary touch-up takes under a tenth of a second.
