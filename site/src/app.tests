@@ -1,4 +1,5 @@
 import test_tabs { BrowserTab, css, open_blank_tab, open_tab, wait }
+import ./driving { slider }
 import ./reading { corners, numbers, posed_rim }
 import ./rules/path
 import ./rules/point { Point }
@@ -15,8 +16,6 @@ fn expect_resting_on_track(tab: BrowserTab) {
     path.first_hit(path.edges(corners(tab, "#scene .surface")), axle, down) else panic("no ground")
   expect stone.is_near(ground, 0.1)
 }
-
-const slider = "How far the door has rolled"
 
 // The whole way is 6.6 times a radius of 108.
 const whole_way = 712.8

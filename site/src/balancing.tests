@@ -1,23 +1,17 @@
 // Balance, as it's used on the page.
-import test_tabs { BrowserTab, css, open_tab, role, wait }
+import test_tabs { BrowserTab, css, role, wait }
+import ./driving {
+  box, drag_axle, draw, open_as_friend, open_bare, open_with, pick, slider, stone_board, trace_path,
+}
 import ./reading {
-  box, choices, corners, drag_axle, draw, expect_figures, is_flawless, numbers, open_bare, pick,
-  pieces, repeats, trace_path,
+  choices, corners, expect_figures, is_flawless, link_of, numbers, pieces, repeats,
 }
 import ./rules/plain_search { weighed_in_strips }
 import ./rules/point { Point }
 
 with test_tabs
 
-const board = "#stone-board"
 const already = "The stone already balances on its axle."
-
-fn open_with(labels: [Str]) -> BrowserTab {
-  tab = open_tab("/")
-  tab.set_frame_rate(1)
-  for label in labels { tab.click(label) }
-  tab
-}
 
 fn expect_axle(tab: BrowserTab, x: F64, y: F64) {
   [at_x, at_y] = numbers(tab, ".axle-handle", "transform") else panic("no axle")
@@ -27,7 +21,7 @@ fn expect_axle(tab: BrowserTab, x: F64, y: F64) {
 // The stone is drawn about its axle.
 fn expect_balanced_at(tab: BrowserTab, x: F64, y: F64) {
   expect_axle(tab, x, y)
-  expect weighed_in_strips(corners(tab, "{board} .stone")).length() <= 0.5
+  expect weighed_in_strips(corners(tab, "{stone_board} .stone")).length() <= 0.5
 }
 
 fn is_chosen(tab: BrowserTab, preset: Str) -> Bool {
@@ -42,10 +36,8 @@ test "the boulder is balanced in one step to undo, which its link keeps" {
   expect_balanced_at(tab, -8.3, -7.1)
   expect_figures(tab, 1, 1.06, 1.56, 8.56)
   expect is_flawless(tab) and not tab.is_visible(already)
-  wait(1s)
-  (_, fragment) = tab.address().cut('#')
-  friend = open_tab("/#{fragment else panic("no design")}", browser: "friend")
-  expect corners(friend, "{board} .stone") == corners(tab, "{board} .stone")
+  friend = open_as_friend(link_of(tab))
+  expect corners(friend, "{stone_board} .stone") == corners(tab, "{stone_board} .stone")
   expect pieces(friend) == pieces(tab)
 
   tab.click("Balance")
@@ -66,7 +58,7 @@ test "the egg gains a repeat, and its preset keeps its axle" {
 
 test "the heart is balanced by keyboard" {
   tab = open_with(["Heart"])
-  tab.focus("How far the door has rolled")
+  tab.focus(slider)
   tab.press("tab")
   expect tab.is_focused("Balance")
   tab.press("enter")
@@ -90,7 +82,7 @@ test "a touched-up stone is balanced, and the tool and the copies stay" {
   set_time_limit(120s)
   tab = open_bare("Square")
   pick(tab, "Add", 1)
-  draw(tab, board, box(-40, -170, 40, -100))
+  draw(tab, stone_board, box(-40, -170, 40, -100))
   pick(tab, "Remove", 3)
   tab.click("Balance")
   expect_balanced_at(tab, 0.0, -8.3)
@@ -102,11 +94,11 @@ test "a touched-up stone is balanced, and the tool and the copies stay" {
 fn expect_only_told(tab: BrowserTab, message: Str) {
   for label in ["Egg", "Undo"] { tab.click(label) }
   wait(1s)
-  (address, stone) = (tab.address(), corners(tab, "{board} .stone"))
+  (address, stone) = (tab.address(), corners(tab, "{stone_board} .stone"))
   tab.click("Balance")
   wait(1s)
   expect tab.count(css(".toast")) == 1 and tab.has_text(css(".toast"), message)
-  expect tab.address() == address and corners(tab, "{board} .stone") == stone
+  expect tab.address() == address and corners(tab, "{stone_board} .stone") == stone
   expect tab.is_enabled("Redo")
 }
 
@@ -141,7 +133,7 @@ test "a thin ring has no room where it would balance, and is left as it was" {
   tab = open_bare("Square")
   arc = List.filled_by(20, i => Point.toward(0.2 * F64(i)))
   ring = arc.map(point => point * 150.0) + arc.reversed().map(point => point * 120.0)
-  draw(tab, board, ring.map(point => (point.x.to_int_clamped(), point.y.to_int_clamped())))
+  draw(tab, stone_board, ring.map(point => (point.x.to_int_clamped(), point.y.to_int_clamped())))
   expect_only_told(tab, "There's no room for the axle where this stone would balance.")
 }
 
@@ -157,9 +149,9 @@ test "the chalk goes where it does in a drag of the axle" {
 test "a press during a drag abandons the drag" {
   set_time_limit(120s)
   tab = open_with([])
-  trace_path(tab, board, [(0, 0), (40, 0)])
+  trace_path(tab, stone_board, [(0, 0), (40, 0)])
   tab.press_in("Balance", "enter")
-  tab.point_at(css(board), 60.0, 0.0)
+  tab.point_at(css(stone_board), 60.0, 0.0)
   tab.pointer_up()
   expect_balanced_at(tab, -8.3, -7.1)
   tab.click("Undo")

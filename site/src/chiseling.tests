@@ -1,8 +1,8 @@
 // What the page says of how much the chisel took.
-import test_tabs { BrowserTab, css, open_tab, wait }
-import ./reading { corners, drag_axle, draw, open_bare }
+import test_tabs { BrowserTab, css, wait }
+import ./driving { drag_axle, draw, open_bare, open_design, stone_board }
+import ./reading { corners }
 import ./rules/design { Design, door_of }
-import ./rules/link
 import ./rules/path
 import ./rules/samples { scribble }
 import ./rules/strokes { stone_from }
@@ -35,7 +35,7 @@ test "a thin spike is less than 1% of its stone" {
   set_time_limit(120s)
   tab = open_bare("Square")
   tab.click("Add")
-  draw(tab, "#stone-board", [(-4, -110), (0, -170), (4, -110)])
+  draw(tab, stone_board, [(-4, -110), (0, -170), (4, -110)])
   tab.click("Chisel it clear")
   expect tab.is_visible("Chiseled away less than 1% of the stone.")
 }
@@ -55,8 +55,7 @@ test "after any cure, the page says how much of the stone that it showed is gone
   set_time_limit(120s)
   shape = stone_from(scribble(u32(each(1..=24)))) else return
   if door_of(shape).digs.is_empty() { return }
-  tab = open_tab("/#{link.write(Design.first().with_shape(shape))}")
-  tab.set_frame_rate(1)
+  tab = open_design(Design.first().with_shape(shape))
   before = area_shown(tab)
   tab.click("Chisel it clear")
   percent = (100.0 * (before - area_shown(tab)) / before).round().to_int_clamped()

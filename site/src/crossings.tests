@@ -1,14 +1,11 @@
 // Strokes that cross themselves, as they're drawn on the page.
 import math { tau }
 import test_tabs { css, open_tab }
-import ./reading {
-  corners, drag_axle, draw, expect_radii, expect_turn, numbers, radii, violet_marks,
-}
+import ./driving { drag_axle, draw, stone_board }
+import ./reading { corners, expect_radii, expect_turn, numbers, radii, violet_marks }
 import ./rules/path
 
 with test_tabs
-
-const board = "#stone-board"
 
 // This was made when a line across a stone still counted as an edge.
 const old_star_link: [u8] = embed "old_star.link"
@@ -23,7 +20,7 @@ fn curve(place: fn(F64) -> (F64, F64)) -> List<(Int, Int)> {
 
 test "a star that's drawn in one stroke keeps its points" {
   tab = open_tab("/")
-  draw(tab, board, [(0, -170), (100, 138), (-162, -53), (162, -53), (-100, 138), (0, -170)])
+  draw(tab, stone_board, [(0, -170), (100, 138), (-162, -53), (162, -53), (-100, 138), (0, -170)])
   drag_axle(tab, 0, 0)
   expect tab.count(css(violet_marks)) == 0 and tab.count(css(".note.digs")) == 1
   (shortest, longest) = radii(tab)
@@ -37,7 +34,7 @@ test "a star that's drawn in one stroke keeps its points" {
 
 test "a curl inside a stone leaves no trace" {
   tab = open_tab("/")
-  draw(tab, board, [
+  draw(tab, stone_board, [
     (-150, -150), (40, -150), (40, -70), (-40, -70), (-40, -110), (150, -110), (150, 150),
     (-150, 150), (-150, -150),
   ])
@@ -51,7 +48,7 @@ test "a loop that runs on past its start loses only its hook" {
   set_time_limit(120s)
   tab = open_tab("/")
   tab.click("Pause")
-  draw(tab, board, curve(t => {
+  draw(tab, stone_board, curve(t => {
     (angle, radius) = (tau * 1.15 * t, 150.0 - 20.0 * 1.15 * t)
     (radius * angle.cos(), radius * angle.sin())
   }))
@@ -67,7 +64,7 @@ test "a figure eight keeps the lobe that has the axle, and the other is violet" 
   set_time_limit(120s)
   tab = open_tab("/")
   tab.click("Pause")
-  draw(tab, board, curve(t => (170.0 * (tau * t).cos(), 100.0 * (2.0 * tau * t).sin())))
+  draw(tab, stone_board, curve(t => (170.0 * (tau * t).cos(), 100.0 * (2.0 * tau * t).sin())))
   drag_axle(tab, -99, 0)
   expect_radii(tab, 0.71, 1.03)
   expect tab.texts(css(".correction")) == ["Cut away 1 part that the axle can't see."]

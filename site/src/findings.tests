@@ -1,11 +1,10 @@
-import test_tabs { BrowserTab, css, open_tab }
-import ./reading { corners, draw, numbers, posed_rim, starts }
+import test_tabs { css, open_tab }
+import ./driving { draw, slider, stone_board, track_board }
+import ./reading { corners, notes, numbers, posed_rim, starts }
 import ./rules/path
 import ./rules/point { Point }
 
 with test_tabs
-
-fn notes(tab: BrowserTab) -> List<Text> { tab.texts(css(".note")) }
 
 // Its sides are 1.2374 m from the axle, and each repeat is 2 × 1.2374 × asinh(1) long.
 test "a square rolls clear, and its measurements are the textbook's" {
@@ -62,11 +61,11 @@ test "moving the axle brings a hidden part into view" {
   elbow: List<(Int, Int)> = [
     (-150, -150), (-30, -150), (-30, 30), (150, 30), (150, 150), (-150, 150), (-150, -140),
   ]
-  draw(tab, "#stone-board", elbow)
+  draw(tab, stone_board, elbow)
   [x, y] = numbers(tab, ".axle-handle", "transform") else panic("no axle")
-  draw(tab, "#stone-board", [(x.round().to_int_clamped(), y.round().to_int_clamped()), (-90, -90)])
+  draw(tab, stone_board, [(x.round().to_int_clamped(), y.round().to_int_clamped()), (-90, -90)])
   expect notes(tab).has("Cut away 1 part that the axle can't see.")
-  draw(tab, "#stone-board", [(-90, -90), (-90, 90)])
+  draw(tab, stone_board, [(-90, -90), (-90, 90)])
   expect tab.count(css(".correction, .hidden-outline")) == 0
 }
 
@@ -78,7 +77,7 @@ test "ground that overhangs is filled in, and bumps that are too tall are flatte
 
   // Slopes of 2 would close a wheel of 2 repeats only if its radii were in a ratio of e^π, or 23.
   // They can be 170 to 12 at most, and ln(170 / 12) / π is 0.844.
-  draw(tab, "#track-board", [(100, 10), (200, 210), (300, 10)])
+  draw(tab, track_board, [(100, 10), (200, 210), (300, 10)])
   tab.click("Fewer repeats")
   expect tab.count(css(".correction")) == 0
   tab.click("Fewer repeats")
@@ -130,7 +129,7 @@ test "the violet edges are the cuts, and the violet track is the cliffs that the
 test "a thin thorn is flagged once on each side of its slot, all the way to where it comes out" {
   tab = open_tab("/")
   tab.click("Pause")
-  draw(tab, "#stone-board", [
+  draw(tab, stone_board, [
     (1, 90), (45, 78), (78, 45), (90, 0), (78, -45), (45, -78), (0, -90), (-45, -78), (-78, -45),
     (-90, 0), (-78, 45), (-45, 78), (-1, 90), (-1, 185), (1, 185), (1, 90),
   ])
@@ -140,7 +139,7 @@ test "a thin thorn is flagged once on each side of its slot, all the way to wher
   gouges = corners(tab, "#scene .gouge")
   surface = path.edges(corners(tab, "#scene .surface"))
   for step in ["30", "50", "70"] {
-    tab.type("How far the door has rolled", step)
+    tab.type(slider, step)
     axle = Point { x: numbers(tab, "#scene .door", "transform")[0] }
     tip = posed_rim(tab).max_by(corner => corner.distance_to(axle)) else panic("no stone")
     along = (tip - axle) / tip.distance_to(axle)
@@ -151,7 +150,7 @@ test "a thin thorn is flagged once on each side of its slot, all the way to wher
 
 test "a spike of ground that's too thin for the spokes is shown in violet" {
   tab = open_tab("/")
-  draw(tab, "#track-board", [(100, 200), (400, 200), (400, 100), (400, 200), (900, 200)])
+  draw(tab, track_board, [(100, 200), (400, 200), (400, 100), (400, 200), (900, 200)])
   expect tab.texts(css(".correction")) == ["Left out 1 sliver that's too thin to carve."]
 
   // The track is nearly flat, and the spike stands an eighth of a repeat above it.
@@ -166,11 +165,11 @@ test "a spike of ground that's too thin for the spokes is shown in violet" {
 
 test "a thorn that falls between two spokes is shown in violet" {
   tab = open_tab("/")
-  draw(tab, "#stone-board", [
+  draw(tab, stone_board, [
     (-90, -180), (90, -180), (90, 0), (2, 0), (0, 190), (-2, 0), (-90, 0), (-90, -180),
   ])
   [x, y] = numbers(tab, ".axle-handle", "transform") else panic("no axle")
-  draw(tab, "#stone-board", [(x.round().to_int_clamped(), y.round().to_int_clamped()), (1, -160)])
+  draw(tab, stone_board, [(x.round().to_int_clamped(), y.round().to_int_clamped()), (1, -160)])
 
   // The stone's thorn stops well short, and the violet goes on to where it was drawn.
   tip = path.bounds(corners(tab, "#stone-board .stone")).bottom - 160.0

@@ -1,6 +1,5 @@
-// Draws on the page and reads its drawings back, for the page tests.
-import math { tau }
-import test_tabs { BrowserTab, css, open_tab }
+// Reads the page's drawings, figures and address back, for the page tests. driving.tests works it.
+import test_tabs { BrowserTab, css, wait }
 import ./rules/path
 import ./rules/point { Point }
 
@@ -35,24 +34,14 @@ pub fn posed_rim(tab: BrowserTab) -> List<Point> {
   corners(tab, "#scene .stone").map(corner => corner.turned(degrees.to_radians()) + Point { x, y })
 }
 
-// Presses at the first point and moves through the rest, without letting go.
-pub fn trace_path(tab: BrowserTab, board: Str, points: [(Int, Int)]) {
-  for i, (x, y) in points {
-    tab.point_at(css(board), F64(x), F64(y))
-    if i == 0 { tab.pointer_down() }
-  }
-}
-
-pub fn draw(tab: BrowserTab, board: Str, points: [(Int, Int)]) {
-  trace_path(tab, board, points)
-  tab.pointer_up()
-}
-
 // The box around the stone on its board, in whole pixels from its axle: left, right, top, bottom.
 pub fn stone_extent(tab: BrowserTab) -> List<Int> {
   box = path.bounds(corners(tab, "#stone-board .stone"))
   [box.left, box.right, box.top, box.bottom].map(side => side.round().to_int_clamped())
 }
+
+// The extent of the Square, about its middle.
+pub const square_extent: List<Int> = [-124, 124, -124, 124]
 
 // Where each separate line of a path begins.
 pub fn starts(tab: BrowserTab, selector: Str) -> List<Point> {
@@ -60,16 +49,6 @@ pub fn starts(tab: BrowserTab, selector: Str) -> List<Point> {
 }
 
 pub fn lines_in(data: Str) -> List<List<Point>> { data.split('M').list()[1..].map(points_in) }
-
-// Goes by way of a point to one side, since a very short drag would count as a tap.
-pub fn drag_axle(tab: BrowserTab, x: Int, y: Int) {
-  [from_x, from_y] = numbers(tab, ".axle-handle", "transform") else panic("no axle")
-  tab.point_at(css("#stone-board"), from_x, from_y)
-  tab.pointer_down()
-  tab.point_at(css("#stone-board"), from_x + 10.0, from_y)
-  tab.point_at(css("#stone-board"), F64(x), F64(y))
-  tab.pointer_up()
-}
 
 // These are in meters. Smoothing may change a radius by 0.03, and a turn by 0.08.
 pub fn expect_radii(tab: BrowserTab, shortest: F64, longest: F64) {
@@ -97,30 +76,6 @@ pub fn meters(figure: Str) -> F64 {
   figure.replace(" m", "").to_float() else panic("not a length")
 }
 
-pub fn box(left: Int, top: Int, right: Int, bottom: Int) -> List<(Int, Int)> {
-  [(left, top), (right, top), (right, bottom), (left, bottom), (left, top)]
-}
-
-// It starts at the bottom.
-pub fn circle(x: Int, y: Int, radius: F64, sides: Int = 24) -> List<(Int, Int)> {
-  List.filled_by(sides + 1, i => {
-    offset = Point.toward(tau * F64(i) / F64(sides)) * radius
-    (x + offset.x.round().to_int_clamped(), y + offset.y.round().to_int_clamped())
-  })
-}
-
-pub fn open_bare(preset: Str) -> BrowserTab {
-  tab = open_tab("/")
-  tab.set_frame_rate(1)
-  for label in [preset, "Pause", "Pink chalk", "Blue chalk", "White chalk"] { tab.click(label) }
-  tab
-}
-
-pub fn pick(tab: BrowserTab, tool: Str, copies: Int) {
-  tab.click(tool)
-  tab.type("Copies", "{copies}")
-}
-
 pub fn choices(tab: BrowserTab) -> Text {
   "{tab.texts(css(".tools [aria-pressed=true]")).join(" ")} {tab.value("Copies")}"
 }
@@ -131,6 +86,7 @@ pub fn is_flawless(tab: BrowserTab) -> Bool {
   tab.is_visible("Rolls clear, with its axle level.") and tab.count(css(violet_marks)) == 0
 }
 
+// Where the axle is, and each of the three chalks that the page starts with.
 pub fn pieces(tab: BrowserTab) -> List<List<F64>> {
   [
     ".axle-handle",
@@ -138,4 +94,17 @@ pub fn pieces(tab: BrowserTab) -> List<List<F64>> {
     "#stone-board .chalk.blue",
     "#stone-board .chalk.white",
   ].map(selector => numbers(tab, selector, "transform"))
+}
+
+pub fn notes(tab: BrowserTab) -> List<Text> { tab.texts(css(".note")) }
+
+// The part of an address that holds its design. It's empty if there's none.
+pub fn link_in(address: Str) -> Text { address.cut('#').1 else "" }
+
+// The link that's in the page's address, once that has caught up with the last change.
+pub fn link_of(tab: BrowserTab) -> Text {
+  wait(1s)
+  text = link_in(tab.address())
+  expect not text.is_empty()
+  text
 }

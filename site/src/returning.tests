@@ -1,16 +1,9 @@
 // A door that's made from ground, when its axle is moved away and back.
-import test_tabs { BrowserTab, css, wait }
-import ./reading { corners, draw, expect_figures, is_flawless, open_bare, repeats }
+import test_tabs { BrowserTab, css }
+import ./driving { draw, nudge_axle, open_bare, reopen, track_board }
+import ./reading { corners, expect_figures, is_flawless, repeats }
 
 with test_tabs
-
-fn nudge(tab: BrowserTab, key: Str) { tab.press_in(css(".axle-handle"), key) }
-
-fn reopen(tab: BrowserTab) {
-  wait(1s)
-  tab.reload()
-  tab.set_frame_rate(1)
-}
 
 fn summary(tab: BrowserTab) -> Text { "{repeats(tab)} of {tab.texts(css("dd"))[1]}" }
 
@@ -18,13 +11,13 @@ test "Breakers gets its 5 repeats back, by a key or by Balance after its link is
   set_time_limit(120s)
   tab = open_bare("Breakers")
   tab.click("More repeats")
-  nudge(tab, "right")
+  nudge_axle(tab, "right")
   expect repeats(tab) == "1"
   if each(false, true) {
     reopen(tab)
     tab.click("Balance")
   } else {
-    nudge(tab, "left")
+    nudge_axle(tab, "left")
   }
 
   expect summary(tab) == "5 of 1.86 m" and is_flawless(tab)
@@ -45,7 +38,7 @@ test "so it does at 3, 6 and 7 repeats" {
   )
   tab = open_bare("Breakers")
   for _ in 0..presses { tab.click(button) }
-  for key in ["right", "left"] { nudge(tab, key) }
+  for key in ["right", "left"] { nudge_axle(tab, key) }
   expect summary(tab) == expected
 }
 
@@ -53,10 +46,10 @@ test "a drawn ramp gets its repeats back, and its digs are still flagged" {
   set_time_limit(120s)
   (presses, expected) = each((0, "5 of 1.75 m"), (3, "8 of 1.18 m"))
   tab = open_bare("Square")
-  draw(tab, "#track-board", [(100, 100), (280, 160)])
+  draw(tab, track_board, [(100, 100), (280, 160)])
   for _ in 0..presses { tab.click("More repeats") }
   expect summary(tab) == expected and tab.count(css("#scene .flags")) == 1
-  nudge(tab, "right")
+  nudge_axle(tab, "right")
   tab.click("Balance")
   expect summary(tab) == expected and tab.count(css("#scene .flags")) == 1
   if presses == 0 { expect_figures(tab, 5, 1.12, 1.70, 8.75) }

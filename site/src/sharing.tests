@@ -1,25 +1,22 @@
 import random
 import test_tabs { css, open_tab, wait }
-import ./reading { draw, numbers, stone_extent }
+import ./driving { draw, open_as_friend, open_with, reopen, stone_board, track_board }
+import ./reading { link_in, numbers, square_extent, stone_extent }
 import ./rules/presets { Preset }
 
 with test_tabs
 
-const square_extent: List<Int> = [-124, 124, -124, 124]
-
 test "a design outlasts a reload, and so does an Undo" {
   tab = open_tab("/")
   for label in ["Square", "Green chalk", "Triangle", "Undo"] { tab.click(label) }
-  wait(1s)
-  tab.reload()
+  reopen(tab)
   expect stone_extent(tab) == square_extent and tab.count(css(".curve")) == 4
 }
 
 test "after a reload there's nothing to undo, so Undo can't throw the door away" {
   tab = open_tab("/")
   tab.click("Square")
-  wait(1s)
-  tab.reload()
+  reopen(tab)
   tab.press("ctrl+z")
   expect stone_extent(tab) == square_extent and tab.is_disabled("Undo")
 }
@@ -37,8 +34,7 @@ fn Seen.go_to(edit self, door: Preset) {
 
 test "Undo and Redo go through just the doors that were seen, and a reload keeps the last" {
   set_time_limit(120s)
-  tab = open_tab("/")
-  tab.set_frame_rate(1)
+  tab = open_with([])
   var rng = random.new(each(1..=6)), seen = Seen { doors: [:boulder] }
   for _ in 0..20 {
     sample = [Preset.square, Preset.egg, Preset.clover][rng.below(3)]
@@ -71,8 +67,8 @@ test "Undo and Redo go through just the doors that were seen, and a reload keeps
     wait(300ms)
     expect tab.attribute(css(".shelf [aria-pressed=true]"), "aria-label")
       == seen.doors[seen.at].label
-    (_, fragment) = tab.address().cut('#')
-    expect (link.open(fragment else "") else Design.first()).shape == seen.doors[seen.at].shape()
+    linked = link.open(link_in(tab.address())) else Design.first()
+    expect linked.shape == seen.doors[seen.at].shape()
     expect tab.is_enabled("Undo") == (seen.at > 0)
     expect tab.is_enabled("Redo") == (seen.at < seen.doors.size - 1)
   }
@@ -82,8 +78,7 @@ test "a copied link shows a friend the same door, with the same chalk" {
   tab = open_tab("/")
   for label in ["Hills", "More repeats", "Pink chalk", "Copy link"] { tab.click(label) }
   expect tab.is_visible("Copied a link to this door.")
-  (_, fragment) = (tab.copied() else panic("nothing was copied")).cut('#')
-  friend = open_tab("/#{fragment else panic("no design")}", browser: "friend")
+  friend = open_as_friend(link_in(tab.copied() else panic("nothing was copied")))
   expect friend.texts(css("output")) == ["3 repeats to a turn"]
   expect friend.count(css(".chalk.pink")) == 0
   for (selector, name) in [
@@ -96,16 +91,14 @@ test "a copied link shows a friend the same door, with the same chalk" {
 
 test "a drawn stone with a moved axle outlasts a reload, and so does drawn ground" {
   tab = open_tab("/")
-  draw(tab, "#stone-board", [(-150, -90), (110, -90), (110, 70), (-150, 70), (-150, -80)])
-  draw(tab, "#stone-board", [(-20, -10), (-50, 10)])
-  wait(1s)
-  tab.reload()
+  draw(tab, stone_board, [(-150, -90), (110, -90), (110, 70), (-150, 70), (-150, -80)])
+  draw(tab, stone_board, [(-20, -10), (-50, 10)])
+  reopen(tab)
   expect stone_extent(tab) == [-100, 160, -100, 60]
 
-  draw(tab, "#track-board", [(100, 150), (210, 95), (320, 150)])
+  draw(tab, track_board, [(100, 150), (210, 95), (320, 150)])
   drawn = numbers(tab, "#stone-board .stone", "d")
-  wait(1s)
-  tab.reload()
+  reopen(tab)
   expect numbers(tab, "#stone-board .stone", "d") == drawn
   expect tab.texts(css("output")) == ["4 repeats to a turn"] and tab.count(css(".toast")) == 0
 }
@@ -114,8 +107,7 @@ test "a damaged link says so, and the page still works" {
   tab = open_tab("/#not-a-door")
   expect tab.is_visible("That link is damaged, so its door can't be shown.")
   tab.click("Square")
-  wait(1s)
-  tab.reload()
+  reopen(tab)
   expect stone_extent(tab) == square_extent and tab.count(css(".toast")) == 0
 }
 
@@ -125,8 +117,7 @@ test "a damaged link that's pasted over a door doesn't lose that door" {
   wait(1s)
   tab.visit("/#not-a-door")
   expect tab.is_visible("That link is damaged, so its door can't be shown.")
-  wait(1s)
-  tab.reload()
+  reopen(tab)
   expect stone_extent(tab) == square_extent
 }
 

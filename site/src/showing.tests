@@ -1,16 +1,9 @@
 // "Show me", when the scene is out of view.
 import random
-import test_tabs { BrowserTab, css, open_tab, wait }
+import test_tabs { BrowserTab, css, wait }
+import ./driving { open_with }
 
 with test_tabs
-
-fn open_at(width: Int, height: Int, preset: Str) -> BrowserTab {
-  tab = open_tab("/")
-  tab.set_frame_rate(1)
-  tab.resize(width, height)
-  tab.click(preset)
-  tab
-}
 
 // Scrolls as near as the page goes to having the button's middle this far down the window.
 fn scroll_button_to(tab: BrowserTab, y: F64) {
@@ -36,7 +29,8 @@ fn expect_shown(tab: BrowserTab, width: Int, height: Int) {
 test "Show me brings the scene and its magnifier into view" {
   set_time_limit(120s)
   (width, height) = each((390, 740), (844, 390), (1366, 650))
-  tab = open_at(width, height, "Triangle")
+  tab = open_with(["Triangle"])
+  tab.resize(width, height)
   scroll_button_to(tab, F64(height) / 2.0)
   expect not is_in_view(tab, "#scene", width, height)
   tab.click("Show me")
@@ -44,7 +38,8 @@ test "Show me brings the scene and its magnifier into view" {
 }
 
 test "the page stays still if the scene is in view" {
-  tab = open_at(1400, 900, "Triangle")
+  tab = open_with(["Triangle"])
+  tab.resize(1400, 900)
   before = tab.bounding_box(css("#scene"))
   tab.click("Show me")
   expect_shown(tab, 1400, 900)
@@ -57,7 +52,8 @@ test "in any window, the scene ends up in view, and only moves if it has to" {
   set_time_limit(120s)
   (width, height) = (each(320, 568, 639, 895, 1280, 2560), each(300, 900))
   var rng = random.new(width + height)
-  tab = open_at(width, height, ["Triangle", "Moon"][rng.below(2)])
+  tab = open_with([["Triangle", "Moon"][rng.below(2)]])
+  tab.resize(width, height)
   for _ in 0..2 {
     scroll_button_to(tab, F64(30 + rng.below(height - 60)))
     (before, was_in_view) =
@@ -69,7 +65,8 @@ test "in any window, the scene ends up in view, and only moves if it has to" {
 }
 
 test "the page stays still if the scene is only just in view" {
-  tab = open_at(1366, 900, "Triangle")
+  tab = open_with(["Triangle"])
+  tab.resize(1366, 900)
   tab.focus("Show me")
   tab.scroll_by("Show me", 0.0, tab.bounding_box(css("#scene")).y.floor())
   wait(1s)

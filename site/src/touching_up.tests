@@ -1,26 +1,26 @@
 // Add, Remove and Copies, as they're used on the page.
 import math { tau }
 import test_tabs { css, open_tab, wait }
+import ./driving {
+  box, circle, drag_axle, draw, nudge_axle, open_as_friend, open_bare, open_design, pick, reopen,
+  stone_board, trace_path,
+}
 import ./reading {
-  box, choices, circle, corners, drag_axle, draw, expect_radii, expect_turn, is_flawless, numbers,
-  open_bare, pick, pieces, repeats, stone_extent, trace_path,
+  choices, corners, expect_radii, expect_turn, is_flawless, link_of, numbers, pieces, repeats,
+  square_extent, stone_extent,
 }
 import ./rules/design { Design }
-import ./rules/link
 import ./rules/point { Point }
 import ./rules/shape { Dot, Shape, Symmetry }
 
 with test_tabs
-
-const board = "#stone-board"
-const square_extent: List<Int> = [-124, 124, -124, 124]
 
 test "five copies of a circle draw a flower, whose axle is at the board's middle" {
   set_time_limit(120s)
   tab = open_bare("Egg")
   expect choices(tab) == "Draw 1"
   pick(tab, "Draw", 5)
-  draw(tab, board, circle(0, -90, 70.0))
+  draw(tab, stone_board, circle(0, -90, 70.0))
   expect numbers(tab, ".axle-handle", "transform") == [0.0, 0.0]
   expect repeats(tab) == "5" and is_flawless(tab)
   expect_radii(tab, 1.18, 1.60)
@@ -31,14 +31,13 @@ test "seven hooks keep their repeats through a reload, and when the axle comes b
   set_time_limit(120s)
   tab = open_bare("Square")
   pick(tab, "Draw", 7)
-  draw(tab, board, [(-20, 20), (-20, -170), (70, -150), (20, -110), (20, 20), (-20, 20)])
-  wait(1s)
-  tab.reload()
+  draw(tab, stone_board, [(-20, 20), (-20, -170), (70, -150), (20, -110), (20, 20), (-20, 20)])
+  reopen(tab)
   expect repeats(tab) == "7" and tab.count(css(".note.digs")) == 1
   expect tab.texts(css(".correction")) == ["Cut away 7 parts that the axle can't see."]
-  tab.press_in(css(".axle-handle"), "right")
+  nudge_axle(tab, "right")
   expect repeats(tab) == "1"
-  tab.press_in(css(".axle-handle"), "left")
+  nudge_axle(tab, "left")
   expect repeats(tab) == "7"
 }
 
@@ -47,7 +46,7 @@ test "the copies of an Add are one step to undo, which leaves the choices alone"
   tab = open_bare("Square")
   for (copies, expected, turn) in [(1, "1", 8.97), (2, "2", 9.22), (3, "1", 9.25), (4, "4", 9.72)] {
     pick(tab, "Add", copies)
-    draw(tab, board, box(-40, -170, 40, -100))
+    draw(tab, stone_board, box(-40, -170, 40, -100))
     expect repeats(tab) == expected and is_flawless(tab)
     expect_turn(tab, turn)
     tab.click("Undo")
@@ -64,7 +63,7 @@ test "the triangle's plan has no flags once its tips are removed" {
   tab = open_bare("Triangle")
   tab.click("Cutting plan")
   pick(tab, "Remove", 3)
-  draw(tab, board, box(-60, -185, 60, -130))
+  draw(tab, stone_board, box(-60, -185, 60, -130))
   expect repeats(tab) == "3" and is_flawless(tab)
   expect_radii(tab, 0.88, 1.32)
   tab.click("Cutting plan")
@@ -75,11 +74,11 @@ test "a slot's violet goes when it's bridged" {
   set_time_limit(120s)
   tab = open_bare("Square")
   tab.click("Remove")
-  draw(tab, board, box(40, -160, 60, -40))
+  draw(tab, stone_board, box(40, -160, 60, -40))
   expect tab.count(css(".hidden-outline")) == 1 and tab.count(css(".note.digs")) == 1
   expect_turn(tab, 8.25)
   tab.click("Add")
-  draw(tab, board, box(-20, -140, 80, -110))
+  draw(tab, stone_board, box(-20, -140, 80, -110))
   expect is_flawless(tab)
   expect_turn(tab, 8.84)
 }
@@ -98,7 +97,7 @@ test "a refusal says why, and leaves the door, its link and Undo as they were" {
   wait(1s)
   address = tab.address()
   pick(tab, tool, copies)
-  draw(tab, board, stroke)
+  draw(tab, stone_board, stroke)
   wait(1s)
   expect tab.count(css(".toast")) == 1 and tab.has_text(css(".toast"), reason)
   expect stone_extent(tab) == square_extent and tab.address() == address and tab.is_enabled("Redo")
@@ -112,10 +111,10 @@ test "a stone that would be too intricate for a link is refused" {
   circle = List.filled_by(5_000, i => Dot.near(Point.toward(tau * F64(i) / 5_000.0) * 100.0))
   shape = Shape.worked(circle, middle, Symmetry { center: middle, copies: 1 })
   if not shape.is_within_limits() { panic("too large for a link") }
-  tab = open_tab("/#{link.write(Design.first().reshaped(shape))}")
+  tab = open_design(Design.first().reshaped(shape))
   tab.click("Pause")
   tab.click("Add")
-  draw(tab, board, box(-3, 90, 3, 190))
+  draw(tab, stone_board, box(-3, 90, 3, 190))
   expect tab.is_visible("That's too intricate for a link. Try a simpler loop, or fewer copies.")
   expect tab.is_disabled("Undo")
 }
@@ -126,14 +125,12 @@ test "a touch-up of Waves moves neither axle nor chalk, and its link has no tool
   for label in ["Waves", "Pause"] { tab.click(label) }
   before = pieces(tab)
   pick(tab, "Add", 3)
-  draw(tab, board, circle(0, -150, 35.0))
+  draw(tab, stone_board, circle(0, -150, 35.0))
   expect repeats(tab) == "3" and pieces(tab) == before
   expect_radii(tab, 1.25, 1.85)
   expect_turn(tab, 9.29)
-  wait(1s)
-  (_, fragment) = tab.address().cut('#')
-  friend = open_tab("/#{fragment else panic("no design")}", browser: "friend")
-  expect numbers(friend, "{board} .stone", "d") == numbers(tab, "{board} .stone", "d")
+  friend = open_as_friend(link_of(tab))
+  expect numbers(friend, "{stone_board} .stone", "d") == numbers(tab, "{stone_board} .stone", "d")
   expect pieces(friend) == before and choices(friend) == "Draw 1"
 }
 
@@ -143,7 +140,7 @@ test "chalk stays where it is, even if most of the stone goes" {
   tab.click("Pause")
   before = pieces(tab)
   pick(tab, "Remove", 4)
-  draw(tab, board, box(-100, -100, 100, -40))
+  draw(tab, stone_board, box(-100, -100, 100, -40))
   expect stone_extent(tab) == [-40, 40, -40, 40] and pieces(tab) == before
 }
 
@@ -151,14 +148,15 @@ test "the axle, the chalk, a tap and Escape work with any tool" {
   set_time_limit(120s)
   tab = open_bare("Square")
   pick(tab, each("Draw", "Add", "Remove"), 3)
-  trace_path(tab, board, box(-40, -170, 40, -100))
+  trace_path(tab, stone_board, box(-40, -170, 40, -100))
   tab.press("escape")
   tab.pointer_up()
-  draw(tab, board, [(70, 0)])
-  draw(tab, board, [(70, 0), (160, 20)])
+  draw(tab, stone_board, [(70, 0)])
+  draw(tab, stone_board, [(70, 0), (160, 20)])
   drag_axle(tab, -30, 40)
   expect stone_extent(tab) == [-94, 154, -164, 84] and tab.count(css(".toast")) == 0
-  expect numbers(tab, "{board} .chalk.pink", "transform").map(n => n.round()) == [190.0, -20.0]
+  expect numbers(tab, "{stone_board} .chalk.pink", "transform").map(n => n.round())
+    == [190.0, -20.0]
 }
 
 test "a stroke shows its copies, their center and what it does" {
@@ -172,10 +170,10 @@ test "a stroke shows its copies, their center and what it does" {
     ("Remove", Point { x: 40.0, y: 20.0 }, "− Removing"),
   ] {
     pick(tab, tool, 4)
-    trace_path(tab, board, [(0, -100), (60, -150)])
+    trace_path(tab, stone_board, [(0, -100), (60, -150)])
     expect numbers(tab, ".center", "transform") == [center.x, center.y]
     expect tab.texts(css(".doing")).join("") == doing
-    expect tab.count(css("{board} .faded")) == if tool == "Draw" { 1 } else { 0 }
+    expect tab.count(css("{stone_board} .faded")) == if tool == "Draw" { 1 } else { 0 }
 
     // The last copy is three quarters of a turn on, clockwise.
     expect tab.count(css(".pencil")) == 4

@@ -1,10 +1,9 @@
 import test_tabs { BrowserTab, css, open_tab, wait }
-import ./reading { corners, draw, numbers, stone_extent, trace_path }
+import ./driving { draw, open_as_friend, open_with, slider, stone_board, trace_path, track_board }
+import ./reading { corners, link_of, numbers, stone_extent }
 import ./rules/path
 
 with test_tabs
-
-const board = "#track-board"
 
 // It's 220 long and 55 high, so its slopes are a half.
 const tent: List<(Int, Int)> = [(100, 150), (210, 95), (320, 150)]
@@ -21,7 +20,7 @@ fn expect_spokes(tab: BrowserTab, spokes: [Int], part: F64) {
 // On a slope of a half, the radius shrinks by a factor of e^0.5 for each radian.
 test "drawn ground is sunk until its wheel closes, for each number of repeats" {
   tab = open_tab("/")
-  draw(tab, board, tent)
+  draw(tab, track_board, tent)
   expect tab.texts(css("output")) == ["4 repeats to a turn"]
   expect_spokes(tab, [84, 126, 840 - 84], 0.7304)
   tab.click("Fewer repeats")
@@ -54,18 +53,18 @@ test "the repeats stay from 1 to 8, and Undo brings back the drawn stone" {
 
 test "the axle of a stone that came from the ground can be moved too" {
   tab = open_tab("/")
-  draw(tab, board, [(100, 100), (320, 100)])
+  draw(tab, track_board, [(100, 100), (320, 100)])
   expect stone_extent(tab) == [-170, 170, -170, 170]
-  draw(tab, "#stone-board", [(0, 0), (0, 50)])
+  draw(tab, stone_board, [(0, 0), (0, 50)])
   expect stone_extent(tab) == [-170, 170, -220, 120]
   expect tab.texts(css("output")) == ["1 repeat to a turn"]
 }
 
 test "a short stroke is refused, and an abandoned one is dropped" {
   tab = open_tab("/")
-  draw(tab, board, [(100, 40), (110, 200)])
+  draw(tab, track_board, [(100, 40), (110, 200)])
   expect tab.is_visible("That's too short to roll on. Draw further sideways.")
-  trace_path(tab, board, tent)
+  trace_path(tab, track_board, tent)
   expect tab.count(css("#track-board .pencil")) == 1 and tab.count(css(".pencil")) == 1
   tab.press("escape")
   tab.pointer_up()
@@ -78,9 +77,8 @@ const ramp: List<(Int, Int)> = [(100, 90), (500, 146)]
 fn radii(tab: BrowserTab) -> Text { tab.texts(css("dd"))[2] }
 
 test "a gentle ramp is tilted, and the page says so once" {
-  tab = open_tab("/")
-  tab.set_frame_rate(1)
-  draw(tab, board, each(ramp, ramp.reversed()))
+  tab = open_with([])
+  draw(tab, track_board, each(ramp, ramp.reversed()))
   expect radii(tab) == "1.70–1.70 m" and tab.is_visible(tilted) and tab.count(css(".toast")) == 1
   wait(10s)
   expect tab.count(css(".toast")) == 0
@@ -89,8 +87,7 @@ test "a gentle ramp is tilted, and the page says so once" {
     expect tab.count(css(".toast")) == 0
   }
 
-  wait(1s)
-  friend = open_tab(tab.address(), browser: "friend")
+  friend = open_as_friend(link_of(tab))
   expect radii(friend) == "1.70–1.70 m" and friend.count(css(".toast")) == 0
 }
 
@@ -103,7 +100,7 @@ test "nothing is said of a wobble, a cliff, a ramp that has its own cliff, or a 
     ([(100, 90), (130, 93)], "1.10–1.70 m"),
   ]
   for (stroke, expected) in grounds {
-    draw(tab, board, stroke)
+    draw(tab, track_board, stroke)
     expect radii(tab) == expected and not tab.is_visible(tilted)
   }
 }
@@ -111,7 +108,7 @@ test "nothing is said of a wobble, a cliff, a ramp that has its own cliff, or a 
 test "the message starts at a tilt of exactly 5%" {
   (top, rise) = each((90, 19), (90, 20), (37, 20), (163, -20))
   tab = open_tab("/")
-  draw(tab, board, [(100, top), (500, top + rise)])
+  draw(tab, track_board, [(100, top), (500, top + rise)])
   expect tab.is_visible(tilted) == (rise != 19)
 }
 
@@ -120,7 +117,7 @@ test "the marker follows the door, and starts again after a turn" {
   tab = open_tab("/")
   tab.click("Square")
   for (step, x) in [("500", 528.0), ("1000", 258.2)] {
-    tab.type("How far the door has rolled", step)
+    tab.type(slider, step)
     [axle, contact] = corners(tab, ".spoke") else panic("no spoke")
     expect axle.x.is_near(x, 0.2) and axle.y == 0.0
     expect path.clearance(path.edges(corners(tab, "#track-board .surface")), contact) < 0.05
