@@ -1,3 +1,4 @@
+// The page as a whole, and the door as it rolls in the scene.
 import test_tabs { BrowserTab, css, open_blank_tab, open_tab, wait }
 import ./driving { slider }
 import ./reading { corners, numbers, posed_rim }

@@ -1,3 +1,4 @@
+// Sticking chalk on the stone, moving it, and the curves that it draws.
 import test_tabs { BrowserTab, css, open_tab }
 import ./driving { draw, open_bare, slider, stone_board, trace_path, track_board }
 import ./reading { corners, numbers, stone_extent }

@@ -1,7 +1,7 @@
-// What the page says of how much the chisel took.
-import test_tabs { BrowserTab, css, wait }
+// "Chisel it clear": what it cures, and what the page says that it took.
+import test_tabs { BrowserTab, css, open_tab, wait }
 import ./driving { drag_axle, draw, open_bare, open_design, stone_board }
-import ./reading { corners }
+import ./reading { corners, notes }
 import ./rules/design { Design, door_of }
 import ./rules/path
 import ./rules/samples { scribble }
@@ -61,4 +61,14 @@ test "after any cure, the page says how much of the stone that it showed is gone
   percent = (100.0 * (before - area_shown(tab)) / before).round().to_int_clamped()
   amount = if percent < 1 { "less than 1" } else { "{percent}" }
   expect tab.is_visible("Chiseled away {amount}% of the stone.") and tab.count(css(".toast")) == 1
+}
+
+test "Chisel it clear takes the flags away, and can be undone" {
+  tab = open_tab("/")
+  tab.click("Triangle")
+  tab.click("Chisel it clear")
+  expect notes(tab) == ["Rolls clear, with its axle level."] and tab.count(css(".flags")) == 0
+  expect tab.texts(css("output")) == ["3 repeats to a turn"]
+  tab.click("Undo")
+  expect tab.count(css(".flags")) == 2
 }

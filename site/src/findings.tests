@@ -1,3 +1,4 @@
+// What the page finds in a door: its figures, its flags and its violet corrections.
 import test_tabs { css, open_tab }
 import ./driving { draw, slider, stone_board, track_board }
 import ./reading { corners, notes, numbers, posed_rim, starts }
@@ -30,17 +31,6 @@ test "a triangle's digs are flagged on both walls of every valley" {
   }
 
   expect tab.count(css("#track-board .flags")) == 1
-}
-
-test "Show me stops the door with a corner in the ground" {
-  tab = open_tab("/")
-  tab.click("Triangle")
-  tab.click("Show me")
-  expect tab.is_visible("Roll it open")
-  stone = path.edges(path.closed(posed_rim(tab)))
-  buried = corners(tab, "#scene .surface").filter(point => path.surrounds(stone, point))
-  expect buried.any(point => path.clearance(stone, point) > 1.5)
-  expect numbers(tab, ".overlap", "transform") == numbers(tab, "#scene .door", "transform")
 }
 
 test "the moon's horns are cut away, and shown in their own color" {
@@ -83,29 +73,6 @@ test "ground that overhangs is filled in, and bumps that are too tall are flatte
   tab.click("Fewer repeats")
   expect tab.texts(css(".correction"))
     == ["Flattened the bumps to 84% of their height, to clear the axle."]
-}
-
-test "Chisel it clear takes the flags away, and can be undone" {
-  tab = open_tab("/")
-  tab.click("Triangle")
-  tab.click("Chisel it clear")
-  expect notes(tab) == ["Rolls clear, with its axle level."] and tab.count(css(".flags")) == 0
-  expect tab.texts(css("output")) == ["3 repeats to a turn"]
-  tab.click("Undo")
-  expect tab.count(css(".flags")) == 2
-}
-
-test "a lens magnifies the dig, until the door rolls on" {
-  tab = open_tab("/")
-  tab.click("Triangle")
-  expect tab.count(css(".lens")) == 0
-  tab.click("Show me")
-  spot = corners(tab, ".leader")[1] + Point { y: 14.0 }
-  expect path.surrounds(path.edges(path.closed(posed_rim(tab))), spot)
-  expect path.clearance(path.edges(corners(tab, "#scene .surface")), spot) < 0.1
-  expect tab.count(css(".lens")) == 1
-  tab.click("Roll it open")
-  expect tab.count(css(".lens")) == 0
 }
 
 test "the violet edges are the cuts, and the violet track is the cliffs that they roll down" {

@@ -1,3 +1,4 @@
+// The design in the page's address, through reloads, Undo and links from other people.
 import random
 import test_tabs { css, open_tab, wait }
 import ./driving { draw, open_as_friend, open_with, reopen, stone_board, track_board }
@@ -132,16 +133,11 @@ test "a change to the address doesn't start the door rolling again" {
   expect tab.is_disabled("Undo") and tab.is_enabled("Redo")
 }
 
-test "the cutting plan has the stone and one turn of its track, at the same scale" {
-  tab = open_tab("/")
-  tab.click("Square")
-  tab.click("Cutting plan")
-  [file] = tab.downloads() else panic("not one download")
-  plan = file.text()
-  expect file.name == "wheel-and-road.svg"
+// This was made when a line across a stone still counted as an edge.
+const old_star_link: [u8] = embed "old_star.link"
 
-  // The track is 872.5 long and 123.74 × √2 deep at most. Its base is 40, and each margin is 20.
-  expect plan.contains(`viewBox="0 0 913 625"`) and plan.contains(`width="228.25mm"`)
-  expect plan.contains(`id="stone" d="M0 123.74L`) and plan.contains("L123.74 123.74L")
-  expect plan.contains(`id="track" d="M0 123.74L`) and plan.contains(" 123.74V214.99H0Z")
+test "an old link to a star still opens its middle pentagon" {
+  tab = open_tab("/#{old_star_link.utf8_lossy().trim()}")
+  expect tab.texts(css("dd")) == ["3.55 m", "3.55 m", "0.53–0.65 m"]
+  expect tab.texts(css(".correction")) == ["Cut away 5 parts that the axle can't see."]
 }

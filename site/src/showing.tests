@@ -1,7 +1,10 @@
-// "Show me", when the scene is out of view.
+// "Show me": where it stops the door, its magnifier, and how it brings the scene into view.
 import random
-import test_tabs { BrowserTab, css, wait }
+import test_tabs { BrowserTab, css, open_tab, wait }
 import ./driving { open_with }
+import ./reading { corners, numbers, posed_rim }
+import ./rules/path
+import ./rules/point { Point }
 
 with test_tabs
 
@@ -73,4 +76,28 @@ test "the page stays still if the scene is only just in view" {
   before = tab.bounding_box(css("#scene"))
   tab.press("enter")
   expect 0.0 <= before.y < 1.0 and tab.bounding_box(css("#scene")) == before
+}
+
+test "Show me stops the door with a corner in the ground" {
+  tab = open_tab("/")
+  tab.click("Triangle")
+  tab.click("Show me")
+  expect tab.is_visible("Roll it open")
+  stone = path.edges(path.closed(posed_rim(tab)))
+  buried = corners(tab, "#scene .surface").filter(point => path.surrounds(stone, point))
+  expect buried.any(point => path.clearance(stone, point) > 1.5)
+  expect numbers(tab, ".overlap", "transform") == numbers(tab, "#scene .door", "transform")
+}
+
+test "a lens magnifies the dig, until the door rolls on" {
+  tab = open_tab("/")
+  tab.click("Triangle")
+  expect tab.count(css(".lens")) == 0
+  tab.click("Show me")
+  spot = corners(tab, ".leader")[1] + Point { y: 14.0 }
+  expect path.surrounds(path.edges(path.closed(posed_rim(tab))), spot)
+  expect path.clearance(path.edges(corners(tab, "#scene .surface")), spot) < 0.1
+  expect tab.count(css(".lens")) == 1
+  tab.click("Roll it open")
+  expect tab.count(css(".lens")) == 0
 }

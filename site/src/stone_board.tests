@@ -1,6 +1,10 @@
+// Drawing a new stone, with plain strokes and with those that cross themselves.
+import math { tau }
 import test_tabs { css, open_blank_tab, open_tab }
-import ./driving { draw, nudge_axle, stone_board, trace_path }
-import ./reading { corners, square_extent, stone_extent }
+import ./driving { drag_axle, draw, stone_board, trace_path }
+import ./reading {
+  corners, expect_radii, expect_turn, numbers, radii, square_extent, stone_extent, violet_marks,
+}
 import ./rules/path
 
 with test_tabs
@@ -68,43 +72,64 @@ test "a second finger doesn't disturb a stroke, and an interrupted one is droppe
   expect stone_extent(tab) == square_extent and tab.count(css(".pencil")) == 0
 }
 
-test "dragging the axle changes the track at once, and is one step to undo" {
-  tab = open_tab("/")
-  tab.click("Square")
-  trace_path(tab, stone_board, [(5, 5), (20, 5), (45, -15)])
-  expect stone_extent(tab) == [-164, 84, -104, 144]
-
-  // The track's peaks are as far below the axle as the nearest side, and its pits as the far
-  // corner.
-  box = path.bounds(corners(tab, "#scene .surface"))
-  expect (box.top / box.bottom).is_near(83.74 / F64(163.74).hypot(143.74), 0.003)
-  tab.pointer_up()
-  expect stone_extent(tab) == [-164, 84, -104, 144]
-  tab.click("Undo")
-  expect stone_extent(tab) == square_extent
+// Takes the point at each part of the way along a curve.
+fn curve(place: fn(F64) -> (F64, F64)) -> List<(Int, Int)> {
+  List.filled_by(49, i => {
+    (x, y) = place(F64(i) / 48.0)
+    (x.round().to_int_clamped(), y.round().to_int_clamped())
+  })
 }
 
-test "an axle that's dragged off the stone stays where it last fitted" {
+test "a star that's drawn in one stroke keeps its points" {
   tab = open_tab("/")
-  tab.click("Square")
-  draw(tab, stone_board, [(0, 0), (100, 0), (120, 0), (190, 0)])
-  expect stone_extent(tab) == [-224, 24, -124, 124]
+  draw(tab, stone_board, [(0, -170), (100, 138), (-162, -53), (162, -53), (-100, 138), (0, -170)])
+  drag_axle(tab, 0, 0)
+  expect tab.count(css(violet_marks)) == 0 and tab.count(css(".note.digs")) == 1
+  (shortest, longest) = radii(tab)
+  expect shortest.is_near(0.65, 0.03) and 1.60 <= longest <= 1.70
+  expect_turn(tab, 6.15)
+
+  // This is on the line that was drawn across it.
+  drag_axle(tab, 0, -53)
+  expect numbers(tab, ".axle-handle", "transform") == [0.0, -53.0]
 }
 
-test "Escape puts the axle back, and a tap on it changes nothing" {
+test "a curl inside a stone leaves no trace" {
   tab = open_tab("/")
-  before = stone_extent(tab)
-  trace_path(tab, stone_board, [(0, 0), (40, 0)])
-  tab.press("escape")
-  tab.point_at(css(stone_board), 60.0, 0.0)
-  tab.pointer_up()
-  draw(tab, stone_board, [(0, 0), (2, 1)])
-  expect stone_extent(tab) == before and tab.is_disabled("Undo")
+  draw(tab, stone_board, [
+    (-150, -150), (40, -150), (40, -70), (-40, -70), (-40, -110), (150, -110), (150, 150),
+    (-150, 150), (-150, -150),
+  ])
+  drag_axle(tab, 0, 0)
+  expect tab.count(css(violet_marks)) == 0
+  expect radii(tab).0.is_near(1.17, 0.03)
+  expect_turn(tab, 10.30)
 }
 
-test "the arrow keys move the axle" {
+test "a loop that runs on past its start loses only its hook" {
+  set_time_limit(120s)
   tab = open_tab("/")
-  tab.click("Square")
-  for key in ["right", "right", "up"] { nudge_axle(tab, key) }
-  expect stone_extent(tab) == [-134, 114, -119, 129]
+  tab.click("Pause")
+  draw(tab, stone_board, curve(t => {
+    (angle, radius) = (tau * 1.15 * t, 150.0 - 20.0 * 1.15 * t)
+    (radius * angle.cos(), radius * angle.sin())
+  }))
+
+  drag_axle(tab, 0, 0)
+  expect_radii(tab, 1.29, 1.49)
+  expect_turn(tab, 8.74)
+  expect tab.texts(css(".correction")) == ["Cut away 1 part that the axle can't see."]
+  expect corners(tab, ".hidden-outline").all(point => point.x > 120.0 and -1.0 < point.y < 60.0)
+}
+
+test "a figure eight keeps the lobe that has the axle, and the other is violet" {
+  set_time_limit(120s)
+  tab = open_tab("/")
+  tab.click("Pause")
+  draw(tab, stone_board, curve(t => (170.0 * (tau * t).cos(), 100.0 * (2.0 * tau * t).sin())))
+  drag_axle(tab, -99, 0)
+  expect_radii(tab, 0.71, 1.03)
+  expect tab.texts(css(".correction")) == ["Cut away 1 part that the axle can't see."]
+  violet = path.bounds(corners(tab, ".hidden-outline"))
+  expect violet.left.is_near(0.0, 3.0) and violet.right.is_near(170.0, 1.0)
 }

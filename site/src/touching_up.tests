@@ -1,16 +1,22 @@
-// Add, Remove and Copies, as they're used on the page.
+// Add, Remove and Copies, as they're used on the page. That includes strokes that are left open,
+// and those that run past the board's edge.
 import math { tau }
-import test_tabs { css, open_tab, wait }
+import random
+import test_tabs { BrowserTab, css, open_tab, wait }
 import ./driving {
   box, circle, drag_axle, draw, nudge_axle, open_as_friend, open_bare, open_design, pick, reopen,
   stone_board, trace_path,
 }
 import ./reading {
-  choices, corners, expect_radii, expect_turn, is_flawless, link_of, numbers, pieces, repeats,
-  square_extent, stone_extent,
+  choices, corners, expect_figures, expect_radii, expect_turn, is_flawless, link_of, meters,
+  numbers, pieces, repeats, square_extent, stone_extent,
 }
-import ./rules/design { Design }
+import ./rules/design { Design, door_of }
+import ./rules/link
+import ./rules/path
+import ./rules/plain_search { expect_cut_away }
 import ./rules/point { Point }
+import ./rules/samples { filling_the_board, past_the_edge }
 import ./rules/shape { Dot, Shape, Symmetry }
 
 with test_tabs
@@ -200,4 +206,99 @@ test "Ctrl+Z works while Copies has the focus" {
   tab.click("Square")
   tab.press_in("Copies", "ctrl+z")
   expect tab.is_disabled("Undo")
+}
+
+test "a narrow spike is added as it was shown" {
+  set_time_limit(120s)
+  (copies, turn) = each((1, 8.76), (4, 8.85))
+  tab = open_bare("Square")
+  pick(tab, "Add", copies)
+  draw(tab, stone_board, [(-12, -110), (0, -170), (12, -110)])
+  expect -170 <= stone_extent(tab)[2] <= -163 and tab.count(css(".note.digs")) == 1
+  expect repeats(tab) == "{copies}" and meters(tab.texts(css("dd"))[0]).is_near(turn, 0.03)
+}
+
+test "a narrow notch is removed as it was shown" {
+  set_time_limit(120s)
+  tab = open_bare("Square")
+  tab.click("Remove")
+  draw(tab, stone_board, [(-12, -135), (0, -75), (12, -135)])
+  expect_figures(tab, 1, 0.79, 1.75, 8.68)
+  tab.click("Undo")
+  draw(tab, stone_board, [(-10, -140), (-4, -110), (-4, -60), (4, -60), (4, -110), (10, -140)])
+  expect_figures(tab, 1, 0.61, 1.75, 8.66)
+}
+
+test "a stroke whose ends cross loses its tails" {
+  set_time_limit(120s)
+  tab = open_bare("Square")
+  tab.click("Remove")
+  draw(tab, stone_board, [(-60, -90), (40, -90), (40, -150), (-40, -150), (-40, -70)])
+  expect_figures(tab, 1, 0.90, 1.75, 8.44)
+}
+
+fn open_flower() -> BrowserTab {
+  tab = open_bare("Square")
+  pick(tab, "Draw", 8)
+  draw(tab, stone_board, circle(100, -100, 57.0, sides: 72))
+  expect_figures(tab, 8, 1.49, 1.98, 11.54)
+  tab
+}
+
+// Points all along the whole outline, violet or not, as the page's link has it.
+fn outline(tab: BrowserTab) -> List<Point> {
+  design = link.open(link_of(tab)) else panic("no design")
+  path.subdivided(path.closed(door_of(design.shape).outline), 1.0)
+}
+
+test "Remove cuts in from the tip of a petal that nearly reaches the board's edge" {
+  set_time_limit(120s)
+  tab = open_flower()
+  pick(tab, "Remove", 1)
+  draw(tab, stone_board, box(120, -20, 210, 20))
+  expect_figures(tab, 1, 1.20, 1.98, 11.31)
+  tab.click("Undo")
+  draw(tab, stone_board, box(150, -70, 210, 0))
+  expect not outline(tab).any(point => point.x > 153.0 and -67.0 < point.y < -3.0)
+  expect_figures(tab, 1, 1.49, 1.98, 11.43)
+}
+
+test "every petal can be cut off flat" {
+  set_time_limit(120s)
+  tab = open_flower()
+  pick(tab, "Remove", 8)
+  draw(tab, stone_board, box(170, -60, 210, 60))
+  expect_figures(tab, 8, 1.49, 1.77, 10.69)
+}
+
+test "a stone that fills the board takes a slot" {
+  set_time_limit(120s)
+  tab = open_bare("Square")
+  draw(tab, stone_board, box(-195, -195, 195, 195))
+  expect stone_extent(tab) == [-192, 192, -192, 192] and tab.texts(css("dd"))[0] == "13.54 m"
+  tab.click("Remove")
+  draw(tab, stone_board, box(100, -15, 210, 15))
+  expect_figures(tab, 1, 1.00, 2.72, 13.28)
+}
+
+test "Remove leaves no stone inside a loop that's drawn past any edge of the board" {
+  set_time_limit(120s)
+  var rng = random.new(each(1..=10))
+  (shape, stroke) = (filling_the_board(edit rng), past_the_edge(edit rng, 40.0))
+  if not shape.is_within_limits() { panic("too large for a link") }
+  bare = Design.first().without_chalk(:pink).without_chalk(:blue).without_chalk(:white)
+  tab = open_design(bare.reshaped(shape))
+  tab.resize(2560, 1440)  // This leaves room for the pointer all round the board.
+  (door, copies) = (door_of(shape), max(1, rng.below(12) - 3))
+  pick(tab, "Remove", copies)
+  draw(tab, stone_board, stroke.map(point => (point.x.to_int_clamped(), point.y.to_int_clamped())))
+  expect_cut_away(door.outline, outline(tab), stroke, door.axle, copies, 3.0)
+}
+
+test "Add keeps to the board" {
+  set_time_limit(120s)
+  tab = open_bare("Square")
+  tab.click("Add")
+  draw(tab, stone_board, box(100, -30, 260, 30))
+  expect stone_extent(tab) == [-124, 192, -124, 124]
 }

@@ -1,5 +1,6 @@
+// Drawing ground, and changing its repeats.
 import test_tabs { BrowserTab, css, open_tab, wait }
-import ./driving { draw, open_as_friend, open_with, slider, stone_board, trace_path, track_board }
+import ./driving { draw, open_as_friend, open_with, slider, trace_path, track_board }
 import ./reading { corners, link_of, numbers, stone_extent }
 import ./rules/path
 
@@ -49,15 +50,6 @@ test "the repeats stay from 1 to 8, and Undo brings back the drawn stone" {
   expect tab.texts(css("output")) == ["8 repeats to a turn"] and tab.is_disabled("More repeats")
   for _ in 0..7 { tab.click("Undo") }
   expect stone_extent(tab) == boulder
-}
-
-test "the axle of a stone that came from the ground can be moved too" {
-  tab = open_tab("/")
-  draw(tab, track_board, [(100, 100), (320, 100)])
-  expect stone_extent(tab) == [-170, 170, -170, 170]
-  draw(tab, stone_board, [(0, 0), (0, 50)])
-  expect stone_extent(tab) == [-170, 170, -220, 120]
-  expect tab.texts(css("output")) == ["1 repeat to a turn"]
 }
 
 test "a short stroke is refused, and an abandoned one is dropped" {

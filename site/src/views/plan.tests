@@ -24,6 +24,20 @@ fn flags_of(plan: Str) -> List<Point> { lines_of(plan, "flags").map(flag => flag
 
 fn fingerprint(text: Str) -> Text { codec.hex(sha256.sha256(text)).first_bytes(8) }
 
+test "the cutting plan has the stone and one turn of its track, at the same scale" with test_tabs {
+  tab = open_tab("/")
+  tab.click("Square")
+  tab.click("Cutting plan")
+  [file] = tab.downloads() else panic("not one download")
+  plan = file.text()
+  expect file.name == "wheel-and-road.svg"
+
+  // The track is 872.5 long and 123.74 × √2 deep at most. Its base is 40, and each margin is 20.
+  expect plan.contains(`viewBox="0 0 913 625"`) and plan.contains(`width="228.25mm"`)
+  expect plan.contains(`id="stone" d="M0 123.74L`) and plan.contains("L123.74 123.74L")
+  expect plan.contains(`id="track" d="M0 123.74L`) and plan.contains(" 123.74V214.99H0Z")
+}
+
 test "the plan of a door that rolls clear is just what it was before plans had flags" {
   expect fingerprint(cutting_plan(door_of(Preset.square.shape()))) == "ba23b010"
 }
