@@ -1,7 +1,9 @@
 // Moving the axle, by a drag or a key, and the repeats that a door gets back when it returns.
 import test_tabs { BrowserTab, css, open_tab }
 import ./driving { draw, nudge_axle, open_bare, reopen, stone_board, trace_path, track_board }
-import ./reading { corners, expect_figures, is_flawless, repeats, square_extent, stone_extent }
+import ./reading {
+  corners, expect_figures, is_flawless, numbers, repeats, square_extent, stone_extent,
+}
 import ./rules/path
 
 with test_tabs
@@ -56,6 +58,22 @@ test "the axle of a stone that came from the ground can be moved too" {
   expect tab.texts(css("output")) == ["1 repeat to a turn"]
 }
 
+test "Undo goes back through just the last 200 moves" {
+  set_time_limit(240s)
+  tab = open_bare("Square")
+  for step in 0..205 {
+    nudge_axle(tab, if step % 2 == 0 { "right" } else { "left" })
+  }
+
+  for _ in 0..200 {
+    expect tab.is_enabled("Undo")
+    tab.click("Undo")
+  }
+
+  expect tab.is_disabled("Undo") and numbers(tab, ".axle-handle", "transform") == [5.0, 0.0]
+  expect stone_extent(tab) == [-129, 119, -124, 124]
+}
+
 fn summary(tab: BrowserTab) -> Text { "{repeats(tab)} of {tab.texts(css("dd"))[1]}" }
 
 test "Breakers gets its 5 repeats back, by a key or by Balance after its link is reopened" {
@@ -104,4 +122,15 @@ test "a drawn ramp gets its repeats back, and its digs are still flagged" {
   tab.click("Balance")
   expect summary(tab) == expected and tab.count(css("#scene .flags")) == 1
   if presses == 0 { expect_figures(tab, 5, 1.12, 1.70, 8.75) }
+}
+
+test "a round stone from level ground comes back with all the repeats that a circle has" {
+  set_time_limit(120s)
+  tab = open_bare("Boulder")
+  draw(tab, track_board, [(100, 100), (540, 100)])
+  expect summary(tab) == "2 of 5.34 m"
+  nudge_axle(tab, "right")
+  expect repeats(tab) == "1" and tab.texts(css("dd"))[2] == "1.65–1.75 m"
+  nudge_axle(tab, "left")
+  expect summary(tab) == "8 of 1.34 m"
 }

@@ -1,7 +1,7 @@
 // "Chisel it clear": what it cures, and what the page says that it took.
 import test_tabs { BrowserTab, css, open_tab, wait }
-import ./driving { drag_axle, draw, open_bare, open_design, stone_board }
-import ./reading { corners, notes }
+import ./driving { drag_axle, draw, nudge_axle, open_bare, open_design, stone_board, track_board }
+import ./reading { corners, expect_figures, notes, repeats }
 import ./rules/design { Design, door_of }
 import ./rules/path
 import ./rules/samples { scribble }
@@ -71,4 +71,18 @@ test "Chisel it clear takes the flags away, and can be undone" {
   expect tab.texts(css("output")) == ["3 repeats to a turn"]
   tab.click("Undo")
   expect tab.count(css(".flags")) == 2
+}
+
+test "a chiseled ramp keeps its repeats, and Balance brings them back after its axle is moved" {
+  set_time_limit(120s)
+  tab = open_bare("Boulder")
+  draw(tab, track_board, [(100, 100), (280, 160)])
+  tab.click("Chisel it clear")
+  expect tab.is_visible("Chiseled away 3% of the stone.")
+  expect notes(tab) == ["Rolls clear, with its axle level."]
+  expect_figures(tab, 5, 1.12, 1.65, 8.60)
+  nudge_axle(tab, "right")
+  expect repeats(tab) == "1"
+  tab.click("Balance")
+  expect_figures(tab, 5, 1.12, 1.65, 8.60)
 }

@@ -1,8 +1,8 @@
 // The design in the page's address, through reloads, Undo and links from other people.
 import random
 import test_tabs { css, open_tab, wait }
-import ./driving { draw, open_as_friend, open_with, reopen, stone_board, track_board }
-import ./reading { link_in, numbers, square_extent, stone_extent }
+import ./driving { draw, open_as_friend, open_bare, open_with, reopen, stone_board, track_board }
+import ./reading { expect_figures, link_in, link_of, numbers, square_extent, stone_extent }
 import ./rules/presets { Preset }
 
 with test_tabs
@@ -102,6 +102,21 @@ test "a drawn stone with a moved axle outlasts a reload, and so does drawn groun
   reopen(tab)
   expect numbers(tab, "#stone-board .stone", "d") == drawn
   expect tab.texts(css("output")) == ["4 repeats to a turn"] and tab.count(css(".toast")) == 0
+}
+
+// The Square is a stone, and Sawteeth is ground. A link holds each in its own way.
+const square_link = "g-VEVY0Zj8LjkKQCi634shkrGBkrGBkrGDkqGDkqGDkqGDkqGBkrGIKLrfiyAABgYA"
+const sawteeth_link = "g-VEVY0Zj8LfW6MCi634sjmnYTnIFhmYOhnJFhmoYTnIFgVgYA"
+
+test "a preset with no chalk has just this link, which opens it again" {
+  (preset, expected, count, shortest, longest, turn) = each(
+    ("Square", square_link, 4, 1.24, 1.75, 8.72),
+    ("Sawteeth", sawteeth_link, 5, 1.27, 1.70, 9.27),
+  )
+  expect link_of(open_bare(preset)) == expected
+  friend = open_as_friend(expected)
+  expect_figures(friend, count, shortest, longest, turn)
+  expect friend.count(css(".chalk")) == 0
 }
 
 test "a damaged link says so, and the page still works" {

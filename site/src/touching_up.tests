@@ -4,12 +4,12 @@ import math { tau }
 import random
 import test_tabs { BrowserTab, css, open_tab, wait }
 import ./driving {
-  box, circle, drag_axle, draw, nudge_axle, open_as_friend, open_bare, open_design, pick, reopen,
-  stone_board, trace_path,
+  box, circle, drag_axle, draw, nudge_axle, open_as_friend, open_bare, open_design, open_with, pick,
+  reopen, stone_board, trace_path,
 }
 import ./reading {
   choices, corners, expect_figures, expect_radii, expect_turn, is_flawless, link_of, meters,
-  numbers, pieces, repeats, square_extent, stone_extent,
+  numbers, pieces, radii, repeats, square_extent, stone_extent, violet_marks,
 }
 import ./rules/design { Design, door_of }
 import ./rules/link
@@ -20,6 +20,12 @@ import ./rules/samples { filling_the_board, past_the_edge }
 import ./rules/shape { Dot, Shape, Symmetry }
 
 with test_tabs
+
+// Points all along the whole outline, violet or not, as the page's link has it.
+fn outline(tab: BrowserTab) -> List<Point> {
+  design = link.open(link_of(tab)) else panic("no design")
+  path.subdivided(path.closed(door_of(design.shape).outline), 1.0)
+}
 
 test "five copies of a circle draw a flower, whose axle is at the board's middle" {
   set_time_limit(120s)
@@ -62,6 +68,19 @@ test "the copies of an Add are one step to undo, which leaves the choices alone"
 
   for label in ["Redo", "Moon", "Chisel it clear", "Waves", "More repeats"] { tab.click(label) }
   expect choices(tab) == "Add 4"
+}
+
+test "a touched-up stone's bumps are kept by + and −, and Undo brings the stone back" {
+  set_time_limit(120s)
+  tab = open_bare("Square")
+  pick(tab, "Add", 4)
+  draw(tab, stone_board, box(-40, -170, 40, -100))
+  tab.click("More repeats")
+  expect_figures(tab, 5, 1.34, 1.70, 9.69)
+  tab.click("Fewer repeats")
+  expect_figures(tab, 4, 1.26, 1.70, 9.45)
+  for _ in 0..2 { tab.click("Undo") }
+  expect_figures(tab, 4, 1.30, 1.75, 9.72)
 }
 
 test "the triangle's plan has no flags once its tips are removed" {
@@ -148,6 +167,22 @@ test "chalk stays where it is, even if most of the stone goes" {
   pick(tab, "Remove", 4)
   draw(tab, stone_board, box(-100, -100, 100, -40))
   expect stone_extent(tab) == [-40, 40, -40, 40] and pieces(tab) == before
+}
+
+test "chalk that a touch-up left far out stays there in its link, until it's moved" {
+  set_time_limit(120s)
+  tab = open_with([])
+  before = pieces(tab)
+  pick(tab, "Remove", 4)
+  draw(tab, stone_board, box(-100, -100, 100, -40))
+  reopen(tab)
+  (shortest, longest) = radii(tab)
+  expect shortest.is_near(0.40, 0.02) and longest.is_near(0.57, 0.02) and pieces(tab) == before
+
+  tab.press_in(css(".chalk-handle[aria-label^=Pink]"), "up")
+  [axle, pink, blue, white] = pieces(tab) else panic("not four pieces")
+  expect pink[0].hypot(pink[1]).is_near(71.0, 1.0)
+  expect (axle, blue, white) == (before[0], before[2], before[3])
 }
 
 test "the axle, the chalk, a tap and Escape work with any tool" {
@@ -237,18 +272,32 @@ test "a stroke whose ends cross loses its tails" {
   expect_figures(tab, 1, 0.90, 1.75, 8.44)
 }
 
+// Its end stops 8 cm short of its first side.
+const near_miss: List<(Int, Int)> = [
+  (-150, -100), (100, -100), (100, 100), (-100, 100), (-100, -92),
+]
+
+test "Draw takes a tail off where the stroke's ends only pass near, and Add keeps it" {
+  set_time_limit(120s)
+  tab = open_bare("Square")
+  pick(tab, "Draw", 2)
+  draw(tab, stone_board, near_miss)
+  expect_figures(tab, 2, 1.00, 1.40, 7.05)
+  expect tab.count(css(violet_marks)) == 0
+
+  tab.click("Square")
+  pick(tab, "Add", 1)
+  draw(tab, stone_board, near_miss)
+  expect path.bounds(outline(tab)).left.is_near(-150.0, 3.0)
+  expect tab.texts(css(".correction")) == ["Cut away 1 part that the axle can't see."]
+}
+
 fn open_flower() -> BrowserTab {
   tab = open_bare("Square")
   pick(tab, "Draw", 8)
   draw(tab, stone_board, circle(100, -100, 57.0, sides: 72))
   expect_figures(tab, 8, 1.49, 1.98, 11.54)
   tab
-}
-
-// Points all along the whole outline, violet or not, as the page's link has it.
-fn outline(tab: BrowserTab) -> List<Point> {
-  design = link.open(link_of(tab)) else panic("no design")
-  path.subdivided(path.closed(door_of(design.shape).outline), 1.0)
 }
 
 test "Remove cuts in from the tip of a petal that nearly reaches the board's edge" {
