@@ -2,7 +2,8 @@
 import test_tabs { BrowserTab, css, open_tab, wait }
 import ./driving { drag_axle, draw, nudge_axle, open_bare, open_design, stone_board, track_board }
 import ./reading { corners, expect_figures, notes, repeats }
-import ./rules/design { Design, door_of }
+import ./rules/design { Design }
+import ./rules/door { door_of }
 import ./rules/path
 import ./rules/samples { scribble }
 import ./rules/strokes { stone_from }

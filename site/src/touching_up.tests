@@ -11,7 +11,8 @@ import ./reading {
   choices, corners, expect_figures, expect_radii, expect_turn, is_flawless, link_of, meters,
   numbers, pieces, radii, repeats, square_extent, stone_extent, violet_marks,
 }
-import ./rules/design { Design, door_of }
+import ./rules/door { door_of }
+import ./rules/helpers { design_of }
 import ./rules/link
 import ./rules/path
 import ./rules/plain_search { expect_cut_away }
@@ -135,8 +136,7 @@ test "a stone that would be too intricate for a link is refused" {
   middle = Dot { x: 0, y: 0 }
   circle = List.filled_by(5_000, i => Dot.near(Point.toward(tau * F64(i) / 5_000.0) * 100.0))
   shape = Shape.worked(circle, middle, Symmetry { center: middle, copies: 1 })
-  if not shape.is_within_limits() { panic("too large for a link") }
-  tab = open_design(Design.first().reshaped(shape))
+  tab = open_design(design_of(shape))
   tab.click("Pause")
   tab.click("Add")
   draw(tab, stone_board, box(-3, 90, 3, 190))
@@ -334,9 +334,8 @@ test "Remove leaves no stone inside a loop that's drawn past any edge of the boa
   set_time_limit(120s)
   var rng = random.new(each(1..=10))
   (shape, stroke) = (filling_the_board(edit rng), past_the_edge(edit rng, 40.0))
-  if not shape.is_within_limits() { panic("too large for a link") }
-  bare = Design.first().without_chalk(:pink).without_chalk(:blue).without_chalk(:white)
-  tab = open_design(bare.reshaped(shape))
+  bare = design_of(shape).without_chalk(:pink).without_chalk(:blue).without_chalk(:white)
+  tab = open_design(bare)
   tab.resize(2560, 1440)  // This leaves room for the pointer all round the board.
   (door, copies) = (door_of(shape), max(1, rng.below(12) - 3))
   pick(tab, "Remove", copies)

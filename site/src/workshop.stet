@@ -6,7 +6,8 @@ import ./rolling
 import ./rules/balance { balanced }
 import ./rules/chalk { Color }
 import ./rules/chisel { chiseled_clear }
-import ./rules/design { Design, door_of }
+import ./rules/design { Design }
+import ./rules/door { door_of }
 import ./rules/link
 import ./rules/point { Point }
 import ./rules/shape { Dot, Shape, on_board, remounted }

@@ -1,23 +1,16 @@
 import random
-import ./design { Design, door_of }
+import ./door { door_of }
+import ./helpers { design_of, dragged, within_limits }
 import ./link
 import ./path
 import ./plain_search { weighed_in_strips }
 import ./presets { Preset, points }
-import ./samples { scribble, tangle }
+import ./samples { hook_stroke, scribble, tangle }
 import ./shape { ground_shape, on_board, stone_shape }
 import ./strokes { stone_from }
 import ./touch_up { drawn_in_copies, touched_up }
 
-fn pressed(shape: Shape) -> Shape {
-  if not shape.is_within_limits() { panic("too large for a link") }
-  balanced(shape, door_of(shape))
-}
-
-fn dragged(shape: Shape, to: Point) -> Shape? {
-  if not shape.is_within_limits() { panic("too large for a link") }
-  remounted(shape, door_of(shape).outline, to)
-}
+fn pressed(shape: Shape) -> Shape { balanced(within_limits(shape), door_of(shape)) }
 
 // How far a door's center of gravity is from its axle.
 fn imbalance(door: Door) -> F64 { weighed_in_strips(door.wheel.rim()).length() }
@@ -77,8 +70,7 @@ test "from a thin ring that ends in a block, the axle finds the block" {
 }
 
 test "hooks get their repeats back, as they only do on the very center" {
-  hook = points([(-20, 20), (-20, -170), (70, -150), (20, -110), (20, 20), (-20, 20)])
-  hooks = drawn_in_copies(hook, each(3, 5, 7))
+  hooks = drawn_in_copies(hook_stroke(), each(3, 5, 7))
   moved = dragged(hooks, each(Point { x: 5.0 }, Point { x: -9.0, y: 12.0 })) else panic("no room")
   expect pressed(moved) == hooks
 }
@@ -95,8 +87,7 @@ fn any_ground(edit rng: random.Rng) -> Shape {
 }
 
 fn reopened(shape: Shape) -> Shape {
-  if not shape.is_within_limits() { panic("too large for a link") }
-  (link.open(link.write(Design.first().reshaped(shape))) else panic("a damaged link")).shape
+  (link.open(link.write(design_of(shape))) else panic("a damaged link")).shape
 }
 
 test "a door from ground has its repeats when its axle comes back, from any link" (seed: u32) {

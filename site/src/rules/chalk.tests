@@ -1,12 +1,11 @@
 import math { tau }
+import ./door { door_of }
 import ./presets { Preset, points }
 import ./shape { ground_shape }
 
-fn round_door() -> Door {
-  Door.from_shape(ground_shape(points([(0, 0), (100, 0)]), 1)) else panic("no door")
-}
+fn round_door() -> Door { door_of(ground_shape(points([(0, 0), (100, 0)]), 1)) }
 
-fn square_door() -> Door { Door.from_shape(Preset.square.shape()) else panic("no door") }
+fn square_door() -> Door { door_of(Preset.square.shape()) }
 
 test "on a round stone, chalk draws a trochoid" {
   distance = each(0.0, 100.0, 170.0, 200.0)

@@ -1,3 +1,4 @@
+import ./door { door_of }
 import ./presets { Preset, points }
 import ./samples { ellipse, jagged, polygon, thorned_outline }
 import ./strokes
@@ -6,8 +7,8 @@ expect chiseled(ellipse(), 0).lobe.all(radius => radius == 5_000)
 expect chiseled(polygon(4), 1_000) == polygon(4)
 
 fn expect_cured(shape: Shape) -> Door {
-  door = Door.from_shape(shape) else panic("no door")
-  cured = Door.from_shape(chiseled_clear(door) else panic("no cure")) else panic("no door")
+  door = door_of(shape)
+  cured = door_of(chiseled_clear(door) else panic("no cure"))
   expect cured.digs.is_empty() and cured.hidden_outline.is_empty() and cured.axle == door.axle
   expect cured.wheel.repeats >= door.wheel.repeats
   for spoke in 0..840 {
@@ -55,7 +56,7 @@ test "the last resort, a circle, rolls clear at any size" {
   // It's also tried pressed into a corner of the board.
   offset = each(0.0, 200.0 - F64(radius) / 100.0)
   shape = redrawn(circle, Point { x: offset, y: offset }) else panic("no room")
-  door = Door.from_shape(shape) else panic("no door")
+  door = door_of(shape)
   expect door.digs.is_empty() and door.wheel.repeats == 8
   expect door.wheel.lobe.all(spoke => spoke <= radius + 30)
 }

@@ -1,7 +1,7 @@
 // All that a person has made, which is what Undo goes back through.
 import bytes { Bytes }
 import ./chalk { Color, carried, offset, usual_spot }
-import ./door { Door }
+import ./door { Door, door_of }
 import ./point { Point }
 import ./presets { Preset }
 import ./shape { Dot, Shape }
@@ -28,10 +28,6 @@ pub fn Design.first() -> Design {
     chalk: Map.of([Color.pink, Color.blue, Color.white], color => (color, usual_spot(door, color))),
     peg_reach: Map(),
   }
-}
-
-pub fn door_of(shape: Shape) -> Door {
-  Door.from_shape(shape) else panic("a shape is only kept if it makes a door")
 }
 
 // Where a chalk is held on this design's door, measured from the axle.

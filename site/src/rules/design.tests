@@ -1,3 +1,4 @@
+import ./helpers { within_limits }
 import ./samples { box_stroke }
 import ./shape { stone_shape }
 
@@ -8,11 +9,7 @@ fn places(design: Design) -> List<Point?> {
   Color.all.map(color => design.held(door, color))
 }
 
-fn resized(design: Design, half: Int) -> Design {
-  shape = square(half)
-  if not shape.is_within_limits() { panic("too large for the board") }
-  design.touched_up(shape)
-}
+fn resized(design: Design, half: Int) -> Design { design.touched_up(within_limits(square(half))) }
 
 type Half = Int where 10 <= it <= 200
 

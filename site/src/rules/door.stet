@@ -59,6 +59,11 @@ pub fn Door.from_shape(shape: Shape) -> Door? {
   }
 }
 
+// For a shape that's known to make a door.
+pub fn door_of(shape: Shape) -> Door {
+  Door.from_shape(shape) else panic("a shape is only kept if it makes a door")
+}
+
 // Moving the axle away and back never costs a door its repeats. By this lemma, a move to where the
 // axle is costs none. By the next, any number of moves on the way there makes no difference.
 pub proof fn keeps_repeats(shape: Shape) {

@@ -6,7 +6,7 @@ import ./wheel { spoke_angle }
 import ./presets { Preset, points }
 
 fn summary(preset: Preset) -> Text {
-  door = Door.from_shape(preset.shape()) else return "no door"
+  door = door_of(preset.shape())
   overhangs = door.hidden_outline.size + door.hidden_ground.size
   digs = if door.digs.is_empty() { "clear" } else { "digs" }
   "repeats {door.wheel.repeats}, overhangs {overhangs}, {digs}"
@@ -39,7 +39,7 @@ test "a worked stone has its repeats whenever its axle is at its center, though 
   (outline, middle) = (to_points(corners), Dot.near(Point {}))
   expect Door.from_shape(:stone(corners, middle))?.wheel.repeats == 1
   worked = Shape.worked(corners, middle, Symmetry { center: middle, copies: 7 })
-  door = Door.from_shape(worked) else panic("no door")
+  door = door_of(worked)
   expect door.wheel.repeats == 7 and door.outline_slivers.is_empty()
 
   aside = remounted(worked, outline, Point { x: 5.0 }) else panic("no room")
@@ -68,7 +68,7 @@ fn deepest_burial(door: Door) -> F64 {
 
 test "a preset is flagged if a plain search finds it buried, and not if it's clear" {
   set_time_limit(120s)
-  door = Door.from_shape(each(Preset.all).shape()) else panic("no door")
+  door = door_of(each(Preset.all).shape())
   if door.digs.is_empty() {
     expect deepest_burial(door) < 0.5
   } else {
@@ -78,10 +78,10 @@ test "a preset is flagged if a plain search finds it buried, and not if it's cle
 
 test "changing the repeats and changing them back gives the same stone" {
   stone = each(Preset.boulder, Preset.square, Preset.egg).shape()
-  door = Door.from_shape(stone) else panic("no door")
+  door = door_of(stone)
   more = door.with_repeats(stone, door.wheel.repeats + 1)
-  larger = Door.from_shape(more) else panic("no door")
-  again = Door.from_shape(larger.with_repeats(more, door.wheel.repeats)) else panic("no door")
+  larger = door_of(more)
+  again = door_of(larger.with_repeats(more, door.wheel.repeats))
   expect larger.wheel.repeats == door.wheel.repeats + 1
   for spoke in 0..840 {
     expected = door.wheel.radius_at(F64(spoke)) * 170.0 / door.wheel.reach()
@@ -105,9 +105,9 @@ fn expect_all_off(made: [Point], slivers: [List<Point>]) {
 test "no preset has a sliver, whatever its repeats" {
   set_time_limit(120s)
   shape = each(Preset.all).shape()
-  door = Door.from_shape(shape) else panic("no door")
+  door = door_of(shape)
   expect door.outline_slivers.is_empty() and door.ground_slivers.is_empty()
-  other = Door.from_shape(door.with_repeats(shape, each(1, 2, 8))) else panic("no door")
+  other = door_of(door.with_repeats(shape, each(1, 2, 8)))
   expect other.ground_slivers.is_empty()
 }
 
@@ -126,7 +126,7 @@ test "all of a drawn outline is on the rim or in violet, however thin its thorns
   }
 
   axle = Point.toward(F64(seed)) * [0.0, 0.0, 2.0][rng.below(3)]
-  door = Door.from_shape(stone_shape(corners, axle)) else panic("no door")
+  door = door_of(stone_shape(corners, axle))
   rim = path.closed(door.wheel.rim().map(tip => door.axle + tip))
   expect_made_or_marked(path.closed(corners), rim, door.hidden_outline + door.outline_slivers)
   expect_all_off(rim, door.outline_slivers)
@@ -142,7 +142,7 @@ test "all of drawn ground is on the track or in violet, however thin its spikes"
   }
 
   line.push(Point { x: 1000.0 })
-  door = Door.from_shape(ground_shape(line, 1 + rng.below(8))) else panic("no door")
+  door = door_of(ground_shape(line, 1 + rng.below(8)))
   (start, scale) = (door.track.contact(0.0), door.track.repeat_length() / 1000.0)
   drawn = line.map(point => start + Point { x: point.x, y: point.y * door.flattened_to } * scale)
   surface = door.track.surface(0, door.track.spokes_per_repeat())

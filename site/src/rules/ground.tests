@@ -1,9 +1,9 @@
 import ./plain_search { is_blocked }
+import ./presets
 import ./samples { ellipse, lumpy, polygon, scribble }
 
-fn ground_of(points: [(Int, Int)]) -> Ground {
-  line = points.map(((x, y)) => Point { x: F64(x), y: F64(y) })
-  Ground.from_line(line) else panic("no ground")
+fn ground_of(corners: [(Int, Int)]) -> Ground {
+  Ground.from_line(presets.points(corners)) else panic("no ground")
 }
 
 fn one_repeat_under(wheel: Wheel) -> Ground {

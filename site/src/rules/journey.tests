@@ -1,11 +1,12 @@
 import math { tau }
+import ./door { door_of }
 import ./path
 import ./presets { Preset }
 import ./samples { jagged }
 import ./shape { stone_shape }
 
 test "the part of the rim that's below the axle is on the track, all the way" {
-  door = Door.from_shape(each(Preset.all).shape()) else panic("no door")
+  door = door_of(each(Preset.all).shape())
   for spoke in 0..1200 by 13 {
     pose = pose_after(door, F64(spoke))
     expect pose.place(door.wheel.tip(spoke)).distance_to(pose.contact) < 1e-6
@@ -18,7 +19,7 @@ test "the part of the rim that's below the axle is on the track, all the way" {
 test "a jagged stone's worst dig is on the way, and the lens is on a point inside it" (seed: u32) {
   set_time_limit(120s)
   corners = jagged(seed).rim().map(tip => tip * 1.01)
-  door = Door.from_shape(stone_shape(corners, Point {})) else panic("no door")
+  door = door_of(stone_shape(corners, Point {}))
   expect (worst_dig(door) is none) == door.digs.is_empty()
   openness = worst_dig(door) else return
   expect 0.0 <= openness <= 1.0

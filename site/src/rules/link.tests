@@ -2,7 +2,7 @@ import bytes { Bytes }
 import math { tau }
 import ./chalk { Color }
 import ./chisel { chiseled_clear }
-import ./design { door_of }
+import ./door { door_of }
 import ./point { Point }
 import ./presets { Preset, points }
 import ./shape { Dot, Shape, Symmetry, ground_shape, on_board, remounted, stone_shape }

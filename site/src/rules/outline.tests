@@ -5,9 +5,7 @@ import ./presets { points }
 import ./samples { scribble, tangle }
 import ./shape { mounted_stone, stone_shape }
 
-fn outline_of(corners: [(Int, Int)]) -> Outline {
-  Outline(corners.map(((x, y)) => Point { x: F64(x), y: F64(y) }))
-}
+fn outline_of(corners: [(Int, Int)]) -> Outline { Outline(points(corners)) }
 
 fn square() -> Outline {
   outline_of([(-100, -100), (100, -100), (100, 100), (-100, 100)])

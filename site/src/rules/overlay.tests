@@ -2,6 +2,7 @@
 // few places are open to them that they nearly always touch or overlap.
 import random
 import ./presets { points }
+import ./samples { box_corners }
 
 // Corners are on even squares, so the middle of each cell is a square that's odd both ways.
 const paper_size = 17
@@ -99,26 +100,28 @@ test "joining, removing and surrounding give what they do on squared paper" (see
   }
 }
 
-fn box(left: Int, top: Int, right: Int, bottom: Int) -> List<Point> {
-  points([(left, top), (right, top), (right, bottom), (left, bottom)])
-}
-
 fn extent(boundary: [Stretch]) -> List<F64> {
   bounds = path.bounds(boundary.map(stretch => stretch.from))
   [bounds.left, bounds.top, bounds.right, bounds.bottom]
 }
 
 test "a ring that doesn't touch the stone's edge is dropped, or else leaves an island" {
-  ring = [box(-6, -6, 6, -4), box(4, -6, 6, 6), box(-6, 4, 6, 6), box(-6, -6, -4, 6)]
-  expect extent(Overlay(box(-2, -2, 2, 2), ring, Point {}).joined()) == [-2.0, -2.0, 2.0, 2.0]
-  expect extent(Overlay(box(-9, -9, 9, 9), ring, Point {}).remainder()) == [-4.0, -4.0, 4.0, 4.0]
+  ring = [
+    box_corners(-6, -6, 6, -4), box_corners(4, -6, 6, 6), box_corners(-6, 4, 6, 6),
+    box_corners(-6, -6, -4, 6),
+  ]
+  expect extent(Overlay(box_corners(-2, -2, 2, 2), ring, Point {}).joined())
+    == [-2.0, -2.0, 2.0, 2.0]
+  expect extent(Overlay(box_corners(-9, -9, 9, 9), ring, Point {}).remainder())
+    == [-4.0, -4.0, 4.0, 4.0]
   expect extent(Overlay([], ring, Point {}).surrounded()) == [-6.0, -6.0, 6.0, 6.0]
   expect Overlay([], ring[..3], Point {}).surrounded().is_empty()
 }
 
 test "an edge that nothing cuts is one stretch, though ties cross it" {
   stone = points([(-7, -5), (9, -8), (3, 11)])
-  boundary = Overlay(stone, [box(20, 20, 30, 30), box(-30, 9, -20, 30)], Point {}).joined()
+  boundary =
+    Overlay(stone, [box_corners(20, 20, 30, 30), box_corners(-30, 9, -20, 30)], Point {}).joined()
   expect boundary.size == 3 and boundary.all(stretch => stone.has(stretch.from))
 }
 

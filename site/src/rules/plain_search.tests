@@ -1,5 +1,6 @@
-// Slow searches for overlaps, hidden parts and centers of gravity, to check the real ones against.
-// They work on plain polygons, and so share none of those ones' arithmetic.
+// Slow, plain ways to find overlaps, hidden parts and centers of gravity, and to see whether a
+// Remove took all that it covered. The real code is checked against these. They work on plain
+// polygons, and are kept apart from that code so that no slip can change both.
 import math { tau }
 import ./path { Edge }
 import ./point { Point }

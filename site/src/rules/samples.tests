@@ -1,5 +1,5 @@
-// Wheels for the other tests to use: some from the textbooks, and some that are meant to be
-// awkward.
+// Wheels, outlines, strokes and stones for the other tests to use. Some are from the textbooks, and
+// some are generated to be awkward.
 import math { tau }
 import random
 import ./path
@@ -83,9 +83,18 @@ pub fn jagged(seed: u32) -> Wheel {
   })
 }
 
-// A stroke round the rectangle that has these two corners.
+pub fn box_corners(left: Int, top: Int, right: Int, bottom: Int) -> List<Point> {
+  points([(left, top), (right, top), (right, bottom), (left, bottom)])
+}
+
+// A stroke round that rectangle, which ends where it began.
 pub fn box_stroke(left: Int, top: Int, right: Int, bottom: Int) -> List<Point> {
-  path.closed(points([(left, top), (right, top), (right, bottom), (left, bottom)]))
+  path.closed(box_corners(left, top, right, bottom))
+}
+
+// Copies of this stroke round the board's middle overhang each other.
+pub fn hook_stroke() -> List<Point> {
+  points([(-20, 20), (-20, -170), (70, -150), (20, -110), (20, 20), (-20, 20)])
 }
 
 pub fn circle_stroke(center: Point, radius: F64) -> List<Point> {
@@ -114,7 +123,7 @@ pub fn tangle(seed: u32) -> List<Point> {
 // A stone that runs along the board's edges, or within 8 pixels of them.
 pub fn filling_the_board(edit rng: random.Rng) -> Shape {
   half = 200 - rng.below(2) * rng.below(9)
-  corners = box_stroke(-half, -half, half, half)[..4]
+  corners = box_corners(-half, -half, half, half)
   stone_shape(corners, Point.toward(tau * rng.float()) * (60.0 * rng.float()))
 }
 

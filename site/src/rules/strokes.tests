@@ -1,15 +1,12 @@
-import codec
 import math { tau }
 import random
-import sha256
-import ./door { Door }
+import ./door { Door, door_of }
 import ./flood { Flood }
+import ./helpers { fingerprint }
 import ./presets { points }
 import ./samples { scribble, tangle }
 
-fn door_from(shape: Shape?) -> Door {
-  Door.from_shape(shape else panic("refused")) else panic("no door")
-}
+fn door_from(shape: Shape?) -> Door { door_of(shape else panic("refused")) }
 
 // A circle that's drawn on whole pixels, and drifts outward by `drift` in each turn.
 fn hand_circle(turns: F64, drift: F64) -> List<Point> {
@@ -151,7 +148,7 @@ fn expect_head_kept(seed: u32) {
   expect_all_kept(stroke, stone_from(stroke) else panic("refused"))
 }
 
-test "the tails of a stroke still come off, if they cross, turn inward or go round again" {
+test "the tails of a stroke come off, if they cross, turn inward or go round again" {
   box: List<(Int, Int)> = [(100, -100), (100, 100), (-100, 100)]
   (start, end) =
     each(((-150, -100), (-100, -160)), ((-150, -100), (-100, -95)), ((-100, -100), (-100, -170)))
@@ -163,21 +160,21 @@ test "the tails of a stroke still come off, if they cross, turn inward or go rou
 }
 
 // Changes if any corner of the stone or its axle moves by a dot.
-fn fingerprint(stroke: [Point]) -> Text {
-  codec.hex(sha256.sha256("{stone_from(stroke) else panic("refused")}")).first_bytes(8)
+fn stone_fingerprint(stroke: [Point]) -> Text {
+  fingerprint("{stone_from(stroke) else panic("refused")}")
 }
 
-test "a stroke that never meets itself makes just the stone that it always has" {
-  expect fingerprint(points([(-150, -90), (110, -90), (110, 70), (-150, 70), (-150, -80)]))
+test "a stroke that never meets itself makes just this stone, dot for dot" {
+  expect stone_fingerprint(points([(-150, -90), (110, -90), (110, 70), (-150, 70), (-150, -80)]))
     == "3da5fffe"
-  expect fingerprint(hand_circle(0.9, 6.0)) == "51cae709"
+  expect stone_fingerprint(hand_circle(0.9, 6.0)) == "51cae709"
 
   // The sides of this bent crack are so close that they cross once they're smoothed.
   cracked = points([
     (-100, -100), (0, -100), (0, -50), (40, -50), (10, -19), (41, -51), (1, -51), (1, -100),
     (100, -100), (100, 100), (-100, 100), (-100, -100),
   ])
-  expect fingerprint(cracked) == "d058b712"
+  expect stone_fingerprint(cracked) == "d058b712"
 }
 
 test "a dot or a line makes no stone" {

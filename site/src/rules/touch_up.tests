@@ -1,8 +1,8 @@
-// The ticket's cases, and other examples.
+// Examples of Add, Remove and Draw in copies. touch_up_promises.tests has the generated ones.
 import ./chisel { chiseled_clear }
-import ./design { door_of }
+import ./door { door_of }
 import ./presets { Preset, points }
-import ./samples { box_stroke, circle_stroke }
+import ./samples { box_corners, box_stroke, circle_stroke, hook_stroke }
 import ./shape { remounted, stone_shape }
 import ./strokes { stone_from }
 
@@ -16,7 +16,7 @@ fn removed(shape: Shape, stroke: [Point], copies: Repeats = 1) -> Shape {
   touched_up(door_of(shape), :remove, stroke, copies)
 }
 
-// The ticket allows 3 cm on a radius and 8 on a turn, for smoothing.
+// Smoothing rounds a loop's corners, which may change a radius by 3 cm and a turn by 8.
 fn expect_door(shape: Shape, repeats: Int, shortest: F64, longest: F64, turn: F64) {
   door = door_of(shape)
   expect door.wheel.repeats == repeats and door.turn_length().is_near(turn, 8.0)
@@ -39,8 +39,7 @@ test "five circles make a flower, and eight a ring whose middle is filled" {
 }
 
 test "seven hooks have seven repeats, though they overhang" {
-  hook = points([(-20, 20), (-20, -170), (70, -150), (20, -110), (20, 20), (-20, 20)])
-  hooks = drawn_in_copies(hook, 7)
+  hooks = drawn_in_copies(hook_stroke(), 7)
   expect_door(hooks, 7, 46.0, 169.0, 667.0)
   expect violet_parts(hooks) == 7 and not door_of(hooks).digs.is_empty()
 }
@@ -91,7 +90,7 @@ test "a stone is refused if it would pass the board's edge, but a dropped piece 
   expect door.wheel.repeats == 4 and door.turn_length().is_near(1058.0, 8.0)
 
   // Only this box meets the bar. Its copies at 45 degrees reach to 240.
-  bar = stone_shape(box_stroke(-20, -20, 150, 150)[..4], Point {})
+  bar = stone_shape(box_corners(-20, -20, 150, 150), Point {})
   expect path.bounds(door_of(added(bar, box_stroke(140, 140, 170, 170), 8)).outline).right == 170.0
 }
 

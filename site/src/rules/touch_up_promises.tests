@@ -1,8 +1,8 @@
 // What has to hold of every touch-up, tried on generated ones.
 import math { tau }
 import random
-import ./design { Design, door_of }
-import ./door { Door }
+import ./door { Door, door_of }
+import ./helpers { design_of }
 import ./link
 import ./path
 import ./plain_search { expect_cut_away }
@@ -166,8 +166,7 @@ fn any_stroke(edit rng: random.Rng, near: Point) -> List<Point> {
 fn on_rim(edit rng: random.Rng, door: Door) -> Point { door.axle + door.wheel.tip(rng.below(840)) }
 
 fn expect_shared(shape: Shape) {
-  if not shape.is_within_limits() { panic("too large for a link") }
-  design = Design.first().reshaped(shape)
+  design = design_of(shape)
   expect link.open(link.write(design)) == design
 }
 

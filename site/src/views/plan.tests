@@ -1,8 +1,7 @@
-import codec
-import sha256
-import test_tabs { css, open_tab }
+import test_tabs { open_tab }
 import ../reading { lines_in, numbers, numbers_in, starts }
-import ../rules/design { door_of }
+import ../rules/door { door_of }
+import ../rules/helpers { fingerprint }
 import ../rules/path
 import ../rules/point { Point }
 import ../rules/presets { Preset }
@@ -22,8 +21,6 @@ fn lines_of(plan: Str, id: Str) -> List<List<Point>> {
 
 fn flags_of(plan: Str) -> List<Point> { lines_of(plan, "flags").map(flag => flag[0]) }
 
-fn fingerprint(text: Str) -> Text { codec.hex(sha256.sha256(text)).first_bytes(8) }
-
 test "the cutting plan has the stone and one turn of its track, at the same scale" with test_tabs {
   tab = open_tab("/")
   tab.click("Square")
@@ -38,11 +35,12 @@ test "the cutting plan has the stone and one turn of its track, at the same scal
   expect plan.contains(`id="track" d="M0 123.74L`) and plan.contains(" 123.74V214.99H0Z")
 }
 
-test "the plan of a door that rolls clear is just what it was before plans had flags" {
+// A fingerprint changes if any character of the plan does.
+test "the square's plan is just this one, with no marks and no warning" {
   expect fingerprint(cutting_plan(door_of(Preset.square.shape()))) == "ba23b010"
 }
 
-test "the triangle's plan is its old one, but for the marks, the warning and the warning's strip" {
+test "a dig adds only its marks, the warning and the warning's strip to the triangle's plan" {
   plan = cutting_plan(door_of(Preset.triangle.shape()))
   marks = "<g stroke-linecap" + between(plan, "<g stroke-linecap", "</g>") + "</g>"
   warning = "<text" + between(plan, "<text", "</text>") + "</text>"

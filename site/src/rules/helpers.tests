@@ -1,0 +1,25 @@
+// Small steps that the tests of several rules take.
+import codec
+import sha256
+import ./design { Design }
+import ./door { door_of }
+import ./point { Point }
+import ./shape { Shape, remounted }
+
+// A design takes only a shape that's known to fit a link, so a test's own has to be checked first.
+pub fn within_limits(shape: Shape) -> Shape {
+  claim result.is_within_limits()
+
+  if not shape.is_within_limits() { panic("too large for a link") }
+  shape
+}
+
+// It has the chalk that the page starts with.
+pub fn design_of(shape: Shape) -> Design { Design.first().reshaped(within_limits(shape)) }
+
+// The shape with its axle moved, or none if there's no room for it there.
+pub fn dragged(shape: Shape, to: Point) -> Shape? {
+  remounted(within_limits(shape), door_of(shape).outline, to)
+}
+
+pub fn fingerprint(text: Str) -> Text { codec.hex(sha256.sha256(text)).first_bytes(8) }
