@@ -18,7 +18,7 @@ import ./rules/path
 import ./rules/plain_search { expect_cut_away }
 import ./rules/point { Point }
 import ./rules/samples { filling_the_board, past_the_edge }
-import ./rules/shape { Dot, Shape, Symmetry }
+import ./rules/shape { Symmetry, board_middle, stone_shape }
 
 with test_tabs
 
@@ -133,9 +133,8 @@ test "a refusal says why, and leaves the door, its link and Undo as they were" {
 
 test "a stone that would be too intricate for a link is refused" {
   set_time_limit(120s)
-  middle = Dot { x: 0, y: 0 }
-  circle = List.filled_by(5_000, i => Dot.near(Point.toward(tau * F64(i) / 5_000.0) * 100.0))
-  shape = Shape.worked(circle, middle, Symmetry { center: middle, copies: 1 })
+  round = List.filled_by(5_000, i => Point.toward(tau * F64(i) / 5_000.0) * 100.0)
+  shape = stone_shape(round, Point {}, Symmetry { center: board_middle, copies: 1 })
   tab = open_design(design_of(shape))
   tab.click("Pause")
   tab.click("Add")

@@ -9,8 +9,10 @@ import ./rules/chisel { chiseled_clear }
 import ./rules/design { Design }
 import ./rules/door { door_of }
 import ./rules/link
+import ./rules/link_format { fits_link }
+import ./rules/mounting { remounted }
 import ./rules/point { Point }
-import ./rules/shape { Dot, Shape, on_board, remounted }
+import ./rules/shape { Dot, Shape, on_board }
 import ./rules/wheel { Repeats }
 
 // The page starts from the design in its address, so there's no earlier one to undo back to.
@@ -55,7 +57,7 @@ pub fn toggle_chalk(color: Color) {
 
 // Puts a new door in the cave mouth, and rolls it open.
 pub fn start_with(shape: Shape) {
-  proved require shape.is_within_limits()
+  proved require fits_link(shape)
 
   change(@kept.with_shape(shape))
   rolling.replay()
@@ -63,7 +65,7 @@ pub fn start_with(shape: Shape) {
 
 // Changes the stone on the same axle, and rolls it open.
 pub fn touch_up(shape: Shape) {
-  proved require shape.is_within_limits()
+  proved require fits_link(shape)
 
   change(@kept.touched_up(shape))
   rolling.replay()

@@ -3,11 +3,14 @@
 // place that's the center of the very stone that's carved about it.
 import math { tau }
 import ./door { Door }
+import ./link_format { fits_link }
+import ./mounting { remounted, symmetry_of }
 import ./outline { Outline }
 import ./point { Point }
 import ./rounding { floored }
 import ./shape {
-  Dot, Shape, Symmetry, dots_per_pixel, remounted, round_to_themselves, rounds_to_itself, to_points,
+  Dot, Shape, Symmetry, board_middle, copies_about, dots_per_pixel, round_to_themselves,
+  rounds_to_itself, to_points,
 }
 import ./wheel { Repeats }
 
@@ -24,8 +27,8 @@ const snapping_distance = 3.0
 
 // Takes a shape and its door, and gives the shape with its axle moved.
 pub fn balanced(shape: Shape, door: Door) -> Shape {
-  proved require shape.is_within_limits()
-  claim if succeeds { result.is_within_limits() }
+  proved require fits_link(shape)
+  claim if succeeds { fits_link(result) }
   claim if door.wheel.center_of_gravity().length() <= 0.1 { fails }
 
   // The stone that's carved about the new axle balances on it.
@@ -49,10 +52,10 @@ pub fn balanced(shape: Shape, door: Door) -> Shape {
 
   // Rounding the dots again moves none, so the new door's wheel is the one that was tried.
   proof rounds_to_itself(axle)
-  proof if shape is :stone(corners, _) | :worked(corners, _, _) { round_to_themselves(corners) }
+  proof if shape is :stone(corners, _, _) { round_to_themselves(corners) }
   prove if Door.from_shape(moved) is some(after) {
     identical(
-      blank.outline.carve(axle.point(), blank.symmetry.copies_about(axle)),
+      blank.outline.carve(axle.point(), copies_about(axle, blank.symmetry)),
       some(after.wheel),
     )
   }
@@ -62,10 +65,10 @@ pub fn balanced(shape: Shape, door: Door) -> Shape {
 }
 
 // What the stones are carved from. A door made from ground is rounded to dots, as a drag rounds it.
-type Blank { outline: Outline, symmetry: Symmetry }
+type Blank { outline: Outline, symmetry: Symmetry? }
 
 fn Blank.new(shape: Shape, door: Door) -> Blank {
-  Blank { outline: Outline(to_points(door.outline.map(Dot.near))), symmetry: shape.symmetry() }
+  Blank { outline: Outline(to_points(door.outline.map(Dot.near))), symmetry: symmetry_of(shape) }
 }
 
 // The stone that's carved about an axle. `lean` leads from there to its center of gravity.
@@ -82,19 +85,19 @@ fn Blank.tried_at(self, place: Point) -> Trial? {
   claim if result is some(trial) { @gives(trial) }
 
   axle = Dot.near(place)
-  wheel = try @outline.carve(axle.point(), @symmetry.copies_about(axle))
+  wheel = try @outline.carve(axle.point(), copies_about(axle, @symmetry))
   Trial { axle, lean: wheel.center_of_gravity(), repeats: wheel.repeats }
 }
 
 spec fn Blank.gives(self, trial: Trial) -> Bool {
-  @outline.carve(trial.axle.point(), @symmetry.copies_about(trial.axle)) is some(wheel)
+  @outline.carve(trial.axle.point(), copies_about(trial.axle, @symmetry)) is some(wheel)
     and identical(wheel.center_of_gravity(), trial.lean)
 }
 
 // The place that the center of gravity leads to, or else the nearest other that's found.
 fn Blank.balance_point(self, from: Point) -> Dot? {
   claim if result is some(axle) {
-    @outline.carve(axle.point(), @symmetry.copies_about(axle)) is some(wheel)
+    @outline.carve(axle.point(), copies_about(axle, @symmetry)) is some(wheel)
       and wheel.center_of_gravity().length() <= 0.5
   }
 
@@ -135,7 +138,9 @@ fn Blank.settled(self, take best: Trial) -> Trial {
     best = next
   }
 
-  if @tried_at(@symmetry.center.point()) is some(centered)
+  // A stone with no symmetry on record may still have one about the board's middle, as presets do.
+  center = @symmetry?.center else board_middle
+  if @tried_at(center.point()) is some(centered)
       and centered.repeats >= max(best.repeats, 2)
       and centered.axle.point().distance_to(best.axle.point()) <= snapping_distance {
     return centered

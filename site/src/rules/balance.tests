@@ -1,16 +1,13 @@
 import random
 import ./door { door_of }
-import ./helpers { design_of, dragged, within_limits }
-import ./link
+import ./helpers { dragged, pressed }
 import ./path
 import ./plain_search { weighed_in_strips }
 import ./presets { Preset, points }
 import ./samples { hook_stroke, scribble, tangle }
-import ./shape { ground_shape, on_board, stone_shape }
+import ./shape { on_board, stone_shape }
 import ./strokes { stone_from }
 import ./touch_up { drawn_in_copies, touched_up }
-
-fn pressed(shape: Shape) -> Shape { balanced(within_limits(shape), door_of(shape)) }
 
 // How far a door's center of gravity is from its axle.
 fn imbalance(door: Door) -> F64 { weighed_in_strips(door.wheel.rim()).length() }
@@ -73,37 +70,6 @@ test "hooks get their repeats back, as they only do on the very center" {
   hooks = drawn_in_copies(hook_stroke(), each(3, 5, 7))
   moved = dragged(hooks, each(Point { x: 5.0 }, Point { x: -9.0, y: 12.0 })) else panic("no room")
   expect pressed(moved) == hooks
-}
-
-// Bumps with slopes and cliffs, at any number of repeats.
-fn any_ground(edit rng: random.Rng) -> Shape {
-  var line: List<Point> = [Point {}], x = 0.0
-  for i in 0..=rng.below(5) {
-    if i == 0 or rng.below(3) > 0 { x += 20.0 + 100.0 * rng.float() }
-    line.push(Point { x, y: 80.0 * rng.float() })
-  }
-
-  ground_shape(line, Repeats(1 + rng.below(8)))
-}
-
-fn reopened(shape: Shape) -> Shape {
-  (link.open(link.write(design_of(shape))) else panic("a damaged link")).shape
-}
-
-test "a door from ground has its repeats when its axle comes back, from any link" (seed: u32) {
-  set_time_limit(240s)
-  var rng = random.new(seed)
-  ground = any_ground(edit rng)
-  (door, aside) = (door_of(ground), Point.toward(F64(seed)) * (0.5 + 1.4 * rng.float()))
-  moved = dragged(ground, aside) else panic("no room")
-
-  // Earlier pages kept such a door as a plain stone.
-  for away in [moved, stone_shape(door.outline, aside)] {
-    back = dragged(reopened(away), Point {}) else panic("no room")
-    expect door_of(back).wheel.repeats >= door.wheel.repeats
-    expect door_of(back).turn_length().is_near(door.turn_length(), 3.0)
-    if door.wheel.repeats > 1 { expect pressed(reopened(away)) == back }
-  }
 }
 
 // Nearly all but the presets have overhangs.

@@ -1,8 +1,10 @@
 // Cures a stone of digging by chiseling its steepest parts.
 import ./door { Door }
+import ./link_format { fits_link }
+import ./mounting { mounted }
 import ./outline { hub_radius }
 import ./point { Point }
-import ./shape { Shape, board_reach, mounted_stone }
+import ./shape { Shape, board_reach }
 import ./wheel { Radius, Wheel, spoke_count }
 
 // How much longer than its neighbor a spoke may be, in hundred-thousandths.
@@ -19,7 +21,7 @@ const redrawing_error = 30
 pub fn chiseled_clear(door: Door) -> Shape? {
   // It rolls clear on the same axle, loses no repeats, and gains no more than 0.3 pixels anywhere.
   claim if result is some(shape) {
-    shape.is_within_limits()
+    fits_link(shape)
       and Door.from_shape(shape) is some(cured)
       and cured.digs.is_empty()
       and cured.axle == door.axle
@@ -47,7 +49,7 @@ fn is_cure(cured: Door, door: Door) -> Bool {
 // also kept on the board, as a link's stone has to be.
 fn redrawn(wheel: Wheel, axle: Point) -> Shape? {
   corners = wheel.rim().map(tip => axle + tip * max(1.0, (hub_radius + 0.1) / tip.length()))
-  mounted_stone(corners.map(corner => corner.kept_within(board_reach)), axle)
+  mounted(corners.map(corner => corner.kept_within(board_reach)), axle)
 }
 
 fn chiseled(wheel: Wheel, steepness: Steepness) -> Wheel {

@@ -1,7 +1,7 @@
 // All that a person has made, which is what Undo goes back through.
-import bytes { Bytes }
 import ./chalk { Color, carried, offset, usual_spot }
 import ./door { Door, door_of }
+import ./link_format { fits_link }
 import ./point { Point }
 import ./presets { Preset }
 import ./shape { Dot, Shape }
@@ -15,10 +15,18 @@ pub type Design {
   // during a touch-up, this has the radius that its peg still goes by.
   pub readonly peg_reach: Map<Color, Radius> = Map(),
 }
-  // Every design can be shared. A link is tested against this as it's read.
-  claim @shape.is_within_limits()
+  // Every design can be shared.
+  claim fits_link(@shape)
 
-pub Design is Bytes
+pub fn Design.new(
+  take shape: Shape,
+  take chalk: Map<Color, Dot>,
+  take peg_reach: Map<Color, Radius>,
+) -> Design {
+  proved require fits_link(shape)
+
+  Design { shape, chalk, peg_reach }
+}
 
 pub fn Design.first() -> Design {
   shape = Preset.boulder.shape()
@@ -37,7 +45,7 @@ pub fn Design.held(self, door: Door, color: Color) -> Point? {
 
 // Changes to another shape, and takes the chalk along.
 pub fn Design.with_shape(self, shape: Shape) -> Design {
-  proved require shape.is_within_limits()
+  proved require fits_link(shape)
 
   if shape == @shape { return self }
   (from, to) = (door_of(@shape), door_of(shape))
@@ -51,14 +59,14 @@ pub fn Design.with_shape(self, shape: Shape) -> Design {
 
 // Changes the shape, and leaves the chalk where it is on the board.
 pub fn Design.reshaped(self, shape: Shape) -> Design {
-  proved require shape.is_within_limits()
+  proved require fits_link(shape)
 
   Design { ..self, shape }
 }
 
 // The same, for a shape on the same axle. Not even a chalk at the end of its peg moves.
 pub fn Design.touched_up(self, shape: Shape) -> Design {
-  proved require shape.is_within_limits()
+  proved require fits_link(shape)
   claim result.shape == shape and result.chalk == @chalk
   claim if Door.from_shape(@shape) is some(before)
       and Door.from_shape(shape) is some(after)

@@ -4,9 +4,7 @@ import ./ground { Ground }
 import ./outline { Outline }
 import ./point { Point }
 import ./runs { Run }
-import ./shape {
-  Dot, Shape, ground_shape, remounted, round_to_themselves, rounds_to_itself, to_points,
-}
+import ./shape { Shape, copies_about, ground_shape, to_points }
 import ./track { Track }
 import ./wheel { Repeats, Wheel }
 
@@ -34,27 +32,20 @@ pub type Door {
 
 // This is none if a stone has no room for its axle, or if the ground has no width.
 pub fn Door.from_shape(shape: Shape) -> Door? {
-  claim if result is some(door) and shape is :stone(corners, axle) {
-    door.wheel == Outline(to_points(corners)).carve(axle.point())
+  claim if result is some(door) and shape is :stone(corners, axle, symmetry) {
+    door.wheel == Outline(to_points(corners)).carve(axle.point(), copies_about(axle, symmetry))
       and identical(door.axle, axle.point())
       and identical(door.outline, to_points(corners))
+      and door.copies == copies_about(axle, symmetry)
   }
 
   claim if result is some(door) and shape is :ground(_, repeats) {
     door.wheel.repeats == repeats and door.wheel.reach() == 170.0 and identical(door.axle, Point {})
   }
 
-  claim if result is some(door) and shape is :worked(corners, axle, symmetry) {
-    door.wheel == Outline(to_points(corners)).carve(axle.point(), symmetry.copies_about(axle))
-      and identical(door.axle, axle.point())
-      and identical(door.outline, to_points(corners))
-      and door.copies == symmetry.copies_about(axle)
-  }
-
   match shape {
-    :stone(corners, axle) => from_stone(to_points(corners), axle.point(), 1)
-    :worked(corners, axle, symmetry) =>
-      from_stone(to_points(corners), axle.point(), symmetry.copies_about(axle))
+    :stone(corners, axle, symmetry) =>
+      from_stone(to_points(corners), axle.point(), copies_about(axle, symmetry))
     :ground(line, repeats) => from_ground(to_points(line), repeats)
   }
 }
@@ -62,34 +53,6 @@ pub fn Door.from_shape(shape: Shape) -> Door? {
 // For a shape that's known to make a door.
 pub fn door_of(shape: Shape) -> Door {
   Door.from_shape(shape) else panic("a shape is only kept if it makes a door")
-}
-
-// Moving the axle away and back never costs a door its repeats. By this lemma, a move to where the
-// axle is costs none. By the next, any number of moves on the way there makes no difference.
-pub proof fn keeps_repeats(shape: Shape) {
-  claim if Door.from_shape(shape) is some(door)
-      and remounted(shape, door.outline, door.axle) is some(back)
-      and Door.from_shape(back) is some(after) {
-    after.wheel.repeats >= door.wheel.repeats
-  }
-
-  if shape is :stone(corners, axle) | :worked(corners, axle, _) {
-    round_to_themselves(corners)
-    rounds_to_itself(axle)
-  }
-
-  prove Dot.near(Point {}) == Dot { x: 0, y: 0 }
-}
-
-pub proof fn detour_changes_nothing(shape: Shape, away: Point, axle: Point) {
-  claim if Door.from_shape(shape) is some(door)
-      and remounted(shape, door.outline, away) is some(moved)
-      and Door.from_shape(moved) is some(aside) {
-    remounted(moved, aside.outline, axle) == remounted(shape, door.outline, axle)
-  }
-
-  if shape is :stone(corners, _) | :worked(corners, _, _) { round_to_themselves(corners) }
-  if Door.from_shape(shape) is some(door) { round_to_themselves(door.outline.map(Dot.near)) }
 }
 
 fn from_stone(corners: [Point], axle: Point, copies: Repeats) -> Door? {
@@ -123,8 +86,7 @@ pub fn Door.turn_length(self) -> F64 { @track.repeat_length() * F64(@wheel.repea
 pub fn Door.with_repeats(self, drawn: Shape, repeats: Repeats) -> Shape {
   match drawn {
     :ground(line, _) => :ground(line, repeats)
-    :stone(_, _) | :worked(_, _, _) =>
-      ground_shape(@track.surface(0, @track.spokes_per_repeat()), repeats)
+    :stone(_, _, _) => ground_shape(@track.surface(0, @track.spokes_per_repeat()), repeats)
   }
 }
 

@@ -1,9 +1,9 @@
 import math { tau }
 import random
 import ./path
-import ./shape { Dot, Symmetry, remounted, stone_shape }
+import ./presets { Preset }
+import ./shape { ground_shape, stone_shape }
 import ./wheel { spoke_angle }
-import ./presets { Preset, points }
 
 fn summary(preset: Preset) -> Text {
   door = door_of(preset.shape())
@@ -31,21 +31,6 @@ test "any shape gives a door or is refused, without a panic" (shape: Shape) {
   set_time_limit(120s)
   door = Door.from_shape(shape) else return
   expect door.track.contact(840.0).x.is_near(door.turn_length(), 1e-6)
-}
-
-test "a worked stone has its repeats whenever its axle is at its center, though spokes graze it" {
-  tooth = points([(0, 60), (0, 150), (70, 120)])
-  corners = List.filled_by(21, i => Dot.near(tooth[i % 3].turned(-tau * F64(i / 3) / 7.0)))
-  (outline, middle) = (to_points(corners), Dot.near(Point {}))
-  expect Door.from_shape(:stone(corners, middle))?.wheel.repeats == 1
-  worked = Shape.worked(corners, middle, Symmetry { center: middle, copies: 7 })
-  door = door_of(worked)
-  expect door.wheel.repeats == 7 and door.outline_slivers.is_empty()
-
-  aside = remounted(worked, outline, Point { x: 5.0 }) else panic("no room")
-  expect Door.from_shape(aside)?.wheel.repeats == 1
-  expect remounted(aside, outline, Point {}) == worked
-  expect remounted(worked, outline, Point { y: 145.0 }) is none
 }
 
 // Poses the rim as a plain polygon all along one repeat, and measures how far any of it is buried.

@@ -1,16 +1,19 @@
 // Small steps that the tests of several rules take.
 import codec
 import sha256
+import ./balance { balanced }
 import ./design { Design }
 import ./door { door_of }
+import ./link_format { fits_link }
+import ./mounting { remounted }
 import ./point { Point }
-import ./shape { Shape, remounted }
+import ./shape { Shape }
 
 // A design takes only a shape that's known to fit a link, so a test's own has to be checked first.
 pub fn within_limits(shape: Shape) -> Shape {
-  claim result.is_within_limits()
+  claim fits_link(result)
 
-  if not shape.is_within_limits() { panic("too large for a link") }
+  if not fits_link(shape) { panic("too large for a link") }
   shape
 }
 
@@ -23,3 +26,6 @@ pub fn dragged(shape: Shape, to: Point) -> Shape? {
 }
 
 pub fn fingerprint(text: Str) -> Text { codec.hex(sha256.sha256(text)).first_bytes(8) }
+
+// The shape after a press of Balance.
+pub fn pressed(shape: Shape) -> Shape { balanced(within_limits(shape), door_of(shape)) }

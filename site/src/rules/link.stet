@@ -3,8 +3,17 @@ import bytes
 import codec
 import ./design { Design }
 import ./door { Door }
+import ./link_format { LinkedDesign, LinkedShape, fits_link }
 
-pub fn write(design: Design) -> Text { codec.base64_url(bytes.encode(design)) }
+pub fn write(design: Design) -> Text {
+  linked = LinkedDesign {
+    shape: LinkedShape(design.shape),
+    chalk: design.chalk,
+    peg_reach: design.peg_reach,
+  }
+
+  codec.base64_url(bytes.encode(linked))
+}
 
 // This is none for a link that can't be read, breaks the limits or makes no door. A link has no
 // checksum, so a changed character may just give another design.
@@ -16,7 +25,10 @@ pub fn open(text: Str) -> Design? {
 }
 
 fn parse(text: Str) -> Design? {
-  bytes.try_decode<Design>(try codec.from_base64_exact(text, codec.base64_url_safe))
+  data = try codec.from_base64_exact(text, codec.base64_url_safe)
+  linked = try bytes.try_decode<LinkedDesign>(data)
+  shape = linked.shape.shape()
+  if fits_link(shape) { Design(shape, linked.chalk, linked.peg_reach) } else { none }
 }
 
 pub proof fn reads_back(design: Design) {

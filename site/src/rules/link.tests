@@ -3,20 +3,22 @@ import math { tau }
 import ./chalk { Color }
 import ./chisel { chiseled_clear }
 import ./door { door_of }
+import ./mounting { remounted }
 import ./point { Point }
 import ./presets { Preset, points }
-import ./shape { Dot, Shape, Symmetry, ground_shape, on_board, remounted, stone_shape }
+import ./shape { Dot, Shape, Symmetry, ground_shape, on_board, stone_shape }
 import ./strokes
 import ./touch_up { TouchUp, drawn_in_copies, touched_up }
 import ./wheel { Repeats }
 
-// A design's twin, which can break the limits.
-data Forgery { shape: Shape, chalk: Map<Color, Dot> }
+// A link that may break the limits. Like the first links, it has no field for the pegs' reach.
+data Forgery { shape: LinkedShape, chalk: Map<Color, Dot> }
 Forgery is Bytes
 
 fn opens(shape: Shape) -> Bool {
   chalk = Design.first().chalk
-  design = open(codec.base64_url(bytes.encode(Forgery { shape, chalk }))) else return false
+  forgery = Forgery { shape: LinkedShape(shape), chalk }
+  design = open(codec.base64_url(bytes.encode(forgery))) else return false
   design.shape == shape and design.chalk == chalk
 }
 
@@ -107,13 +109,13 @@ test "a link is refused if it's cut short, or if its stone can't be used" {
   expect not opens(ground_shape(List.filled_by(1_001, i => Point { x: F64(i) }), 1))
 }
 
-test "a worked stone's link may have 5,000 corners, which have to be on the board" {
+test "a touched-up stone's link may have 5,000 corners, which have to be on the board" {
   set_time_limit(120s)
   (middle, circle) = (Dot.near(Point {}), List.filled_by(5_001, i => Point.toward(F64(i) / 796.0)))
   symmetry = Symmetry { center: middle, copies: 7 }
-  expect opens(:worked(circle[1..].map(point => Dot.near(point * 200.0)), middle, symmetry))
-  expect not opens(:worked(circle[1..].map(point => Dot.near(point * 200.1)), middle, symmetry))
-  expect not opens(:worked(circle.map(point => Dot.near(point * 200.0)), middle, symmetry))
+  expect opens(:stone(circle[1..].map(point => Dot.near(point * 200.0)), middle, symmetry))
+  expect not opens(:stone(circle[1..].map(point => Dot.near(point * 200.1)), middle, symmetry))
+  expect not opens(:stone(circle.map(point => Dot.near(point * 200.0)), middle, symmetry))
 }
 
 test "no text makes it panic" (text: Text, data: List<u8>) {

@@ -1,9 +1,10 @@
 import math { tau }
 import ./door { Door }
+import ./mounting { mounted }
 import ./plain_search { is_blocked }
 import ./presets { points }
 import ./samples { scribble, tangle }
-import ./shape { mounted_stone, stone_shape }
+import ./shape { stone_shape }
 
 fn outline_of(corners: [(Int, Int)]) -> Outline { Outline(points(corners)) }
 
@@ -93,7 +94,7 @@ fn expect_axle_in_disc(x: i8, y: i8, spurs: [u8]) {
   }
 
   axle = Outline(corners).suggest_axle() else panic("refused")
-  expect axle.distance_to(center) < 0.5 and mounted_stone(corners, axle) is not none
+  expect axle.distance_to(center) < 0.5 and mounted(corners, axle) is not none
 }
 
 // This checks a spoke by walking along it, and casts no ray.

@@ -1,5 +1,6 @@
 // Stones and stretches of ground to start from.
 import math { pi, tau }
+import ./link_format { fits_link }
 import ./point { Point }
 import ./shape { Shape, ground_shape, stone_shape }
 
@@ -20,11 +21,11 @@ pub table Preset | label: Str {
   breakers       | "Breakers"
 }
 
-pub const stones: List<Preset> = Preset.all.filter(preset => preset.shape() is :stone(_, _))
+pub const stones: List<Preset> = Preset.all.filter(preset => preset.shape() is :stone(_, _, _))
 pub const grounds: List<Preset> = Preset.all.filter(preset => not stones.has(preset))
 
 pub fn Preset.shape(self) -> Shape {
-  claim result.is_within_limits()
+  claim fits_link(result)
 
   shape = match self {
     :boulder => stone_shape(polar(boulder_radius), Point {})
@@ -46,7 +47,7 @@ pub fn Preset.shape(self) -> Shape {
   }
 
   // The constants above try every preset, so this would stop the build.
-  if not shape.is_within_limits() { panic("a preset is too large for a link") }
+  if not fits_link(shape) { panic("a preset is too large for a link") }
   shape
 }
 

@@ -1,9 +1,10 @@
 // Turns what a hand drew into a shape.
 import ./boundary { outer_boundary }
+import ./mounting { mounted }
 import ./outline { Outline }
 import ./path { Bounds }
 import ./point { Point }
-import ./shape { Shape, ground_shape, mounted_stone }
+import ./shape { Shape, ground_shape }
 import ./tails { without_tails }
 import ./wheel { Repeats, most_repeats }
 
@@ -25,7 +26,7 @@ const noticeable_slope = 0.049_999
 // Closes a stroke and gives it an axle. This is none if there's nowhere with room for one.
 pub fn stone_from(stroke: [Point]) -> Shape? {
   corners = loop_from(stroke)
-  mounted_stone(corners, try Outline(corners).suggest_axle())
+  mounted(corners, try Outline(corners).suggest_axle())
 }
 
 // The corners of a stroke, once it's closed and smoothed.

@@ -3,6 +3,7 @@ import random
 import ./door { Door, door_of }
 import ./flood { Flood }
 import ./helpers { fingerprint }
+import ./link_format { LinkedShape }
 import ./presets { points }
 import ./samples { scribble, tangle }
 
@@ -161,7 +162,7 @@ test "the tails of a stroke come off, if they cross, turn inward or go round aga
 
 // Changes if any corner of the stone or its axle moves by a dot.
 fn stone_fingerprint(stroke: [Point]) -> Text {
-  fingerprint("{stone_from(stroke) else panic("refused")}")
+  fingerprint("{LinkedShape(stone_from(stroke) else panic("refused"))}")
 }
 
 test "a stroke that never meets itself makes just this stone, dot for dot" {

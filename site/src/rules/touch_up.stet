@@ -1,12 +1,13 @@
 // Adds loops to a stone or takes them from it, and draws a new stone in copies.
 import math { tau }
 import ./door { Door }
+import ./link_format { fits_link }
 import ./outline { Outline }
 import ./overlay { Overlay, Stretch }
 import ./path { Bounds }
 import ./point { Point }
 import ./seams
-import ./shape { Dot, Shape, Symmetry, dots_per_pixel, is_within_board }
+import ./shape { Dot, Shape, Symmetry, board_middle, dots_per_pixel, is_within_board }
 import ./strokes { loop_from, touch_up_loop }
 import ./wheel { Repeats }
 
@@ -31,28 +32,28 @@ pub fn copies_of(line: [Point], center: Point, copies: Repeats) -> List<List<Poi
 }
 
 pub fn drawn_in_copies(stroke: [Point], copies: Repeats) -> Shape {
-  claim if succeeds { result.is_within_limits() }
+  claim if succeeds { fits_link(result) }
 
   // Its axle is at the board's middle, and it has a repeat for each copy.
   claim if succeeds and Door.from_shape(result) is some(door) {
     door.axle == Point {} and door.wheel.repeats >= copies
   }
 
-  (middle, corners) = (Dot { x: 0, y: 0 }, loop_from(stroke))
+  corners = loop_from(stroke)
   outline = evenly(Point {}, copies, nudge => {
-    overlaid([], copies_of(moved(corners, nudge), Point {}, copies), middle).surrounded()
+    overlaid([], copies_of(moved(corners, nudge), Point {}, copies), board_middle).surrounded()
   })
 
-  check_fit(outline, middle)
-  worked(outline, middle, copies)
+  check_fit(outline, board_middle)
+  worked(outline, board_middle, copies)
 }
 
 pub fn touched_up(door: Door, touch_up: TouchUp, stroke: [Point], copies: Repeats) -> Shape {
-  claim if succeeds { result.is_within_limits() }
+  claim if succeeds { fits_link(result) }
 
   // The axle stays on its dot.
   claim if succeeds {
-    result is :worked(_, axle, _) and axle == Dot.near(door.axle)
+    result is :stone(_, axle, some(_)) and axle == Dot.near(door.axle)
   }
 
   // A stone that's made of so many copies keeps its repeats.
@@ -123,8 +124,8 @@ fn check_fit(outline: [Point], axle: Dot) {
 }
 
 fn worked(outline: [Point], axle: Dot, copies: Repeats) -> Shape {
-  shape = Shape.worked(outline.map(Dot.near), axle, Symmetry { center: axle, copies })
-  if not shape.is_within_limits() { fail Refusal.too_intricate }
+  shape = Shape.stone(outline.map(Dot.near), axle, Symmetry { center: axle, copies })
+  if not fits_link(shape) { fail Refusal.too_intricate }
   shape
 }
 

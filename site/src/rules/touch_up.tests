@@ -1,9 +1,10 @@
 // Examples of Add, Remove and Draw in copies. touch_up_promises.tests has the generated ones.
 import ./chisel { chiseled_clear }
 import ./door { door_of }
+import ./mounting { remounted }
 import ./presets { Preset, points }
 import ./samples { box_corners, box_stroke, circle_stroke, hook_stroke }
-import ./shape { remounted, stone_shape }
+import ./shape { stone_shape }
 import ./strokes { stone_from }
 
 const square: Shape = Preset.square.shape()
@@ -115,13 +116,13 @@ test "the first reason that applies is given" {
 fn comb() -> Shape {
   teeth = List.filled_by(4_998, i => Point { x: 150.0 - F64(i) * 0.06, y: 150.0 + F64(i % 2) })
   corners = (points([(-150, -150), (150, -150)]) + teeth).map(Dot.near)
-  :worked(corners, Dot { x: 0, y: 0 }, Symmetry { center: Dot { x: 0, y: 0 }, copies: 1 })
+  :stone(corners, board_middle, Symmetry { center: board_middle, copies: 1 })
 }
 
 test "a door that was made from ground becomes a stone, at the same scale" {
   bumped = added(Preset.waves.shape(), circle_stroke(Point { y: -150.0 }, 35.0), 3)
   expect_door(bumped, 3, 125.0, 185.0, 929.0)
-  expect bumped is :worked(_, _, _) and door_of(bumped).axle == Point {}
+  expect bumped is :stone(_, _, some(_)) and door_of(bumped).axle == Point {}
 }
 
 test "a chiseled stone can be touched up, and a touched-up one can be chiseled" {

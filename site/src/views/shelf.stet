@@ -23,10 +23,7 @@ view PresetButton(preset: Preset) {
     on.click={workshop.start_with(@shape)}
   >
     match @shape {
-      :stone(corners, _) | :worked(corners, _, _) => <svg
-        viewBox="-180 -180 360 360"
-        aria-hidden="true"
-      >
+      :stone(corners, _, _) => <svg viewBox="-180 -180 360 360" aria-hidden="true">
         <path class="small-stone" d={svg.polygon(to_points(corners))}/>
       </svg>
       :ground(line, _) => <svg viewBox="0 -170 600 230" aria-hidden="true">
