@@ -4,9 +4,9 @@ import ./driving { drag_axle, draw, nudge_axle, open_bare, open_design, stone_bo
 import ./reading { corners, expect_figures, notes, repeats }
 import ./rules/design { Design }
 import ./rules/door { door_of }
+import ./rules/helpers { drawn_stone }
 import ./rules/path
 import ./rules/samples { scribble }
-import ./rules/strokes { stone_from }
 
 with test_tabs
 
@@ -54,7 +54,7 @@ fn area_shown(tab: BrowserTab) -> F64 {
 // Nearly all of these have violet parts, which mustn't count.
 test "after any cure, the page says how much of the stone that it showed is gone" {
   set_time_limit(120s)
-  shape = stone_from(scribble(u32(each(1..=24)))) else return
+  shape = drawn_stone(scribble(u32(each(1..=24)))) else return
   if door_of(shape).digs.is_empty() { return }
   tab = open_design(Design.first().with_shape(shape))
   before = area_shown(tab)

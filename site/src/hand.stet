@@ -1,10 +1,12 @@
 // What the pointer is doing on a drawing board. Nothing is kept until it's let go.
 import widgets/toasts
 import ./rules/chalk { Color }
+import ./rules/mounting { Refusal }
 import ./rules/point { Point }
 import ./rules/shape { on_board }
 import ./rules/strokes
-import ./rules/touch_up { Refusal, drawn_in_copies, touched_up }
+import ./rules/touch_up { drawn_in_copies, touched_up }
+import ./rules/wheel { Repeats }
 import ./tools { Tool }
 import ./workshop
 
@@ -101,18 +103,19 @@ fn finish_outline(stroke: [Point]) {
   (door, copies) = (workshop.door, tools.copies)
   {
     match tools.tool {
-      :draw if copies == 1 => draw_stone(stroke)
+      :draw if copies == 1 => workshop.start_with(strokes.stone_from(stroke))
       :draw => workshop.start_with(drawn_in_copies(stroke, copies))
       :add => workshop.touch_up(touched_up(door, :add, stroke, copies))
       :remove => workshop.touch_up(touched_up(door, :remove, stroke, copies))
     }
   } catch refusal {
-    toasts.show(advice(refusal, tools.tool), kind: :warning)
+    toasts.show(advice(refusal, tools.tool, copies), kind: :warning)
   }
 }
 
-fn advice(refusal: Refusal, tool: Tool) -> Str {
+fn advice(refusal: Refusal, tool: Tool, copies: Repeats) -> Str {
   match refusal {
+    :no_room if tool == :draw and copies == 1 => "That has no room for an axle. Draw a wider loop."
     :no_room if tool == :draw =>
       "That has no room for an axle. Draw so that the copies cover or surround the middle."
     :no_room => "That leaves no room for the axle. Keep 10 cm clear of it, or move it first."
@@ -122,13 +125,6 @@ fn advice(refusal: Refusal, tool: Tool) -> Str {
     :no_change =>
       "That would change nothing. Draw a loop that's partly on the stone and partly off."
     :too_intricate => "That's too intricate for a link. Try a simpler loop, or fewer copies."
-  }
-}
-
-fn draw_stone(stroke: [Point]) {
-  match strokes.stone_from(stroke) {
-    some(shape) => workshop.start_with(shape)
-    none => toasts.show("That has no room for an axle. Draw a wider loop.", kind: :warning)
   }
 }
 

@@ -1,12 +1,11 @@
 import random
 import ./door { door_of }
-import ./helpers { dragged, pressed }
+import ./helpers { dragged, drawn_stone, pressed }
 import ./path
 import ./plain_search { weighed_in_strips }
 import ./presets { Preset, points }
 import ./samples { hook_stroke, scribble, tangle }
 import ./shape { on_board, stone_shape }
-import ./strokes { stone_from }
 import ./touch_up { drawn_in_copies, touched_up }
 
 // How far a door's center of gravity is from its axle.
@@ -79,8 +78,8 @@ fn any_shape(edit rng: random.Rng) -> Shape? {
   match rng.below(6) {
     0 => preset
     1 => door.with_repeats(preset, 1)
-    2 => stone_from(tangle(seed))
-    3 => stone_from(band(100.0 + 80.0 * rng.float(), 30.0 + 60.0 * rng.float(), 6.0 * rng.float()))
+    2 => drawn_stone(tangle(seed))
+    3 => drawn_stone(band(100.0 + 80.0 * rng.float(), 30.0 + 60.0 * rng.float(), 6.0 * rng.float()))
     4 => drawn_in_copies(tangle(seed), Repeats(2 + rng.below(7))) catch _ { none }
     else => {
       near = door.axle + door.wheel.tip(rng.below(840))

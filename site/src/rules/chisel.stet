@@ -49,7 +49,7 @@ fn is_cure(cured: Door, door: Door) -> Bool {
 // also kept on the board, as a link's stone has to be.
 fn redrawn(wheel: Wheel, axle: Point) -> Shape? {
   corners = wheel.rim().map(tip => axle + tip * max(1.0, (hub_radius + 0.1) / tip.length()))
-  mounted(corners.map(corner => corner.kept_within(board_reach)), axle)
+  mounted(corners.map(corner => corner.kept_within(board_reach)), axle) catch _ { none }
 }
 
 fn chiseled(wheel: Wheel, steepness: Steepness) -> Wheel {

@@ -1,8 +1,8 @@
 import ./door { door_of }
+import ./helpers { drawn_stone }
 import ./mounting { mounted }
 import ./presets { Preset, points }
 import ./samples { ellipse, jagged, polygon, thorned_outline }
-import ./strokes
 
 expect chiseled(ellipse(), 0).lobe.all(radius => radius == 5_000)
 expect chiseled(polygon(4), 1_000) == polygon(4)
@@ -28,16 +28,16 @@ test "the moon can be cured" { _ = expect_cured(Preset.moon.shape()) }
 
 test "a stone whose axle is as near the edge as can be is still cured" {
   spiky = points([(-150, -10), (150, -10), (0, 190)])
-  _ = expect_cured(mounted(spiky, Point {}) else panic("no room"))
+  _ = expect_cured(mounted(spiky, Point {}))
 
   // The slanted side passes 10.013 from this axle.
   slanted = points([(-150, -150), (150, 150), (-150, 150)])
-  _ = expect_cured(mounted(slanted, Point { y: 14.16 }) else panic("no room"))
+  _ = expect_cured(mounted(slanted, Point { y: 14.16 }))
 }
 
 test "any scribble can be cured" (stroke: List<(i8, i8)>) {
   set_time_limit(120s)
-  drawn = strokes.stone_from(points(stroke.map(((x, y)) => (Int(x), Int(y))))) else return
+  drawn = drawn_stone(points(stroke.map(((x, y)) => (Int(x), Int(y))))) else return
   _ = expect_cured(drawn)
 }
 
@@ -46,7 +46,7 @@ test "any jagged stone can be cured" (seed: u32) {
   wheel = jagged(seed)
   shrink = min(1.0, 190.0 / wheel.reach())
   corners = wheel.rim().map(tip => tip * max(shrink, 10.1 / tip.length()))
-  _ = expect_cured(mounted(corners, Point {}) else panic("no room"))
+  _ = expect_cured(mounted(corners, Point {}))
 }
 
 // Rounding matters most to the smallest, and 200 pixels is the largest that fits on the board.
@@ -63,6 +63,6 @@ test "the last resort, a circle, rolls clear at any size" {
 }
 
 test "a thorn is taken off, and the stone that it stood on is left" {
-  cured = expect_cured(mounted(thorned_outline(2.0), Point {}) else panic("no room"))
+  cured = expect_cured(mounted(thorned_outline(2.0), Point {}))
   expect cured.wheel.reach() < 100.0 and cured.wheel.shortest_radius() > 89.9
 }

@@ -8,11 +8,10 @@ import ./link_format { fits_link }
 import ./mounting { remounted }
 import ./point { Point }
 import ./shape { Shape }
+import ./strokes { stone_from }
 
 // A design takes only a shape that's known to fit a link, so a test's own has to be checked first.
 pub fn within_limits(shape: Shape) -> Shape {
-  claim fits_link(result)
-
   if not fits_link(shape) { panic("too large for a link") }
   shape
 }
@@ -29,3 +28,8 @@ pub fn fingerprint(text: Str) -> Text { codec.hex(sha256.sha256(text)).first_byt
 
 // The shape after a press of Balance.
 pub fn pressed(shape: Shape) -> Shape { balanced(within_limits(shape), door_of(shape)) }
+
+// The stone that Draw makes with 1 copy, or none if it has no room for an axle.
+pub fn drawn_stone(stroke: [Point]) -> Shape? {
+  stone_from(stroke) catch :no_room { none }
+}

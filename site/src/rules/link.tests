@@ -3,6 +3,7 @@ import math { tau }
 import ./chalk { Color }
 import ./chisel { chiseled_clear }
 import ./door { door_of }
+import ./helpers { drawn_stone }
 import ./mounting { remounted }
 import ./point { Point }
 import ./presets { Preset, points }
@@ -52,8 +53,7 @@ fn place(x: i8, y: i8) -> Point { on_board(Point { x: F64(x), y: F64(y) } * 1.6)
 fn after(design: Design, step: Step) -> Design? {
   door = door_of(design.shape)
   match step {
-    :draw_stone(stroke) =>
-      design.with_shape(try strokes.stone_from(stroke.map(((x, y)) => place(x, y))))
+    :draw_stone(stroke) => design.with_shape(try drawn_stone(stroke.map(((x, y)) => place(x, y))))
     :draw_copies(stroke, copies) => design.with_shape(
       drawn_in_copies(stroke.map(((x, y)) => place(x, y)), copies) catch _ { return none }
     )
@@ -82,7 +82,7 @@ test "whatever is drawn, dragged or pressed makes a design that its link opens" 
 
 test "the longest strokes can be shared, and so can a stone that reaches the board's edge" {
   coil = List.filled_by(4_000, i => on_board(Point.toward(F64(i) / 50.0) * (180.0 + F64(i) / 40.0)))
-  expect opens(strokes.stone_from(coil) else panic("no stone"))
+  expect opens(strokes.stone_from(coil))
   expect opens(strokes.ground_from(coil, 880.0) else panic("no ground"))
 
   // The axle is 10 from the edge, and the chisel would like to leave a hair more stone than that.
@@ -93,7 +93,7 @@ test "the longest strokes can be shared, and so can a stone that reaches the boa
 test "a stroke can be shared even if its boundary has more corners than a link may hold" {
   // Each of its 601 corners is on the boundary, and there's a crossing between each and the next.
   star = List.filled_by(602, i => Point.toward(tau * F64(i * 60 % 601) / 601.0) * 190.0)
-  shape = strokes.stone_from(star) else panic("no stone")
+  shape = strokes.stone_from(star)
   expect opens(shape) and door_of(shape).wheel.shortest_radius() > 185.0
 }
 

@@ -1,27 +1,44 @@
-// Puts a stone on its axle, and moves that axle.
+// Puts a stone on its axle. One that's drawn, touched up, chiseled or has its axle moved has to
+// pass the same checks here.
 import ./door { Door }
 import ./link_format { fits_link, unrecorded_symmetry }
 import ./outline { Outline }
 import ./point { Point }
 import ./shape {
-  Dot, Shape, Symmetry, board_middle, round_to_themselves, rounds_to_itself, stone_shape, to_points,
+  Dot, Shape, Symmetry, board_middle, is_within_board, round_to_themselves, rounds_to_itself,
+  stone_shape, to_points,
 }
 
-// This is none unless the stone fits a link, and has room for its axle once both have been rounded.
-pub fn mounted(outline: [Point], axle: Point, symmetry: Symmetry? = none) -> Shape? {
-  claim if result is some(shape) { fits_link(shape) }
+// Why no stone was made. If several apply, the first is given. Only a touch-up has `no_change`.
+pub type Refusal = no_room | off_board | no_change | too_intricate
 
-  shape = stone_shape(outline, axle, symmetry)
-  has_room = Outline(to_points(outline.map(Dot.near))).holds_axle(Dot.near(axle).point())
-  if has_room and fits_link(shape) { shape } else { none }
+// The stone is checked once it's rounded to dots, since that's how it's kept.
+pub fn mounted(outline: [Point], axle: Point, symmetry: Symmetry? = none) -> Shape {
+  claim if succeeds { fits_link(result) }
+
+  check_placing(to_points(outline.map(Dot.near)), Dot.near(axle))
+  shareable(stone_shape(outline, axle, symmetry))
+}
+
+// This and the next are the two halves of `mounted`. A touch-up has its own check between them.
+pub fn check_placing(outline: [Point], axle: Dot) {
+  if not Outline(outline).holds_axle(axle.point()) { fail Refusal.no_room }
+  if not outline.all(is_within_board) { fail Refusal.off_board }
+}
+
+pub fn shareable(take shape: Shape) -> Shape {
+  claim if succeeds { fits_link(result) }
+
+  if not fits_link(shape) { fail Refusal.too_intricate }
+  shape
 }
 
 // Takes a shape and its door's outline, and moves the axle. The stone keeps the shape's symmetry,
-// which counts again if the axle comes back to its center.
+// which counts again if the axle comes back to its center. This is none if the move is refused.
 pub fn remounted(shape: Shape, outline: [Point], axle: Point) -> Shape? {
   claim if result is some(moved) { fits_link(moved) }
 
-  mounted(outline, axle, symmetry_of(shape))
+  mounted(outline, axle, symmetry_of(shape)) catch _ { none }
 }
 
 pub fn symmetry_of(shape: Shape) -> Symmetry? {

@@ -1,4 +1,4 @@
-// The repeats that a door gets back when its axle returns.
+// The repeats that a door gets back when its axle returns, and the checks on every stone.
 import math { tau }
 import random
 import ./door { door_of }
@@ -51,4 +51,13 @@ test "a door from ground has its repeats when its axle comes back, from any link
     expect door_of(back).turn_length().is_near(door.turn_length(), 3.0)
     if door.wheel.repeats > 1 { expect pressed(reopened(away)) == back }
   }
+}
+
+test "a stone is refused for its axle's room, then for the board's edge, then for a link's limit" {
+  ring = List.filled_by(1_001, i => Point.toward(tau * F64(i) / 1_001.0))
+  (large, small) = (ring.map(point => point * 201.0), ring.map(point => point * 100.0))
+  expect mounted(large, Point { x: 195.0 }) fails Refusal.no_room
+  expect mounted(large, Point {}) fails Refusal.off_board
+  expect mounted(small, Point {}) fails Refusal.too_intricate
+  expect mounted(small[1..], Point {}) == stone_shape(small[1..], Point {})
 }

@@ -94,7 +94,8 @@ fn expect_axle_in_disc(x: i8, y: i8, spurs: [u8]) {
   }
 
   axle = Outline(corners).suggest_axle() else panic("refused")
-  expect axle.distance_to(center) < 0.5 and mounted(corners, axle) is not none
+  expect axle.distance_to(center) < 0.5
+  expect mounted(corners, axle) succeeds
 }
 
 // This checks a spoke by walking along it, and casts no ray.

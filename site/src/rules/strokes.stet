@@ -1,6 +1,6 @@
 // Turns what a hand drew into a shape.
 import ./boundary { outer_boundary }
-import ./mounting { mounted }
+import ./mounting { Refusal, mounted }
 import ./outline { Outline }
 import ./path { Bounds }
 import ./point { Point }
@@ -23,10 +23,11 @@ const accidental_slope = 0.15
 // A smaller tilt is a hand's wobble. This is 5%, less a hair for the rounding of a pointer's place.
 const noticeable_slope = 0.049_999
 
-// Closes a stroke and gives it an axle. This is none if there's nowhere with room for one.
-pub fn stone_from(stroke: [Point]) -> Shape? {
+// Closes a stroke and gives it an axle. It's refused if there's nowhere with room for one.
+pub fn stone_from(stroke: [Point]) -> Shape {
   corners = loop_from(stroke)
-  mounted(corners, try Outline(corners).suggest_axle())
+  axle = Outline(corners).suggest_axle() else fail Refusal.no_room
+  mounted(corners, axle)
 }
 
 // The corners of a stroke, once it's closed and smoothed.

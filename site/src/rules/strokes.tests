@@ -2,7 +2,7 @@ import math { tau }
 import random
 import ./door { Door, door_of }
 import ./flood { Flood }
-import ./helpers { fingerprint }
+import ./helpers { drawn_stone, fingerprint }
 import ./link_format { LinkedShape }
 import ./presets { points }
 import ./samples { scribble, tangle }
@@ -19,7 +19,7 @@ fn hand_circle(turns: F64, drift: F64) -> List<Point> {
 }
 
 test "a circle that stops short or overshoots is closed, with nothing to correct" {
-  door = door_from(stone_from(hand_circle(each(0.9, 1.0, 1.15), each(0.0, 6.0))))
+  door = door_of(stone_from(hand_circle(each(0.9, 1.0, 1.15), each(0.0, 6.0))))
   expect door.hidden_outline.is_empty() and door.digs.is_empty()
   expect door.axle.length() < 5.0
   expect door.wheel.rim().all(tip => tip.length().is_near(121.0, 9.0))
@@ -30,19 +30,19 @@ test "a head on a narrow neck is kept, though the stroke starts on it and stops 
     (-30, -170), (-60, -140), (-6, -80), (-100, -20), (-100, 120), (100, 120), (100, -20), (6, -80),
     (60, -140), (-15, -170),
   ])
-  door = door_from(stone_from(stroke))
+  door = door_of(stone_from(stroke))
   expect path.bounds(door.outline).top.is_near(-170.0, 1.0) and door.hidden_outline.size == 2
 }
 
 // Smoothing blunts a sharp corner, and a short tail may come off, but nothing larger.
 fn expect_all_kept(stroke: [Point], shape: Shape) {
-  walls = path.edges(path.closed(door_from(shape).outline))
+  walls = path.edges(path.closed(door_of(shape).outline))
   expect stroke.all(point => path.clearance(walls, point) < 25.0)
 }
 
 // The same for a stroke that may cross itself, and so have corners that are inside the stone.
 fn expect_all_inside(stroke: [Point], shape: Shape) {
-  walls = path.edges(path.closed(door_from(shape).outline))
+  walls = path.edges(path.closed(door_of(shape).outline))
   expect stroke.all(point => path.clearance(walls, point) < 25.0 or path.surrounds(walls, point))
 }
 
@@ -50,7 +50,7 @@ test "a stroke that ends beside its start is all kept, however it winds" (seed: 
   set_time_limit(120s)
   corners = scribble(seed)
   stroke = corners + [corners[0] + Point.toward(F64(seed)) * 8.0]
-  expect_all_inside(stroke, stone_from(stroke) else return)
+  expect_all_inside(stroke, drawn_stone(stroke) else return)
 }
 
 // Smoothing moves the outline of a tangle by less than this.
@@ -69,12 +69,12 @@ fn expect_enclosed_kept(stroke: [Point]) {
   (inside, outside) =
     (places.filter(place => not flood.reaches(place)), places.filter(place => flood.reaches(place)))
   roomy = inside.filter(place => path.clearance(flood.shore, place) > 10.0 + blur)
-  shape = stone_from(stroke) else {
+  shape = drawn_stone(stroke) else {
     expect roomy.is_empty()
     return
   }
 
-  door = door_from(shape)
+  door = door_of(shape)
   rim = path.closed(door.wheel.rim().map(tip => door.axle + tip))
   (stone, offcuts) = (path.edges(rim), path.edges(path.closed(door.outline)))
   expect outside.all(place => not path.surrounds(stone, place))
@@ -92,7 +92,7 @@ fn expect_enclosed_kept(stroke: [Point]) {
 
 test "a hollow is stone if the line wholly surrounds it, even by just touching itself" {
   mouth = each(-20, 0, 20)
-  door = door_from(stone_from(points([
+  door = door_of(stone_from(points([
     (-150, -150), (0, -150), (-60, -30), (60, -30), (mouth, -150), (150, -150), (150, 150),
     (-150, 150), (-150, -150),
   ])))
@@ -102,14 +102,14 @@ test "a hollow is stone if the line wholly surrounds it, even by just touching i
 test "a line that goes into the stone and comes back the same way leaves no crack" {
   crack: List<(Int, Int)> = [(0, -100), (13, -40), (70, -25), (41, 60)]
   box: List<(Int, Int)> = [(100, -100), (100, 100), (-100, 100), (-100, -100)]
-  door = door_from(stone_from(points([(-100, -100)] + crack + crack.reversed() + box)))
+  door = door_of(stone_from(points([(-100, -100)] + crack + crack.reversed() + box)))
   expect door.hidden_outline.is_empty() and door.wheel.shortest_radius() > 99.9
 }
 
 test "coloring a stone in doesn't wear its corners down" {
   box: List<(Int, Int)> = [(-150, -150), (150, -150), (150, 150), (-150, 150), (-150, -150)]
   shading = List.filled_by(200, i => (if i % 2 == 0 { -100 } else { 100 }, i - 100))
-  door = door_from(stone_from(points(box + shading + [(-150, -150)])))
+  door = door_of(stone_from(points(box + shading + [(-150, -150)])))
   expect door.hidden_outline.is_empty() and door.wheel.shortest_radius() > 149.9
   expect [105, 315, 525, 735].all(spoke => door.wheel.tip(spoke).length() > 208.0)
 }
@@ -118,7 +118,7 @@ test "lobes that meet at a point stay apart, so no spoke gets from one to the ot
   // The right lobe is drawn either way round, so the line crosses at the middle or only touches.
   side = each(-90, 90)
   stroke = points([(-150, -90), (0, 0), (150, side), (150, -side), (0, 0), (-150, 90), (-150, -90)])
-  outline = Outline(door_from(stone_from(stroke)).outline)
+  outline = Outline(door_of(stone_from(stroke)).outline)
   carved = outline.carve(Point { x: -100.0, y: each(0.0, 1.0, 20.0) }) else panic("no room")
   expect path.bounds(carved.rim()).right < 101.0
 }
@@ -146,7 +146,7 @@ fn expect_head_kept(seed: u32) {
   (start, size) = (rng.below(ring.size), ring.size - 10 + rng.below(21))
   drift = Point.toward(tau * rng.float()) * 6.0
   stroke = List.filled_by(size, i => ring[(start + i) % ring.size] + drift * (F64(i) / F64(size)))
-  expect_all_kept(stroke, stone_from(stroke) else panic("refused"))
+  expect_all_kept(stroke, stone_from(stroke))
 }
 
 test "the tails of a stroke come off, if they cross, turn inward or go round again" {
@@ -155,15 +155,13 @@ test "the tails of a stroke come off, if they cross, turn inward or go round aga
     each(((-150, -100), (-100, -160)), ((-150, -100), (-100, -95)), ((-100, -100), (-100, -170)))
   inward = points([(-100, -100)] + box + [(-100, -100), (-50, -50)])
   for stroke in [points([start] + box + [end]), inward, hand_circle(1.9, 3.0)] {
-    door = door_from(stone_from(stroke))
+    door = door_of(stone_from(stroke))
     expect door.hidden_outline.is_empty() and door.wheel.shortest_radius() > 95.0
   }
 }
 
 // Changes if any corner of the stone or its axle moves by a dot.
-fn stone_fingerprint(stroke: [Point]) -> Text {
-  fingerprint("{LinkedShape(stone_from(stroke) else panic("refused"))}")
-}
+fn stone_fingerprint(stroke: [Point]) -> Text { fingerprint("{LinkedShape(stone_from(stroke))}") }
 
 test "a stroke that never meets itself makes just this stone, dot for dot" {
   expect stone_fingerprint(points([(-150, -90), (110, -90), (110, 70), (-150, 70), (-150, -80)]))
@@ -179,9 +177,9 @@ test "a stroke that never meets itself makes just this stone, dot for dot" {
 }
 
 test "a dot or a line makes no stone" {
-  expect stone_from([]) is none
-  expect stone_from(points([(5, 5), (5, 5)])) is none
-  expect stone_from(points([(-100, 0), (100, 9)])) is none
+  expect stone_from([]) fails Refusal.no_room
+  expect stone_from(points([(5, 5), (5, 5)])) fails Refusal.no_room
+  expect stone_from(points([(-100, 0), (100, 9)])) fails Refusal.no_room
 }
 
 test "a sword whose blade is 26 wide has room for an axle" {
@@ -189,12 +187,12 @@ test "a sword whose blade is 26 wide has room for an axle" {
     (-5, -190), (21, -190), (21, 100), (190, 100), (190, 106), (21, 106), (21, 190), (-5, 190),
     (-5, 106), (-190, 106), (-190, 100), (-5, 100), (-5, -190),
   ])
-  expect door_from(stone_from(sword)).axle.x.is_near(8.0, 6.0)
+  expect door_of(stone_from(sword)).axle.x.is_near(8.0, 6.0)
 }
 
 test "any stroke that's accepted as a stone makes a door" (stroke: List<(i8, i8)>) {
   set_time_limit(120s)
-  drawn = stone_from(points(stroke.map(((x, y)) => (Int(x), Int(y))))) else return
+  drawn = drawn_stone(points(stroke.map(((x, y)) => (Int(x), Int(y))))) else return
   expect Door.from_shape(drawn) is not none
 }
 

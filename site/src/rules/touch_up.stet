@@ -2,19 +2,16 @@
 import math { tau }
 import ./door { Door }
 import ./link_format { fits_link }
-import ./outline { Outline }
+import ./mounting { Refusal, check_placing, mounted, shareable }
 import ./overlay { Overlay, Stretch }
 import ./path { Bounds }
 import ./point { Point }
 import ./seams
-import ./shape { Dot, Shape, Symmetry, board_middle, dots_per_pixel, is_within_board }
+import ./shape { Dot, Shape, Symmetry, board_middle, dots_per_pixel, stone_shape }
 import ./strokes { loop_from, touch_up_loop }
 import ./wheel { Repeats }
 
 pub type TouchUp = add | remove
-
-// If several apply, the first is given.
-pub type Refusal = no_room | off_board | no_change | too_intricate
 
 // An outline is symmetric if no turn moves it by more pixels than this. That's as far apart as two
 // lobes can be on a wheel that counts as symmetric.
@@ -44,8 +41,7 @@ pub fn drawn_in_copies(stroke: [Point], copies: Repeats) -> Shape {
     overlaid([], copies_of(moved(corners, nudge), Point {}, copies), board_middle).surrounded()
   })
 
-  check_fit(outline, board_middle)
-  worked(outline, board_middle, copies)
+  mounted(outline, Point {}, Symmetry { center: board_middle, copies })
 }
 
 pub fn touched_up(door: Door, touch_up: TouchUp, stroke: [Point], copies: Repeats) -> Shape {
@@ -73,9 +69,10 @@ pub fn touched_up(door: Door, touch_up: TouchUp, stroke: [Point], copies: Repeat
     }
   })
 
-  check_fit(after, axle)
+  check_placing(after, axle)
   if is_same(before, after) { fail Refusal.no_change }
-  worked(after, axle, shared_symmetry(after, door.axle, kept, copies))
+  symmetry = Symmetry { center: axle, copies: shared_symmetry(after, door.axle, kept, copies) }
+  shareable(stone_shape(after, door.axle, symmetry))
 }
 
 // The most copies that both the outline and the loops are made of. The outline is `known` to have
@@ -116,17 +113,6 @@ fn in_dots(point: Point) -> Point { seams.whole(point * dots_per_pixel) }
 
 fn outline_of(boundary: [Stretch], splinter_width: F64 = seams.hair) -> List<Point> {
   seams.corners_of(boundary, splinter_width).map(corner => corner / dots_per_pixel)
-}
-
-fn check_fit(outline: [Point], axle: Dot) {
-  if not Outline(outline).holds_axle(axle.point()) { fail Refusal.no_room }
-  if not outline.all(is_within_board) { fail Refusal.off_board }
-}
-
-fn worked(outline: [Point], axle: Dot, copies: Repeats) -> Shape {
-  shape = Shape.stone(outline.map(Dot.near), axle, Symmetry { center: axle, copies })
-  if not fits_link(shape) { fail Refusal.too_intricate }
-  shape
 }
 
 fn is_same(outline: [Point], other: [Point]) -> Bool {

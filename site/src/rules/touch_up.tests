@@ -155,7 +155,7 @@ test "a loop that covers the whole stone takes its place" {
 
 test "a figure eight's far lobe outlasts a touch-up of the near one" {
   eight = stone_from(points([(-150, -90), (150, 90), (150, -90), (-150, 90), (-150, -90)]))
-  corners = door_of(eight else panic("refused")).outline
+  corners = door_of(eight).outline
   (shape, nick) = (stone_shape(corners, Point { x: -100.0 }), box_stroke(-170, -10, -140, 10))
   for touched in [added(shape, nick), removed(shape, nick)] {
     expect path.bounds(door_of(touched).outline).right == 150.0

@@ -2,16 +2,17 @@
 import math { tau }
 import random
 import ./door { Door, door_of }
-import ./helpers { design_of }
+import ./helpers { design_of, drawn_stone }
 import ./link
+import ./mounting { Refusal }
 import ./path
 import ./plain_search { expect_cut_away }
 import ./point { Point }
 import ./presets { Preset }
 import ./samples { box_stroke, circle_stroke, filling_the_board, past_the_edge, scribble, tangle }
 import ./shape { Shape, is_within_board, on_board, stone_shape }
-import ./strokes { loop_from, stone_from, touch_up_loop }
-import ./touch_up { Refusal, TouchUp, drawn_in_copies, touched_up }
+import ./strokes { loop_from, touch_up_loop }
+import ./touch_up { TouchUp, drawn_in_copies, touched_up }
 import ./wheel { Repeats }
 
 // A slow model of the rules, on tiles that are 4 pixels wide and cover a little more than the
@@ -177,7 +178,7 @@ test "a touch-up does what the model does, and makes no edge of its own" (seed: 
 
 fn expect_like_model(seed: u32) {
   var rng = random.new(seed)
-  drawn = if seed % 3 == 0 { stone_from(tangle(seed / 3)) } else { none }
+  drawn = if seed % 3 == 0 { drawn_stone(tangle(seed / 3)) } else { none }
   var door = door_of(drawn else Preset.all[rng.below(Preset.all.size)].shape())
   for _ in 0..2 {
     (touch_up, copies) = (TouchUp.all[rng.below(2)], Repeats(max(1, rng.below(12) - 3)))
