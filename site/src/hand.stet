@@ -1,10 +1,11 @@
 // What the pointer is doing on a drawing board. Nothing is kept until it's let go.
 import widgets/toasts
 import ./rules/chalk { Color }
+import ./rules/drawn_ground { ground_from, is_noticeably_tilted }
+import ./rules/loops { stone_from }
 import ./rules/mounting { Refusal }
 import ./rules/point { Point }
 import ./rules/shape { on_board }
-import ./rules/strokes
 import ./rules/touch_up { drawn_in_copies, touched_up }
 import ./rules/wheel { Repeats }
 import ./tools { Tool }
@@ -103,7 +104,7 @@ fn finish_outline(stroke: [Point]) {
   (door, copies) = (workshop.door, tools.copies)
   {
     match tools.tool {
-      :draw if copies == 1 => workshop.start_with(strokes.stone_from(stroke))
+      :draw if copies == 1 => workshop.start_with(stone_from(stroke))
       :draw => workshop.start_with(drawn_in_copies(stroke, copies))
       :add => workshop.touch_up(touched_up(door, :add, stroke, copies))
       :remove => workshop.touch_up(touched_up(door, :remove, stroke, copies))
@@ -129,11 +130,11 @@ fn advice(refusal: Refusal, tool: Tool, copies: Repeats) -> Str {
 }
 
 fn finish_ground(stroke: [Point]) {
-  shape = strokes.ground_from(stroke, turn_width)
+  shape = ground_from(stroke, turn_width)
     else return toasts.show("That's too short to roll on. Draw further sideways.", kind: :warning)
 
   workshop.start_with(shape)
-  if strokes.is_noticeably_tilted(stroke) {
+  if is_noticeably_tilted(stroke) {
     toasts.show("Tilted the ground so that its ends meet. To keep a step, draw its cliff too.")
   }
 }

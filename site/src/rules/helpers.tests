@@ -5,10 +5,10 @@ import ./balance { balanced }
 import ./design { Design }
 import ./door { door_of }
 import ./link_format { fits_link }
+import ./loops { stone_from }
 import ./mounting { remounted }
 import ./point { Point }
 import ./shape { Shape }
-import ./strokes { stone_from }
 
 // A design takes only a shape that's known to fit a link, so a test's own has to be checked first.
 pub fn within_limits(shape: Shape) -> Shape {

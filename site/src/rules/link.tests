@@ -3,12 +3,13 @@ import math { tau }
 import ./chalk { Color }
 import ./chisel { chiseled_clear }
 import ./door { door_of }
+import ./drawn_ground { ground_from }
 import ./helpers { drawn_stone }
+import ./loops { stone_from }
 import ./mounting { remounted }
 import ./point { Point }
 import ./presets { Preset, points }
 import ./shape { Dot, Shape, Symmetry, ground_shape, on_board, stone_shape }
-import ./strokes
 import ./touch_up { TouchUp, drawn_in_copies, touched_up }
 import ./wheel { Repeats }
 
@@ -61,7 +62,7 @@ fn after(design: Design, step: Step) -> Design? {
       touched_up(door, tool, stroke.map(((x, y)) => place(x, y)), copies) catch _ { return none }
     )
     :draw_ground(stroke) =>
-      design.with_shape(try strokes.ground_from(stroke.map(((x, y)) => place(x, y)), 880.0))
+      design.with_shape(try ground_from(stroke.map(((x, y)) => place(x, y)), 880.0))
     :pick(preset) => design.with_shape(preset.shape())
     :move_axle(x, y) => design.reshaped(try remounted(design.shape, door.outline, place(x, y)))
     :set_repeats(repeats) => design.with_shape(door.with_repeats(design.shape, repeats))
@@ -82,8 +83,8 @@ test "whatever is drawn, dragged or pressed makes a design that its link opens" 
 
 test "the longest strokes can be shared, and so can a stone that reaches the board's edge" {
   coil = List.filled_by(4_000, i => on_board(Point.toward(F64(i) / 50.0) * (180.0 + F64(i) / 40.0)))
-  expect opens(strokes.stone_from(coil))
-  expect opens(strokes.ground_from(coil, 880.0) else panic("no ground"))
+  expect opens(stone_from(coil))
+  expect opens(ground_from(coil, 880.0) else panic("no ground"))
 
   // The axle is 10 from the edge, and the chisel would like to leave a hair more stone than that.
   wedge = stone_shape(points([(-200, -200), (200, -200), (200, 200)]), Point { x: 190.0 })
@@ -93,7 +94,7 @@ test "the longest strokes can be shared, and so can a stone that reaches the boa
 test "a stroke can be shared even if its boundary has more corners than a link may hold" {
   // Each of its 601 corners is on the boundary, and there's a crossing between each and the next.
   star = List.filled_by(602, i => Point.toward(tau * F64(i * 60 % 601) / 601.0) * 190.0)
-  shape = strokes.stone_from(star)
+  shape = stone_from(star)
   expect opens(shape) and door_of(shape).wheel.shortest_radius() > 185.0
 }
 

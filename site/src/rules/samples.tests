@@ -139,3 +139,12 @@ pub fn past_the_edge(edit rng: random.Rng, overshoot: F64) -> List<Point> {
 
   path.closed(([start] + far).map(point => Point { x: point.x.round(), y: point.y.round() }))
 }
+
+// A circle that's drawn on whole pixels, and drifts outward by `drift` in each turn.
+pub fn hand_circle(turns: F64, drift: F64) -> List<Point> {
+  List.filled_by(400, i => {
+    turn = turns * F64(i) / 399.0
+    point = Point.toward(tau * turn) * (120.0 + drift * turn)
+    Point { x: point.x.round(), y: point.y.round() }
+  })
+}

@@ -2,13 +2,13 @@
 import math { tau }
 import ./door { Door }
 import ./link_format { fits_link }
+import ./loops { loop_joined_where_near, loop_joined_where_touching }
 import ./mounting { Refusal, check_placing, mounted, shareable }
 import ./overlay { Overlay, Stretch }
 import ./path { Bounds }
 import ./point { Point }
 import ./seams
 import ./shape { Dot, Shape, Symmetry, board_middle, dots_per_pixel, stone_shape }
-import ./strokes { loop_from, touch_up_loop }
 import ./wheel { Repeats }
 
 pub type TouchUp = add | remove
@@ -36,7 +36,7 @@ pub fn drawn_in_copies(stroke: [Point], copies: Repeats) -> Shape {
     door.axle == Point {} and door.wheel.repeats >= copies
   }
 
-  corners = loop_from(stroke)
+  corners = loop_joined_where_near(stroke)
   outline = evenly(Point {}, copies, nudge => {
     overlaid([], copies_of(moved(corners, nudge), Point {}, copies), board_middle).surrounded()
   })
@@ -58,7 +58,7 @@ pub fn touched_up(door: Door, touch_up: TouchUp, stroke: [Point], copies: Repeat
   }
 
   axle = Dot.near(door.axle)
-  corners = touch_up_loop(stroke, Bounds.around(door.axle, stroke_reach))
+  corners = loop_joined_where_touching(stroke, Bounds.around(door.axle, stroke_reach))
   before = outline_of(overlaid(door.outline, [], axle).stone_alone())
   kept = shared_symmetry(before, door.axle, door.copies, copies)
   after = evenly(door.axle, kept, nudge => {

@@ -1,11 +1,11 @@
 // Examples of Add, Remove and Draw in copies. touch_up_promises.tests has the generated ones.
 import ./chisel { chiseled_clear }
 import ./door { door_of }
+import ./loops { stone_from }
 import ./mounting { remounted }
 import ./presets { Preset, points }
 import ./samples { box_corners, box_stroke, circle_stroke, hook_stroke }
 import ./shape { stone_shape }
-import ./strokes { stone_from }
 
 const square: Shape = Preset.square.shape()
 

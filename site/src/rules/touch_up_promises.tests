@@ -4,6 +4,7 @@ import random
 import ./door { Door, door_of }
 import ./helpers { design_of, drawn_stone }
 import ./link
+import ./loops { loop_joined_where_near, loop_joined_where_touching }
 import ./mounting { Refusal }
 import ./path
 import ./plain_search { expect_cut_away }
@@ -11,7 +12,6 @@ import ./point { Point }
 import ./presets { Preset }
 import ./samples { box_stroke, circle_stroke, filling_the_board, past_the_edge, scribble, tangle }
 import ./shape { Shape, is_within_board, on_board, stone_shape }
-import ./strokes { loop_from, touch_up_loop }
 import ./touch_up { TouchUp, drawn_in_copies, touched_up }
 import ./wheel { Repeats }
 
@@ -183,7 +183,11 @@ fn expect_like_model(seed: u32) {
   for _ in 0..2 {
     (touch_up, copies) = (TouchUp.all[rng.below(2)], Repeats(max(1, rng.below(12) - 3)))
     stroke = any_stroke(edit rng, on_rim(edit rng, door))
-    loops = loops_of(touch_up_loop(stroke, path.Bounds.around(Point {}, 200.0)), door.axle, copies)
+    loops = loops_of(
+      loop_joined_where_touching(stroke, path.Bounds.around(Point {}, 200.0)),
+      door.axle,
+      copies,
+    )
     shape = touched_up(door, touch_up, stroke, copies) catch refusal {
       expect_refused_rightly(door, refusal, touch_up, loops)
       continue
@@ -284,7 +288,7 @@ test "copies come out alike, though lines all but touch or a thorn is all but a 
 fn expect_copies_alike(seed: u32) {
   var rng = random.new(seed)
   (stroke, copies) = (tangle(seed), Repeats(2 + rng.below(7)))
-  cover = cover_of(loops_of(loop_from(stroke), Point {}, copies))
+  cover = cover_of(loops_of(loop_joined_where_near(stroke), Point {}, copies))
   shape = drawn_in_copies(stroke, copies) catch refusal {
     sure = filled_in(cover.least)
     match refusal {
@@ -318,7 +322,10 @@ fn expect_symmetry_kept(seed: u32) {
     2 => (Preset.battlements.shape(), 5)
     3 => (Preset.logs.shape(), [2, 3, 6][rng.below(3)])
     4 => (stone_shape(door_of(Preset.egg.shape()).outline, Point {}), 2)
-    5 => (stone_shape(loop_from(circle_stroke(Point {}, 120.0)), Point {}), 2 + rng.below(7))
+    5 => (
+      stone_shape(loop_joined_where_near(circle_stroke(Point {}, 120.0)), Point {}),
+      2 + rng.below(7),
+    )
     else =>
       (stone_shape(door_of(drawn_in_copies(box_stroke(-20, -150, 0, 20), 7)).outline, Point {}), 7)
   }
