@@ -1,35 +1,33 @@
 // Finds the outer boundary of a loop that crosses or touches itself, by walking round it with one
-// hand on the outside.
+// hand on the outside. overlay.stet finds boundaries too, but it cuts up every line first, which is
+// slow for a stroke that colors a stone in. This only stops at the crossings on its way.
 import math { pi }
+import ./meetings { Crossing, point_along }
 import ./path { Edge }
 import ./point { Point }
 
-// Corners are rounded to this part of a pixel. On the stone's board, the products below are then
-// exact, and two fractions of an edge are equal only if they're the same place. So lines that
-// touch, overlap or meet three at a time need no tolerance, and the walk can't slip between them.
+// Corners are rounded to this part of a pixel. On the stone's board, a `Crossing` is then exact,
+// and two fractions of an edge are equal only if they're the same place. So lines that touch,
+// overlap or meet three at a time need no tolerance, and the walk can't slip between them.
 const grid = 0.0625
 
 // The fraction `along / whole` of the way along an edge, facing its end.
 data Place { edge: Edge, along: F64 = 0.0, whole: F64 = 1.0 }
 
 fn Place.part(self) -> F64 { @along / @whole }
-fn Place.heading(self) -> Point { @edge.to - @edge.from }
+fn Place.point(self) -> Point { point_along(@edge, @along, @whole) }
+fn Place.heading(self) -> Point { @edge.heading() }
 
 fn Place.turned_back(self) -> Place {
-  Place { edge: reversed(@edge), along: @whole - @along, whole: @whole }
+  Place { edge: @edge.reversed(), along: @whole - @along, whole: @whole }
 }
-
-fn reversed(edge: Edge) -> Edge { Edge { from: edge.to, to: edge.from } }
-
-// This rounds only once, so a crossing is the very same point from each of its edges.
-fn Place.point(self) -> Point { (@edge.from * @whole + @heading() * @along) / @whole }
 
 // The boundary is a loop too. This is none if the loop never meets itself, and so is its own.
 pub fn outer_boundary(loop_points: [Point]) -> List<Point>? {
   walls = path.edges(loop_points.map(on_grid)).filter(wall => wall.from != wall.to)
   if walls.is_empty() { return none }
   start = outer_corner(walls)
-  edges = walls.map(reversed) + walls
+  edges = walls.map(Edge.reversed) + walls
   approach = Place { edge: Edge { from: start - Point { x: grid }, to: start } }
   first = outermost(next_ways(approach, edges), approach.heading())
   var boundary: List<Point> = [start], place = first, has_fork = false
@@ -55,8 +53,7 @@ fn on_grid(point: Point) -> Point {
 fn outer_corner(walls: [Edge]) -> Point {
   var found = walls[0].from
   for wall in walls {
-    corner = wall.from
-    if corner.x < found.x or (corner.x == found.x and corner.y < found.y) { found = corner }
+    if wall.from.is_before(found) { found = wall.from }
   }
 
   found
@@ -65,10 +62,10 @@ fn outer_corner(walls: [Edge]) -> Point {
 // All the ways to go from the next point at which this edge meets another.
 fn next_ways(place: Place, edges: [Edge]) -> List<Place> {
   var ways = List<Place>(), stop = Place { edge: place.edge, along: 1.0 }
-  box = path.bounds([place.edge.from, place.edge.to])
+  box = place.edge.bounds()
   for other in edges {
     if box.is_clear_of(other) { continue }
-    (here, way) = meeting(place.edge, other) else continue
+    (here, way) = turning_off(place.edge, other) else continue
     if here.part() <= place.part() or here.part() > stop.part() { continue }
     if here.part() < stop.part() { ways.clear() }
     stop = here
@@ -81,19 +78,19 @@ fn next_ways(place: Place, edges: [Edge]) -> List<Place> {
 
 // Where `other` leads off from the line of `edge`, as a place on each. One that runs along that
 // line offers nothing new until the edge's end.
-fn meeting(edge: Edge, other: Edge) -> (Place, Place)? {
-  (heading, onward, gap) = (edge.to - edge.from, other.to - other.from, other.from - edge.from)
-  whole = heading.cross(onward)
-  if whole == 0.0 and gap.cross(heading) != 0.0 { return none }
-  (here, way) = if whole == 0.0 {
+fn turning_off(edge: Edge, other: Edge) -> (Place, Place)? {
+  crossing = Crossing.of(edge, other)
+  (here, way) = if crossing.is_parallel() {
+    if not crossing.is_one_line() { return none }
+    onward = other.heading()
     (
       Place { edge, along: 1.0 },
-      Place { edge: other, along: (heading - gap).dot(onward), whole: onward.dot(onward) },
+      Place { edge: other, along: (edge.to - other.from).dot(onward), whole: onward.dot(onward) },
     )
   } else {
     (
-      Place { edge, along: gap.cross(onward), whole },
-      Place { edge: other, along: gap.cross(heading), whole },
+      Place { edge, along: crossing.along, whole: crossing.whole },
+      Place { edge: other, along: crossing.along_other, whole: crossing.whole },
     )
   }
 

@@ -2,8 +2,9 @@
 //
 // Their lines are cut into borders wherever they meet, which divides the plane into regions. All
 // the rest is done by flooding those regions, so it never has to ask which side of a line a point
-// is on. Corners have to be whole numbers, of up to 50,000. The products below are then exact, and
-// lines that touch, overlap or meet three at a time need no tolerance.
+// is on. Corners have to be whole numbers, of up to 50,000. A `Crossing` is then exact, and lines
+// that touch, overlap or meet three at a time need no tolerance.
+import ./meetings { Crossing, point_along }
 import ./path { Edge }
 import ./point { Point }
 
@@ -11,7 +12,7 @@ import ./point { Point }
 pub data Stretch { edge: Edge, from: Point, to: Point, is_stone: Bool }
 
 fn Stretch.reversed(self) -> Stretch {
-  Stretch { ..self, edge: Edge { from: @edge.to, to: @edge.from }, from: @to, to: @from }
+  Stretch { ..self, edge: @edge.reversed(), from: @to, to: @from }
 }
 
 // A tie is no part of any loop. One runs from the center to each loop, and one to the outside, so
@@ -56,29 +57,26 @@ fn lines_of(corners: [Point], owner: Owner, center: Point) -> List<Line> {
   (lines + [tie]).filter(line => line.edge.from != line.edge.to)
 }
 
-fn is_before(a: Point, b: Point) -> Bool { a.x < b.x or (a.x == b.x and a.y < b.y) }
-
 // Lines that overlap then run the same way.
 fn rightward(edge: Edge) -> Edge {
-  if is_before(edge.from, edge.to) { edge } else { Edge { from: edge.to, to: edge.from } }
+  if edge.from.is_before(edge.to) { edge } else { edge.reversed() }
 }
 
 fn cut_up(take lines: List<Line>) -> List<Border> {
   lines.sort_with((a, b) => a.edge.from.x < b.edge.from.x)
   var stops = lines.map(line => List.filled(1, line.edge.to)), borders = List<Border>()
   for i, line in lines {
-    edge = line.edge
+    (edge, box) = (line.edge, line.edge.bounds())
     for j in i + 1..lines.size {
       other = lines[j].edge
       if other.from.x > edge.to.x { break }
-      if max(other.from.y, other.to.y) < min(edge.from.y, edge.to.y) { continue }
-      if min(other.from.y, other.to.y) > max(edge.from.y, edge.to.y) { continue }
-      shared = meetings(edge, other)
+      if box.is_clear_of(other) { continue }
+      shared = shared_points(edge, other)
       stops[i].extend(shared)
       stops[j].extend(shared)
     }
 
-    stops[i].sort_with((a, b) => (b - a).dot(edge.to - edge.from) > 0.0)
+    stops[i].sort_with((a, b) => (b - a).dot(edge.heading()) > 0.0)
     var from = edge.from
     for to in stops[i] {
       if to == from { continue }
@@ -92,27 +90,25 @@ fn cut_up(take lines: List<Line>) -> List<Border> {
 }
 
 // The point where two rightward edges meet, or the ends of their overlap.
-fn meetings(a: Edge, b: Edge) -> List<Point> {
-  (heading, onward, gap) = (a.to - a.from, b.to - b.from, b.from - a.from)
-  (whole, along_a, along_b) = (heading.cross(onward), gap.cross(onward), gap.cross(heading))
-  if whole == 0.0 {
-    start = if is_before(a.from, b.from) { b.from } else { a.from }
-    end = if is_before(a.to, b.to) { a.to } else { b.to }
-    return if along_b != 0.0 or is_before(end, start) { [] } else { [start, end] }
+fn shared_points(a: Edge, b: Edge) -> List<Point> {
+  crossing = Crossing.of(a, b)
+  if crossing.is_parallel() {
+    start = if a.from.is_before(b.from) { b.from } else { a.from }
+    end = if a.to.is_before(b.to) { a.to } else { b.to }
+    return if not crossing.is_one_line() or end.is_before(start) { [] } else { [start, end] }
   }
 
-  if not (0.0 <= along_a / whole <= 1.0 and 0.0 <= along_b / whole <= 1.0) { return [] }
-
-  // This rounds only once, so a crossing is the very same point for every edge through it.
-  [(a.from * whole + heading * along_a) / whole]
+  Crossing { along, along_other, whole } = crossing
+  if not (0.0 <= along / whole <= 1.0 and 0.0 <= along_other / whole <= 1.0) { return [] }
+  [point_along(a, along, whole)]
 }
 
 // Makes one border of those that coincide. It's a stretch of the stone's edge if any of them is.
 fn merged(take borders: List<Border>) -> List<Border> {
   borders.sort_with((a, b) => {
     (first, second) = (a.stretch, b.stretch)
-    is_before(first.from, second.from)
-      or (first.from == second.from and is_before(first.to, second.to))
+    first.from.is_before(second.from)
+      or (first.from == second.from and first.to.is_before(second.to))
   })
 
   var kept = List<Border>()
@@ -133,10 +129,10 @@ fn merged(take borders: List<Border>) -> List<Border> {
 }
 
 fn fans(sides: [Stretch]) -> List<Int> {
-  angles = sides.map(side => (side.edge.to - side.edge.from).angle())
+  angles = sides.map(side => side.edge.heading().angle())
   var order = List.filled_by(sides.size, side => side)
   order.sort_with((a, b) => {
-    is_before(sides[a].from, sides[b].from)
+    sides[a].from.is_before(sides[b].from)
       or (sides[a].from == sides[b].from and angles[a] < angles[b])
   })
 

@@ -3,6 +3,10 @@ import ./point { Point }
 
 pub data Edge { from: Point, to: Point }
 
+pub fn Edge.heading(self) -> Point { @to - @from }
+pub fn Edge.reversed(self) -> Edge { Edge { from: @to, to: @from } }
+pub fn Edge.bounds(self) -> Bounds { bounds([@from, @to]) }
+
 pub fn closed(points: [Point]) -> List<Point> { points + points[..min(points.size, 1)] }
 
 pub fn edges(path: [Point]) -> List<Edge> {
@@ -83,7 +87,7 @@ pub fn Bounds.is_clear_of(self, edge: Edge) -> Bool {
 pub fn cropped(path: [Point], box: Bounds) -> List<Point> {
   var points: List<Point> = path[..min(path.size, 1)]
   for edge in edges(path) {
-    (from, span) = (edge.from, edge.to - edge.from)
+    (from, span) = (edge.from, edge.heading())
     var crossings = (
       [box.left, box.right].map(x => (x - from.x) / span.x)
         + [box.top, box.bottom].map(y => (y - from.y) / span.y)
@@ -131,7 +135,7 @@ pub fn first_hit(walls: [Edge], origin: Point, direction: Point) -> F64? {
 }
 
 pub fn Edge.nearest_to(self, point: Point) -> Point {
-  span = @to - @from
+  span = @heading()
   if span.dot(span) == 0.0 { return @from }
   @from.part_way_to(@to, ((point - @from).dot(span) / span.dot(span)).clamp(0.0, 1.0))
 }

@@ -13,6 +13,11 @@ pub fn Point.dot(self, other: Point) -> F64 { @x * other.x + @y * other.y }
 pub fn Point.cross(self, other: Point) -> F64 { @x * other.y - @y * other.x }
 pub fn Point.part_way_to(self, other: Point, part: F64) -> Point { self + (other - self) * part }
 
+// Orders points from left to right, and those that are equally far left from the top down.
+pub fn Point.is_before(self, other: Point) -> Bool {
+  @x < other.x or (@x == other.x and @y < other.y)
+}
+
 // The nearest point that's no further than `limit` from the origin, either across or down.
 pub fn Point.kept_within(self, limit: F64) -> Point {
   Point { x: @x.clamp(-limit, limit), y: @y.clamp(-limit, limit) }

@@ -2,6 +2,7 @@
 // taking them off, and they're meant to differ. Draw makes a whole stone, so ends that pass near
 // each other were meant to join. Add and Remove often make a spike or a notch, whose sides pass
 // just as near, so there the ends have to cross or touch.
+import ./meetings { meeting_within }
 import ./path { Bounds, Edge }
 import ./point { Point }
 
@@ -73,7 +74,7 @@ fn outermost_knot(forward: [Point], backward: [Point], longest: F64) -> Knot? {
     nearby = Bounds.around(edge.from, edge.from.distance_to(edge.to) + touching_distance)
     for (other, after) in last_edges {
       if nearby.is_clear_of(other) { continue }
-      point = meeting(edge, other) else continue
+      point = meeting_within(edge, other, touching_distance) else continue
       (from_start, from_end) =
         (before + edge.from.distance_to(point), after + other.from.distance_to(point))
       if max(from_start, from_end) > longest { continue }
@@ -98,17 +99,6 @@ fn leading_edges(line: [Point], length: F64) -> List<(Edge, F64)> {
   }
 
   found
-}
-
-// Where two edges cross, or else where one starts on the other. The next edge tries its far end.
-fn meeting(edge: Edge, other: Edge) -> Point? {
-  length = other.from.distance_to(other.to)
-  if edge.hit(other.from, (other.to - other.from) / length) is some(along) and along <= length {
-    return other.from.part_way_to(other.to, along / length)
-  }
-
-  if other.distance_to(edge.from) <= touching_distance { return edge.from }
-  if edge.distance_to(other.from) <= touching_distance { other.from } else { none }
 }
 
 // How far one line's corners stray from another line.
