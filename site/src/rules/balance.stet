@@ -105,7 +105,7 @@ fn Blank.balance_point(self, from: Point) -> Dot? {
   if found.is_balanced() { return found.axle }
   others = @likely_starts().map(start => @settled(start)).filter(other => other.is_balanced())
   prove every other in others { @gives(other) and other.is_balanced() }  // It's quicker with this.
-  others.min_by(other => in_dots(other.axle.point().distance_to(from)))?.axle
+  others.min_by(other => sort_key(other.axle.point().distance_to(from)))?.axle
 }
 
 // The places on a grid over the board that come nearest to balancing.
@@ -121,12 +121,13 @@ fn Blank.likely_starts(self) -> List<Trial> {
     }
   }
 
-  trials.sort_by(trial => in_dots(trial.error()))
+  trials.sort_by(trial => sort_key(trial.error()))
   trials.truncate(8)
   trials
 }
 
-fn in_dots(pixels: F64) -> Int { floored(pixels * dots_per_pixel) }
+// Lengths are compared in whole dots, which is as finely as an axle can be placed.
+fn sort_key(pixels: F64) -> Int { floored(pixels * dots_per_pixel) }
 
 // It stops where starting afresh gains nothing, so a second press leaves the axle there.
 fn Blank.settled(self, take best: Trial) -> Trial {
@@ -151,6 +152,11 @@ fn Blank.settled(self, take best: Trial) -> Trial {
 
 // Chases the center of gravity, and gives the best place on the way. That may get worse before it
 // gets better, as more of the outline comes into view.
+//
+// The first stride goes all the way to the center, which is right unless the move changes the
+// stone. A stride that overshoots, or lands where there's no room, is halved to close in. One that
+// falls short grows by a fifth, to catch up with a center that keeps moving off. That's less than
+// halving takes away, so a swing to and fro dies down. One that never settles stops at 60 strides.
 fn Blank.followed(self, start: Trial) -> Trial {
   claim if @gives(start) { @gives(result) }
 

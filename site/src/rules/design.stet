@@ -72,7 +72,7 @@ pub fn Design.touched_up(self, shape: Shape) -> Design {
       and Door.from_shape(shape) is some(after)
       and identical(before.axle, after.axle) {
     every color, place in @chalk {
-      is_same(
+      is_same_place(
         offset(after, place, result.peg_reach.get(color)),
         offset(before, place, @peg_reach.get(color)),
       )
@@ -86,7 +86,10 @@ pub fn Design.touched_up(self, shape: Shape) -> Design {
       if _rest.has(done) {
         not peg_reach.has(done)
       } else if identical(from.axle, to.axle) {
-        is_same(offset(to, spot, peg_reach.get(done)), offset(from, spot, @peg_reach.get(done)))
+        is_same_place(
+          offset(to, spot, peg_reach.get(done)),
+          offset(from, spot, @peg_reach.get(done)),
+        )
       }
     }
 
@@ -98,7 +101,7 @@ pub fn Design.touched_up(self, shape: Shape) -> Design {
 }
 
 // `==` alone would also need a proof that no offset is NaN.
-spec fn is_same(a: Point, b: Point) -> Bool { a == b or identical(a, b) }
+spec fn is_same_place(a: Point, b: Point) -> Bool { a == b or identical(a, b) }
 
 pub fn Design.with_chalk(self, color: Color, place: Dot) -> Design {
   var next = self

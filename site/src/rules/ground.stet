@@ -3,7 +3,6 @@ import math { tau }
 import ./closing { Depth, Drop, column_width, ticks_per_radian }
 import ./path { Bounds, Edge }
 import ./point { Point }
-import ./runs { runs }
 import ./track { Track }
 import ./wheel { Radius, Repeats, Wheel, blunting, grains_per_pixel, least_radius, lobe_size }
 
@@ -83,7 +82,7 @@ pub fn Ground.fit(self, repeats: Repeats) -> Fit {
   }
 
   surface = path.edges(track.surface_between(-blunting, track.repeat_length() + blunting))
-  slivers = @stretches_where(point => {
+  slivers = path.parts_along(@line, point => {
     path.clearance(surface, placement.place(point)) > blunting and not @hides(point)
   })
 
@@ -143,11 +142,8 @@ fn Ground.drops_under_spokes(self, middles: [Drop], depth: Depth, spokes: Int) -
   found
 }
 
-fn Ground.hidden_parts(self) -> List<List<Point>> { @stretches_where(point => @hides(point)) }
-
-fn Ground.stretches_where(self, is_wanted: fn(Point) -> Bool) -> List<List<Point>> {
-  points = path.subdivided(@line, max(2.0, path.length(@line) / 1500.0))
-  runs(points.map(point => is_wanted(point))).map(run => run.items_of(points))
+fn Ground.hidden_parts(self) -> List<List<Point>> {
+  path.parts_along(@line, point => @hides(point))
 }
 
 fn Ground.hides(self, point: Point) -> Bool {

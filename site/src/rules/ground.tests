@@ -1,5 +1,6 @@
 import ./plain_search { is_blocked }
 import ./presets
+import ./runs { runs }
 import ./samples { ellipse, lumpy, polygon, scribble }
 
 fn ground_of(corners: [(Int, Int)]) -> Ground {

@@ -67,26 +67,22 @@ fn Outline.walls_by_spoke(self, axle: Point) -> List<List<Edge>> {
 
 // The stretches of the outline that an overhang hides from the axle.
 pub fn Outline.hidden_from(self, axle: Point) -> List<List<Point>> {
-  @stretches_where(point => @hides(point, axle))
+  path.parts_around(@loop_points, point => @hides(point, axle))
 }
 
 // The stretches that are in view, but were missed because they fall between two spokes.
 pub fn Outline.slivers(self, axle: Point, carved: Wheel) -> List<List<Point>> {
   rim = path.edges(path.closed(carved.rim()))
-  @stretches_where(point => is_off_rim(rim, point - axle) and not @hides(point, axle))
+  path.parts_around(
+    @loop_points,
+    point => is_off_rim(rim, point - axle) and not @hides(point, axle),
+  )
 }
 
 // Nearly every point is beside the edge that's in its own direction, so that one is tried first.
 fn is_off_rim(rim: [Edge], offset: Point) -> Bool {
   facing = floored(offset.angle() / spoke_angle).floor_mod(spoke_count)
   path.clearance([rim[facing]], offset) > blunting and path.clearance(rim, offset) > blunting
-}
-
-fn Outline.stretches_where(self, is_wanted: fn(Point) -> Bool) -> List<List<Point>> {
-  spacing = max(2.0, path.length(@loop_points) / 1500.0)
-  var points = path.subdivided(@loop_points, spacing)
-  _ = points.pop()
-  runs_around(points.map(point => is_wanted(point))).map(run => run.items_of(points))
 }
 
 fn Outline.hides(self, point: Point, axle: Point) -> Bool {

@@ -1,5 +1,6 @@
 // Lines made of straight edges. A loop is a path whose last point is its first.
 import ./point { Point }
+import ./runs { runs, runs_around }
 
 pub data Edge { from: Point, to: Point }
 
@@ -43,6 +44,23 @@ pub fn subdivided(path: [Point], spacing: F64) -> List<Point> {
   if path.last() is some(last) { points.push(last) }
   points
 }
+
+// The parts of a path whose points are wanted.
+pub fn parts_along(path: [Point], is_wanted: fn(Point) -> Bool) -> List<List<Point>> {
+  points = points_to_try(path)
+  runs(points.map(point => is_wanted(point))).map(run => run.items_of(points))
+}
+
+// The same for a loop, where a part may run on past the end and into the start.
+pub fn parts_around(loop_points: [Point], is_wanted: fn(Point) -> Bool) -> List<List<Point>> {
+  var points = points_to_try(loop_points)
+  _ = points.pop()
+  runs_around(points.map(point => is_wanted(point))).map(run => run.items_of(points))
+}
+
+// These are 2 pixels apart. Trying one can mean a look at every edge, so a path that's over 3,000
+// pixels long gets just 1,500 of them besides its corners, or else dragging the axle would lag.
+fn points_to_try(path: [Point]) -> List<Point> { subdivided(path, max(2.0, length(path) / 1500.0)) }
 
 // The smallest upright box around some points.
 pub data Bounds { left: F64, right: F64, top: F64, bottom: F64 }

@@ -13,13 +13,16 @@ import ./wheel { Repeats }
 
 pub type TouchUp = add | remove
 
-// An outline is symmetric if no turn moves it by more pixels than this. That's as far apart as two
-// lobes can be on a wheel that counts as symmetric.
-const symmetry_tolerance = 0.4
+// An outline is symmetric if no turn moves it by more pixels than this. That's twice the wheel's
+// `spoke_tolerance`, since two lobes may differ from the first in opposite ways.
+const outline_tolerance = 0.4
 
 // No stone is this far from its axle. A stroke is cropped here, so that however far off the board
 // it goes, its copies stay within what an overlay can work with.
 const stroke_reach = 560.0
+
+// Turns by this many radians never line up, so each nudge along a spiral is in a fresh direction.
+const golden_angle = 2.4
 
 // The first copy is the line itself.
 pub fn copies_of(line: [Point], center: Point, copies: Repeats) -> List<List<Point>> {
@@ -37,7 +40,7 @@ pub fn drawn_in_copies(stroke: [Point], copies: Repeats) -> Shape {
   }
 
   corners = loop_joined_where_near(stroke)
-  outline = evenly(Point {}, copies, nudge => {
+  outline = with_copies_alike(Point {}, copies, nudge => {
     overlaid([], copies_of(moved(corners, nudge), Point {}, copies), board_middle).surrounded()
   })
 
@@ -61,7 +64,7 @@ pub fn touched_up(door: Door, touch_up: TouchUp, stroke: [Point], copies: Repeat
   corners = loop_joined_where_touching(stroke, Bounds.around(door.axle, stroke_reach))
   before = outline_of(overlaid(door.outline, [], axle).stone_alone())
   kept = shared_symmetry(before, door.axle, door.copies, copies)
-  after = evenly(door.axle, kept, nudge => {
+  after = with_copies_alike(door.axle, kept, nudge => {
     overlay = overlaid(door.outline, copies_of(moved(corners, nudge), door.axle, copies), axle)
     match touch_up {
       :add => overlay.joined()
@@ -70,7 +73,7 @@ pub fn touched_up(door: Door, touch_up: TouchUp, stroke: [Point], copies: Repeat
   })
 
   check_placing(after, axle)
-  if is_same(before, after) { fail Refusal.no_change }
+  if is_same_outline(before, after) { fail Refusal.no_change }
   symmetry = Symmetry { center: axle, copies: shared_symmetry(after, door.axle, kept, copies) }
   shareable(stone_shape(after, door.axle, symmetry))
 }
@@ -89,14 +92,20 @@ fn shared_symmetry(outline: [Point], center: Point, known: Repeats, copies: Repe
   1
 }
 
+// Takes the boundary that each nudge of the loop gives, and picks an outline that's symmetric.
 // Rounding can join two lines in one copy and part them in the next, or leave a splinter in just
 // one. To break the tie, the loop is nudged out along a spiral, by no more than 0.18 pixels, and a
 // splinter may be a little wider.
-fn evenly(center: Point, copies: Repeats, boundary: fn(Point) -> List<Stretch>) -> List<Point> {
+fn with_copies_alike(
+  center: Point,
+  copies: Repeats,
+  boundary: fn(Point) -> List<Stretch>,
+) -> List<Point> {
   as_drawn = outline_of(boundary(Point {}))
   if is_symmetric(as_drawn, center, copies) { return as_drawn }
   for step in [1.0, 2.0, 3.0, 4.0, 5.0, 6.0] {
-    nudged = outline_of(boundary(Point.toward(2.4 * step) * (0.03 * step)), seams.hair + step / 3.0)
+    nudge = Point.toward(golden_angle * step) * (0.03 * step)
+    nudged = outline_of(boundary(nudge), seams.hair + step / 3.0)
     if is_symmetric(nudged, center, copies) { return nudged }
   }
 
@@ -115,7 +124,7 @@ fn outline_of(boundary: [Stretch], splinter_width: F64 = seams.hair) -> List<Poi
   seams.corners_of(boundary, splinter_width).map(corner => corner / dots_per_pixel)
 }
 
-fn is_same(outline: [Point], other: [Point]) -> Bool {
+fn is_same_outline(outline: [Point], other: [Point]) -> Bool {
   (first, second, hair) = (path.closed(outline), path.closed(other), seams.hair / dots_per_pixel)
   path.runs_along(first, second, hair) and path.runs_along(second, first, hair)
 }
@@ -123,5 +132,5 @@ fn is_same(outline: [Point], other: [Point]) -> Bool {
 fn is_symmetric(outline: [Point], center: Point, copies: Repeats) -> Bool {
   loop_points = path.closed(outline)
   copies_of(loop_points, center, copies)[1..]
-    .all(turned => path.runs_along(turned, loop_points, symmetry_tolerance))
+    .all(turned => path.runs_along(turned, loop_points, outline_tolerance))
 }

@@ -21,7 +21,7 @@ pub const greatest_radius = 200_000
 pub const blunting = 3.0
 
 // Spokes that differ by no more than this count as equal, when looking for a stone's symmetry.
-const symmetry_tolerance = 20
+const spoke_tolerance = 20
 
 pub type Radius = Int where least_radius <= it <= greatest_radius
 pub type Repeats = Int where 1 <= it <= most_repeats
@@ -82,7 +82,7 @@ pub fn shortest_of_copies(spokes: [Radius], copies: Repeats) -> List<Radius> {
 
 fn repeats_after(spokes: [Radius], size: Int) -> Bool {
   for i, spoke in spokes {
-    if (spokes[i.floor_mod(size)] - spoke).abs() > symmetry_tolerance { return false }
+    if (spokes[i.floor_mod(size)] - spoke).abs() > spoke_tolerance { return false }
   }
 
   true
