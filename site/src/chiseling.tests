@@ -56,7 +56,7 @@ test "after any cure, the page says how much of the stone that it showed is gone
   set_time_limit(120s)
   shape = drawn_stone(scribble(u32(each(1..=24)))) else return
   if door_of(shape).digs.is_empty() { return }
-  tab = open_design(Design.first().with_shape(shape))
+  tab = open_design(Design.first().reshaped_carrying_chalk(shape))
   before = area_shown(tab)
   tab.click("Chisel it clear")
   percent = (100.0 * (before - area_shown(tab)) / before).round().to_int_clamped()

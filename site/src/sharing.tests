@@ -47,7 +47,7 @@ test "Undo and Redo go through just the doors that were seen, and a reload keeps
       :paste => {
         // Over the same stone it might only move the chalk, which this doesn't follow.
         if sample == seen.doors[seen.at] { continue }
-        tab.visit("/#{link.write(Design.first().with_shape(sample.shape()))}")
+        tab.visit("/#{link.write(Design.first().reshaped_carrying_chalk(sample.shape()))}")
         seen.go_to(sample)
       }
       :paste_damaged => tab.visit("/#{link.write(Design.first()).first_bytes(1 + rng.below(50))}")

@@ -5,7 +5,7 @@ import widgets/toasts
 import ./rolling
 import ./rules/balance { balanced }
 import ./rules/chalk { Color }
-import ./rules/chisel { chiseled_clear }
+import ./rules/chisel { chiseled_clear, percent_taken }
 import ./rules/design { Design }
 import ./rules/door { door_of }
 import ./rules/link
@@ -43,7 +43,7 @@ pub fn drop_draft() { @draft = none }
 
 // The design with its axle moved, if the stone has room for it there.
 pub fn with_axle_at(axle: Point) -> Design? {
-  @design.reshaped(try remounted(@design.shape, @door.outline, axle))
+  @design.reshaped_leaving_chalk(try remounted(@design.shape, @door.outline, axle))
 }
 
 pub fn with_chalk_at(color: Color, place: Point) -> Design {
@@ -59,7 +59,7 @@ pub fn toggle_chalk(color: Color) {
 pub fn start_with(shape: Shape) {
   proved require fits_link(shape)
 
-  change(@kept.with_shape(shape))
+  change(@kept.reshaped_carrying_chalk(shape))
   rolling.replay()
 }
 
@@ -67,7 +67,7 @@ pub fn start_with(shape: Shape) {
 pub fn touch_up(shape: Shape) {
   proved require fits_link(shape)
 
-  change(@kept.touched_up(shape))
+  change(@kept.reshaped_pinning_chalk(shape))
   rolling.replay()
 }
 
@@ -83,10 +83,10 @@ pub fn chisel() {
     kind: :warning,
   )
 
-  area_before = @door.wheel.area()
-  change(@design.reshaped(cured))
+  before = @door.wheel
+  change(@design.reshaped_leaving_chalk(cured))
   rolling.replay()
-  percent = (100.0 * (1.0 - @door.wheel.area() / area_before)).round().to_int_clamped()
+  percent = percent_taken(before, @door.wheel)
   amount = if percent < 1 { "less than 1%" } else { "{percent}%" }
   toasts.show("Chiseled away {amount} of the stone.")
 }
@@ -102,7 +102,7 @@ pub fn balance_stone() {
     }
   }
 
-  change(@design.reshaped(moved))
+  change(@design.reshaped_leaving_chalk(moved))
 }
 
 pub fn step_back() {

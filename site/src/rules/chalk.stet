@@ -14,7 +14,8 @@ pub table Color | label: Str | paint: Literal | angle: F64 | part: F64 {
   yellow        | "Yellow"   | "#fff07a"      | 5.7        | 1.3
 }
 
-// No chalk is further from the axle than this many times the stone's longest radius.
+// A peg holds its chalk within this many times the stone's longest radius of the axle. After a
+// touch-up that may be the radius that the stone had before, which is in `Design.peg_reach`.
 const longest_peg = 1.25
 
 // Where a chalk that was put at `place` on the board is held, measured from the axle. Its peg may

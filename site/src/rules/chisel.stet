@@ -37,6 +37,11 @@ pub fn chiseled_clear(door: Door) -> Shape? {
   none
 }
 
+// How much of the stone that rolls a cure took off, to the nearest whole percent of its area.
+pub fn percent_taken(before: Wheel, after: Wheel) -> Int {
+  (100.0 * (1.0 - after.area() / before.area())).round().to_int_clamped()
+}
+
 fn is_cure(cured: Door, door: Door) -> Bool {
   for spoke in 0..spoke_count {
     if cured.wheel.radius(spoke) > door.wheel.radius(spoke) + redrawing_error { return false }

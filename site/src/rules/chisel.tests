@@ -7,6 +7,11 @@ import ./samples { ellipse, jagged, polygon, thorned_outline }
 expect chiseled(ellipse(), 0).lobe.all(radius => radius == 5_000)
 expect chiseled(polygon(4), 1_000) == polygon(4)
 
+// A circle in a square leaves 1 - π / 4 of it, which is 21.46%. In a triangle, it's 39.54%.
+expect percent_taken(polygon(4), chiseled(polygon(4), 0)) == 21
+expect percent_taken(polygon(3), chiseled(polygon(3), 0)) == 40
+expect percent_taken(ellipse(), ellipse()) == 0
+
 fn expect_cured(shape: Shape) -> Door {
   door = door_of(shape)
   cured = door_of(chiseled_clear(door) else panic("no cure"))

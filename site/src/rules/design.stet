@@ -43,8 +43,9 @@ pub fn Design.held(self, door: Door, color: Color) -> Point? {
   offset(door, try @chalk.get(color), @peg_reach.get(color))
 }
 
-// Changes to another shape, and takes the chalk along.
-pub fn Design.with_shape(self, shape: Shape) -> Design {
+// There are three ways to change the shape, which differ only in what happens to the chalk. This
+// one is for another door, and carries each chalk to the matching place on it.
+pub fn Design.reshaped_carrying_chalk(self, shape: Shape) -> Design {
   proved require fits_link(shape)
 
   if shape == @shape { return self }
@@ -57,15 +58,17 @@ pub fn Design.with_shape(self, shape: Shape) -> Design {
   Design { shape, chalk, peg_reach: Map() }
 }
 
-// Changes the shape, and leaves the chalk where it is on the board.
-pub fn Design.reshaped(self, shape: Shape) -> Design {
+// For a move of the axle, or the chisel. Each chalk is left where it was put on the board. Its peg
+// is still limited, so one that's now too far from the axle is held nearer in.
+pub fn Design.reshaped_leaving_chalk(self, shape: Shape) -> Design {
   proved require fits_link(shape)
 
   Design { ..self, shape }
 }
 
-// The same, for a shape on the same axle. Not even a chalk at the end of its peg moves.
-pub fn Design.touched_up(self, shape: Shape) -> Design {
+// For a touch-up, which keeps the axle. No chalk moves at all, even if its peg is then too long for
+// the stone, or could now reach further.
+pub fn Design.reshaped_pinning_chalk(self, shape: Shape) -> Design {
   proved require fits_link(shape)
   claim result.shape == shape and result.chalk == @chalk
   claim if Door.from_shape(@shape) is some(before)

@@ -9,7 +9,9 @@ fn places(design: Design) -> List<Point?> {
   Color.all.map(color => design.held(door, color))
 }
 
-fn resized(design: Design, half: Int) -> Design { design.touched_up(within_limits(square(half))) }
+fn resized(design: Design, half: Int) -> Design {
+  design.reshaped_pinning_chalk(within_limits(square(half)))
+}
 
 type Half = Int where 10 <= it <= 200
 
@@ -40,7 +42,7 @@ test "a peg that a touch-up left long is limited again once its chalk is moved" 
   expect moved.x.is_near(53.0, 0.1)
 
   // It was five times as far out as the rim, so on the next stone it's as far as it can go.
-  carried_on = small.with_shape(Preset.square.shape())
+  carried_on = small.reshaped_carrying_chalk(Preset.square.shape())
   expect carried_on.peg_reach.is_empty() and carried_on.chalk[Color.green].point().x == 192.0
   expect not small.without_chalk(:green).peg_reach.has(:green)
 }

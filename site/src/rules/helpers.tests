@@ -17,7 +17,9 @@ pub fn within_limits(shape: Shape) -> Shape {
 }
 
 // It has the chalk that the page starts with.
-pub fn design_of(shape: Shape) -> Design { Design.first().reshaped(within_limits(shape)) }
+pub fn design_of(shape: Shape) -> Design {
+  Design.first().reshaped_leaving_chalk(within_limits(shape))
+}
 
 // The shape with its axle moved, or none if there's no room for it there.
 pub fn dragged(shape: Shape, to: Point) -> Shape? {

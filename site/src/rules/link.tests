@@ -54,19 +54,22 @@ fn place(x: i8, y: i8) -> Point { on_board(Point { x: F64(x), y: F64(y) } * 1.6)
 fn after(design: Design, step: Step) -> Design? {
   door = door_of(design.shape)
   match step {
-    :draw_stone(stroke) => design.with_shape(try drawn_stone(stroke.map(((x, y)) => place(x, y))))
-    :draw_copies(stroke, copies) => design.with_shape(
+    :draw_stone(stroke) =>
+      design.reshaped_carrying_chalk(try drawn_stone(stroke.map(((x, y)) => place(x, y))))
+    :draw_copies(stroke, copies) => design.reshaped_carrying_chalk(
       drawn_in_copies(stroke.map(((x, y)) => place(x, y)), copies) catch _ { return none }
     )
-    :touch_up(tool, stroke, copies) => design.touched_up(
+    :touch_up(tool, stroke, copies) => design.reshaped_pinning_chalk(
       touched_up(door, tool, stroke.map(((x, y)) => place(x, y)), copies) catch _ { return none }
     )
     :draw_ground(stroke) =>
-      design.with_shape(try ground_from(stroke.map(((x, y)) => place(x, y)), 880.0))
-    :pick(preset) => design.with_shape(preset.shape())
-    :move_axle(x, y) => design.reshaped(try remounted(design.shape, door.outline, place(x, y)))
-    :set_repeats(repeats) => design.with_shape(door.with_repeats(design.shape, repeats))
-    :chisel => design.reshaped(chiseled_clear(door) else panic("no cure"))
+      design.reshaped_carrying_chalk(try ground_from(stroke.map(((x, y)) => place(x, y)), 880.0))
+    :pick(preset) => design.reshaped_carrying_chalk(preset.shape())
+    :move_axle(x, y) =>
+      design.reshaped_leaving_chalk(try remounted(design.shape, door.outline, place(x, y)))
+    :set_repeats(repeats) =>
+      design.reshaped_carrying_chalk(door.with_repeats(design.shape, repeats))
+    :chisel => design.reshaped_leaving_chalk(chiseled_clear(door) else panic("no cure"))
     :stick_chalk(color, x, y) => design.with_chalk(color, Dot.near(place(x, y)))
     :rub_off(color) => design.without_chalk(color)
   }
