@@ -56,6 +56,12 @@ pub fn fits_link(shape: Shape) -> Bool {
 // An older link may hold a door from ground as a stone with no symmetry on record, whose corners
 // are the tips of that door's spokes. This gives their symmetry, if carving them would lose it.
 pub fn unrecorded_symmetry(corners: [Dot]) -> Symmetry? {
+  claim if result is some(symmetry) {
+    symmetry.center == board_middle
+      and Outline(to_points(corners)).carve(Point {}) is some(carved)
+      and symmetry.copies > carved.repeats
+  }
+
   if corners.size != spoke_count { return none }
   var spokes = List<Radius>()
   for corner in corners {
