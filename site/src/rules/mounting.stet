@@ -14,7 +14,9 @@ pub type Refusal = no_room | off_board | no_change | too_intricate
 
 // The stone is checked once it's rounded to dots, since that's how it's kept.
 pub fn mounted(outline: [Point], axle: Point, symmetry: Symmetry? = none) -> Shape {
-  claim if succeeds { fits_link(result) and result == stone_shape(outline, axle, symmetry) }
+  claim if succeeds {
+    fits_link(result) and result == stone_shape(outline, axle, symmetry)
+  }
 
   check_placing(to_points(outline.map(Dot.near)), Dot.near(axle))
   shareable(stone_shape(outline, axle, symmetry))
