@@ -1,6 +1,6 @@
 // The page as a whole, and the door as it rolls in the scene.
 import test_tabs { BrowserTab, css, open_blank_tab, open_tab, wait }
-import ./driving { slider }
+import ./driving { open_with, slider }
 import ./reading { corners, numbers, posed_rim }
 import ./rules/path
 import ./rules/point { Point }
@@ -111,6 +111,18 @@ test "the page fits a phone, where the scene follows the door" {
     [left, _, width, _] = numbers(tab, "#scene", "viewBox") else panic("an odd viewBox")
     expect width == 520.0 and left + 108.0 <= axle_x(tab) <= left + width - 108.0
   }
+}
+
+test "the example in README.md runs as it's shown" {
+  tab = open_with(["Triangle"])
+  expect tab.texts(css("output")) == ["3 repeats to a turn"]
+  expect tab.texts(css("dd")) == ["6.91 m", "2.30 m", "0.88–1.75 m"]
+  expect tab.is_visible("Digs into the track at 2 places in each repeat.")
+  tab.click("Chisel it clear")
+  expect tab.is_visible("Chiseled away 1% of the stone.") and tab.count(css(".flags")) == 0
+  expect tab.texts(css("dd"))[0] == "6.88 m"
+  tab.click("Cutting plan")
+  expect tab.downloads().map(file => file.name) == ["wheel-and-road.svg"]
 }
 
 test "nothing that's pressed at random makes the page panic" {
