@@ -8,7 +8,7 @@ import ./presets { points }
 import ./shape { ground_shape }
 import ./wheel { Repeats }
 
-test "a stone has its copies' repeats whenever its axle is at their center, though spokes graze it" {
+test "a stone has its copies' repeats with its axle at their center, though spokes graze it" {
   tooth = points([(0, 60), (0, 150), (70, 120)])
   outline = List.filled_by(21, i => tooth[i % 3].turned(-tau * F64(i / 3) / 7.0))
   expect door_of(stone_shape(outline, Point {})).wheel.repeats == 1
